@@ -1,0 +1,14 @@
+# Notes
+
+## Open questions about the spec
+- **May an area be negative?** The spec says only that areas are integers, so any 64-bit integer is accepted. A negative one can stand for water that's diverted.
+- **What if a total doesn't fit in 64 bits?** The spec doesn't say. The network is refused, but only if a reach's true total doesn't fit, and never because of a sum along the way.
+- **May a network have several outlets?** The spec speaks of one river tree. Any number of separate rivers is accepted, including none.
+
+## Rules that must always hold
+1. Every reach's total is its own land plus all the land upstream of it, exactly as a simple sequential pass would give.
+2. I get the same answer, or the same refusal, whatever the number of threads and however they're scheduled.
+3. A network with a loop, or with a link to a missing reach, is refused. A sound one is never refused for either.
+4. No two neighbours leave the network in the same step, so no land is lost or counted twice.
+5. Even one enormous unbranched river takes only logarithmically many rounds.
+6. Memory stays at a few words per reach, whatever the river's shape.
