@@ -1,0 +1,35 @@
+import ./reach { sea }
+
+data Note { to: u32, serial: Int }
+
+Note is Letter {
+  fn address(self) -> u32 { @to }
+}
+
+type SmallBits = Int where 0 <= it <= 5
+type Address = u32 where it <= 20
+
+test "a share gets just its own letters, in order" (senders: List<List<Address>>, bits: SmallBits) {
+  division = Division { reach_count: 20, bits }
+  var notes = List<Note>(), outboxes = List<Outbox<Note>>()
+  for addresses in senders {
+    first = notes.size
+    for to in addresses {
+      notes.push(Note { to: if to == 20 { sea } else { to }, serial: notes.size })
+    }
+
+    outboxes.push(post(division, notes[first..], note => note))
+  }
+
+  for share in 0..division.share_count() {
+    var received = List<Note>()
+    deliver(outboxes, share, note => received.push(note))
+    expect received == notes.filter(note => note.to != sea and note.to / (1 << bits) == share)
+  }
+}
+
+test "the shares cover a network of any size, and there are never too many" (reach_count: u32) {
+  division = Division.of(reach_count)
+  expect division.share_count() <= max_shares
+  expect 0 <= division.share_count() * division.share_size() - reach_count < division.share_size()
+}
