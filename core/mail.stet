@@ -26,7 +26,9 @@ pub fn Division.share_count(self) -> Size { Int(@reach_count).ceil_div(@share_si
 pub trait Letter { address(self) -> u32 }
 
 // The letters for share k are those from starts[k] up to starts[k + 1].
-pub type Outbox<T: Plain> { letters: List<T> = [], starts: List<u32> = [] }
+pub type Outbox<T: Plain> { letters: List<T>, starts: List<u32> }
+
+pub fn Outbox.empty() -> Outbox<T> { Outbox { letters: [], starts: [] } }
 
 // Writes a letter for each source, and sorts them by the share that they're for. Letters to the sea
 // come last, where no share reads them.
@@ -35,7 +37,7 @@ pub inline fn post<S: Plain, T: Letter + Plain>(
   sources: [S],
   write: fn(S) -> T,
 ) -> Outbox<T> {
-  if sources.is_empty() { return Outbox {} }
+  if sources.is_empty() { return Outbox<T>.empty() }
   share_count = division.share_count()
 
   var starts = List<u32>.filled(share_count + 1, 0)

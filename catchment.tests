@@ -1,0 +1,107 @@
+import ./samples { River, Shape }
+
+expect measure([sea, 0, 0], [5, 2, 3]).totals == [10, 2, 3]
+expect measure([], []) == Catchments { totals: [], rounds: 0 }
+expect measure([sea], [7]) == Catchments { totals: [7], rounds: 1 }
+
+test "separate rivers are totalled separately" {
+  expect measure([2, sea, sea, 1, 0], [1, 10, 100, 1000, -5]).totals == [-4, 1010, 96, 1000, -5]
+}
+
+expect measure([sea, 0], [1]) fails :sizes_differ(2, 1)
+expect measure([sea, 2], [1, 1]) fails :missing_reach(1, 2)
+expect measure([0, sea - 1, 9], [1, 1, 1]) fails :missing_reach(1, 0xffff_fffe)
+expect measure([sea, 1], [1, 1]) fails :has_loop(1)
+
+test "a refusal names the reach" {
+  expect "{Refusal.missing_reach(1, 2)}" == "reach 1 flows into reach 2, which doesn't exist"
+  expect "{Refusal.has_loop(4)}" == "reach 4 flows back into itself"
+}
+
+// The plain version follows each patch's water down to the sea. It returns none if some water never
+// gets there.
+fn plain_totals(downstream: [u32], areas: [Int]) -> List<i128>? {
+  var totals = List<i128>.filled(areas.size, 0)
+  for source, area in areas {
+    var at = u32(source), steps = 0
+    while at != sea {
+      if at >= areas.size or steps == areas.size { return none }
+      totals[at] += area
+      at = downstream[at]
+      steps += 1
+    }
+  }
+
+  totals
+}
+
+fn is_on_loop(downstream: [u32], start: u32) -> Bool {
+  var at = start
+  for _ in downstream {
+    at = downstream[at]
+    if at == start or at == sea { break }
+  }
+
+  at == start
+}
+
+// Shares this small make even a tiny network send letters between them.
+type SmallBits = Int where 0 <= it <= 4
+
+fn expect_plain_answer(downstream: [u32], areas: [Int], bits: SmallBits) {
+  division = Division { reach_count: u32(areas.size), bits }
+  expected = plain_totals(downstream, areas)
+  first_missing = downstream.find_where(next => next != sea and next >= downstream.size)
+  found = measure_in_shares(division, downstream, areas) catch refusal {
+    expect match refusal {
+      :missing_reach(from, to) => first_missing == Int(from) and to == downstream[from]
+      :has_loop(through) => first_missing is none and is_on_loop(downstream, through)
+      :sizes_differ(_, _) | :too_many_reaches(_) => false
+    }
+
+    return
+  }
+
+  expect expected == found.totals.map(total => i128(total))
+}
+
+// Each area is a different bit, so a total shows exactly which patches went into it.
+test "every network of up to five reaches, sound or not, gets the plain answer" {
+  size = each(0..=5)
+  choices = size + 2
+  for code in 0..choices.pow(size) {
+    downstream = List.filled_by(size, reach => {
+      next = code / choices.pow(reach) % choices
+      if next > size { sea } else { u32(next) }
+    })
+
+    expect_plain_answer(downstream, List.filled_by(size, reach => 1 << reach), bits: 1)
+  }
+}
+
+// Each reach flows into one that's a little earlier, which makes long streams, forks and many
+// mouths.
+fn forest(reaches: [(u8, Int)], seed: u32) -> River {
+  downstream = List.filled_by(reaches.size, reach => {
+    next = reach - 1 - reaches[reach].0 % 4
+    if next < 0 { sea } else { u32(next) }
+  })
+
+  River { downstream, areas: reaches.map(reach => reach.1) }.shuffled(seed)
+}
+
+test "any forest gets the plain answer" (reaches: List<(u8, i32)>, seed: u32, bits: SmallBits) {
+  river = forest(reaches.map(((step, area)) => (step, Int(area))), seed)
+  expect_plain_answer(river.downstream, river.areas, bits)
+}
+
+test "any tangle of links gets the plain answer" (links: List<u8>, bits: SmallBits) {
+  downstream = links.map(link => if link == 0 { sea } else { u32(link % links.size) })
+  expect_plain_answer(downstream, List.filled(links.size, 1), bits)
+}
+
+test "every shape gets the plain answer" {
+  sample = samples.river(each(Shape.all), 300)
+  river = if each(false, true) { sample.shuffled() } else { sample }
+  expect_plain_answer(river.downstream, river.areas, bits: 4)
+}
