@@ -105,3 +105,28 @@ test "every shape gets the plain answer" {
   river = if each(false, true) { sample.shuffled() } else { sample }
   expect_plain_answer(river.downstream, river.areas, bits: 4)
 }
+
+// Losing a third each round, 4,096 reaches last about 20 rounds.
+test "no shape takes more than logarithmically many rounds" {
+  sample = samples.river(each(Shape.all), 4096)
+  river = if each(false, true) { sample.shuffled() } else { sample }
+  expect measure(river.downstream, river.areas).rounds <= 24
+}
+
+test "a long loop is refused, though a sound river and a tributary come before it" {
+  var downstream = samples.river(:unbranched, 3000).downstream
+  downstream[1000] = 2999
+  downstream[500] = 2000
+  expect measure(downstream, List.filled(3000, 1)) fails :has_loop(1000..=2999)
+}
+
+test "the answer doesn't depend on how the work is divided" (links: List<u8>, bits: SmallBits) {
+  downstream = links.map(link => if link < 64 { sea } else { u32(link % links.size) })
+  expect outcome(downstream, bits) == outcome(downstream, bits: 32)
+}
+
+fn outcome(downstream: [u32], bits: Int) -> Text {
+  division = Division { reach_count: u32(downstream.size), bits }
+  areas = List.filled_by(downstream.size, reach => reach)
+  "{measure_in_shares(division, downstream, areas) catch refusal { return "{refusal}" }}"
+}

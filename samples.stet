@@ -22,14 +22,17 @@ pub type Shape =
 pub fn river(shape: Shape, size: u32, seed: u32 = 0) -> River {
   width = Int(size).isqrt()
   link_salt = scramble(seed)
-  area_salt = scramble(~seed)
+  area_salt = ~link_salt
   River {
     downstream: parallel.filled_by(size, reach => {
-      neighbour(shape, reach, width, dice: scramble(u32(reach) ^ link_salt))
+      neighbour(shape, reach, width, dice: roll(reach, link_salt))
     }),
-    areas: parallel.filled_by(size, reach => 1 + Int(scramble(u32(reach) ^ area_salt)) % 1000),
+    areas: parallel.filled_by(size, reach => 1 + roll(reach, area_salt) % 1000),
   }
 }
+
+// The hash's high bits are its best.
+fn roll(reach: Int, salt: u64) -> Int { Int(scramble(u64(reach) ^ salt) >> 32) }
 
 fn neighbour(shape: Shape, reach: Int, width: Int, dice: Int) -> u32 {
   if reach == 0 { return sea }

@@ -3,7 +3,7 @@
 
 import parallel
 import ./mail { Division, Outbox }
-import ./share { Inflow, Share }
+import ./share { Detour, Inflow, Share }
 
 // The reach is on the loop itself, and not just upstream of it.
 pub data Loop { reach: u32 }
@@ -13,25 +13,16 @@ pub data Loop { reach: u32 }
 pub fn accumulate(division: Division, downstream: [u32], edit areas: [Int]) -> Int fails Loop {
   require downstream.size == division.reach_count, areas.size == division.reach_count
 
-  size = division.share_size()
-  var shares = linked_shares(division, downstream), rounds = 0
-  var rakes = List.filled(shares.size, Outbox<Inflow>.empty())
-  loop {
-    parallel.each_index(shares.size, k => {
-      shares[k].receive_rakes(edit areas.chunk_up_to(k, size), rakes)
-      shares[k].choose()
-    })
+  var shares = linked_shares(division, downstream)
+  rounds = contract(edit shares, edit areas, division.share_size())
 
-    if not shares.any(share => share.has_leaves()) { break }
-    parallel.each_index(shares.size, k => { rakes[k] = shares[k].rake(areas.chunk_up_to(k, size)) })
-
-    rounds += 1
-  }
-
+  // A tree always has a leaf, and a loop of two or more always has a reach that outranks the rest.
+  // So whatever is left is a loop that has shrunk to one reach.
   for share in shares {
     if share.first_live() is some(reach) { fail Loop { reach } }
   }
 
+  replay(shares, edit areas, division.share_size(), rounds)
   rounds
 }
 
@@ -40,4 +31,39 @@ fn linked_shares(division: Division, downstream: [u32]) -> List<Share> {
   greetings = parallel.map(shares, share => share.greet())
   shares.parallel_each((_, edit share) => share.receive_greetings(greetings))
   shares
+}
+
+// Runs rounds until no reach can leave, and returns how many there were. A round splices first and
+// rakes afterwards, so that a leaf never flows into a reach that's leaving in the same step.
+fn contract(edit shares: [Share], edit areas: [Int], share_size: Size) -> u32 {
+  var rakes = List.filled(shares.size, Outbox<Inflow>.empty())
+  var inflows = List.filled(shares.size, Outbox<Inflow>.empty())
+  var detours = List.filled(shares.size, Outbox<Detour>.empty())
+  var round: u32 = 0
+  loop {
+    parallel.each_index(shares.size, k => {
+      edit own_areas = areas.chunk_up_to(k, share_size)
+      shares[k].receive_rakes(edit own_areas, rakes)
+      shares[k].choose(round)
+      (inflows[k], detours[k]) = shares[k].splice(own_areas, round)
+    })
+
+    if not shares.any(share => share.has_chosen_any(round)) { return round }
+    parallel.each_index(shares.size, k => {
+      edit own_areas = areas.chunk_up_to(k, share_size)
+      shares[k].receive_splices(edit own_areas, inflows, detours)
+      rakes[k] = shares[k].rake(own_areas)
+    })
+
+    round += 1
+  }
+}
+
+fn replay(shares: [Share], edit areas: [Int], share_size: Size, rounds: u32) {
+  for round in reverse 0..rounds {
+    upstream_totals = parallel.map(shares, share => share.look_upstream(areas, round))
+    parallel.each_index(shares.size, k => {
+      shares[k].replay(edit areas.chunk_up_to(k, share_size), round, upstream_totals[k])
+    })
+  }
 }

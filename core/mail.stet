@@ -4,6 +4,8 @@
 // a letter in its own share's outbox. Once all of the threads have finished that pass, each share
 // reads the letters that are addressed to it, always in the same order.
 
+import ./reach { sea }
+
 // Small shares fit in a core's cache, but each share has to look in every share's outbox.
 const max_shares = 256
 const min_share_bits = 14
@@ -21,7 +23,12 @@ pub fn Division.of(reach_count: u32) -> Division {
 }
 
 pub fn Division.share_size(self) -> Size { 1 << @bits }
-pub fn Division.share_count(self) -> Size { Int(@reach_count).ceil_div(@share_size()) }
+pub fn Division.share_count(self) -> Size { (Int(@reach_count) + @share_size() - 1) >> @bits }
+
+// The sea counts as one more share, after the real ones.
+fn Division.share_of(self, address: u32) -> Size {
+  if address == sea { @share_count() } else { Int(address) >> @bits }
+}
 
 pub trait Letter { address(self) -> u32 }
 
@@ -38,19 +45,16 @@ pub inline fn post<S: Plain, T: Letter + Plain>(
   write: fn(S) -> T,
 ) -> Outbox<T> {
   if sources.is_empty() { return Outbox<T>.empty() }
-  share_count = division.share_count()
 
-  var starts = List<u32>.filled(share_count + 1, 0)
-  for source in sources {
-    starts[min(Int(write(source).address()) >> division.bits, share_count)] += 1
-  }
+  var starts = List<u32>.filled(division.share_count() + 1, 0)
+  for source in sources { starts[division.share_of(write(source).address())] += 1 }
 
   for share in 1..starts.size { starts[share] += starts[share - 1] }
 
   var letters = List.filled(sources.size, write(sources[0]))
   for source in reverse sources {
     letter = write(source)
-    edit start = starts[min(Int(letter.address()) >> division.bits, share_count)]
+    edit start = starts[division.share_of(letter.address())]
     start -= 1
     letters[start] = letter
   }

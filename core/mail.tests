@@ -1,5 +1,3 @@
-import ./reach { sea }
-
 data Note { to: u32, serial: Int }
 
 Note is Letter {
@@ -32,4 +30,12 @@ test "the shares cover a network of any size, and there are never too many" (rea
   division = Division.of(reach_count)
   expect division.share_count() <= max_shares
   expect 0 <= division.share_count() * division.share_size() - reach_count < division.share_size()
+}
+
+test "in the largest network, the last share doesn't get the sea's letters" {
+  division = Division.of(u32.max_value())
+  notes = [Note { to: sea, serial: 0 }, Note { to: sea - 1, serial: 1 }]
+  var received = List<Note>()
+  deliver([post(division, notes, note => note)], max_shares - 1, note => received.push(note))
+  expect received == [notes[1]]
 }

@@ -5,8 +5,7 @@ pub const sea: u32 = 0xffff_ffff
 
 // Scrambles a number, so that nearby numbers get unrelated results. Each step can be undone, so no
 // two numbers get the same one.
-pub fn scramble(number: u32) -> u32 {
-  first = (number ^ (number >> 16)) *% 0x7feb_352d
-  second = (first ^ (first >> 15)) *% 0x846c_a68b
-  second ^ (second >> 16)
+pub fn scramble(number: u64) -> u64 {
+  first = number *% 0x9e37_79b9_7f4a_7c15
+  (first ^ (first >> 32)) *% 0xd6e8_feb8_6659_fd93
 }

@@ -3,6 +3,7 @@
 // Throughout the contraction, a live reach's true total is the area that it holds plus the true
 // totals of its live tributaries. So a reach that leaves passes its area downstream.
 
+import ./choice
 import ./mail { Division, Letter, Outbox }
 
 // A reach's place in what's left of the network. `tributaries` is the exclusive or of their
@@ -15,11 +16,21 @@ pub type Greeting { to: u32, from: u32 }
 // Passes on the area of a tributary that's leaving.
 pub type Inflow { to: u32, tributary_change: u32, area: Int }
 
+// Tells the tributary of a spliced reach where it flows now.
+pub type Detour { to: u32, downstream: u32 }
+
+// Records a spliced reach, whose total is what it held plus the total of this tributary.
+type Splice { at: u32, tributary: u32 }
+
 pub Greeting is Letter {
   fn address(self) -> u32 { @to }
 }
 
 pub Inflow is Letter {
+  fn address(self) -> u32 { @to }
+}
+
+pub Detour is Letter {
   fn address(self) -> u32 { @to }
 }
 
@@ -31,6 +42,7 @@ pub type Share {
   links: List<Links>,
   live: List<u32>,
   leaves: List<u32> = [],
+  splices_by_round: List<List<Splice>> = [],
 }
 
 pub fn Share.new(division: Division, index: Int, downstream: [u32]) -> Share {
@@ -57,14 +69,61 @@ pub fn Share.receive_greetings(edit self, outboxes: [Outbox<Greeting>]) {
 }
 
 // Picks the reaches that will leave in this round.
-pub fn Share.choose(edit self) {
-  @leaves = @live.filter(at => @links[at].tributary_count == 0)
-  @live = @live.filter(at => @links[at].tributary_count > 0)
+pub fn Share.choose(edit self, round: u32) {
+  var staying = List<u32>(), leaves = List<u32>(), splices = List<Splice>()
+  for at in @live {
+    Links { downstream, tributary_count, tributaries } = @links[at]
+    if tributary_count == 0 {
+      leaves.push(at)
+    } else if tributary_count == 1
+        and choice.is_spliced(round, tributaries, @first + at, downstream) {
+      splices.push(Splice { at, tributary: tributaries })
+    } else {
+      staying.push(at)
+    }
+  }
+
+  @live = staying
+  @leaves = leaves
+  @splices_by_round.push(splices)
 }
 
-pub fn Share.has_leaves(self) -> Bool { not @leaves.is_empty() }
+pub fn Share.has_chosen_any(self, round: u32) -> Bool {
+  not (@leaves.is_empty() and @splices_by_round[round].is_empty())
+}
 
 pub fn Share.first_live(self) -> u32? { @first + try @live.first() }
+
+// A spliced reach hands its tributary to its downstream neighbour, along with its area.
+pub fn Share.splice(self, areas: [Int], round: u32) -> (Outbox<Inflow>, Outbox<Detour>) {
+  inflows = mail.post(@division, @splices_by_round[round], splice => {
+    tributary_change = (@first + splice.at) ^ splice.tributary
+    Inflow { to: @links[splice.at].downstream, tributary_change, area: areas[splice.at] }
+  })
+
+  detours = mail.post(@division, @splices_by_round[round], splice => {
+    Detour { to: splice.tributary, downstream: @links[splice.at].downstream }
+  })
+
+  (inflows, detours)
+}
+
+pub fn Share.receive_splices(
+  edit self,
+  edit areas: [Int],
+  inflows: [Outbox<Inflow>],
+  detours: [Outbox<Detour>],
+) {
+  mail.deliver(inflows, @index, inflow => {
+    at = inflow.to - @first
+    areas[at] += inflow.area
+    @links[at].tributaries ^= inflow.tributary_change
+  })
+
+  mail.deliver(detours, @index, detour => {
+    @links[detour.to - @first].downstream = detour.downstream
+  })
+}
 
 // A leaf already holds its total, and keeps it.
 pub fn Share.rake(self, areas: [Int]) -> Outbox<Inflow> {
@@ -80,4 +139,14 @@ pub fn Share.receive_rakes(edit self, edit areas: [Int], outboxes: [Outbox<Inflo
     @links[at].tributaries ^= inflow.tributary_change
     @links[at].tributary_count -= 1
   })
+}
+
+// Reads the total of each tributary that this round's splices cut off. A tributary always leaves
+// later than its splice, so that total is final once the later rounds have been replayed.
+pub fn Share.look_upstream(self, all_totals: [Int], round: u32) -> List<Int> {
+  @splices_by_round[round].map(splice => all_totals[splice.tributary])
+}
+
+pub fn Share.replay(self, edit areas: [Int], round: u32, upstream_totals: [Int]) {
+  for k, splice in @splices_by_round[round] { areas[splice.at] += upstream_totals[k] }
 }

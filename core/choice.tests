@@ -1,0 +1,12 @@
+// Real networks are often numbered along a grid's rows or columns, which a weak hash would notice.
+test "about a third of an evenly numbered chain is spliced" {
+  stride = each(1, 2, 1000, 4096, 65_537, 1 << 20)
+  round = u32(each(0, 1, 40))
+  var spliced = 0
+  for k in 1..=3000 {
+    reach = k * stride
+    if is_spliced(round, u32(reach + stride), u32(reach), u32(reach - stride)) { spliced += 1 }
+  }
+
+  expect 900 <= spliced <= 1100
+}
