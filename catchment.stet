@@ -7,6 +7,7 @@ pub module
 
 import parallel
 import ./core/contraction { Loop }
+import ./core/halves
 import ./core/mail { Division }
 import ./core/reach
 
@@ -22,7 +23,8 @@ pub type Refusal =
   | sizes_differ(links: Int, areas: Int)
   | too_many_reaches(count: Int)
   | missing_reach(from: u32, to: u32)  // `from` is the first reach that has such a link.
-  | has_loop(through: u32)             // `through` is on the loop, and not just upstream of it.
+  | has_loop(through: u32)  // `through` is on the loop, and not just upstream of it.
+  | total_overflows(at: u32)  // `at` is the first reach whose true total doesn't fit in an Int.
 
 Refusal is Shown {
   fn text(self) -> Text {
@@ -31,6 +33,7 @@ Refusal is Shown {
       :too_many_reaches(count) => "there are {count} reaches, but only {sea} can be numbered"
       :missing_reach(from, to) => "reach {from} flows into reach {to}, which doesn't exist"
       :has_loop(through) => "reach {through} flows back into itself"
+      :total_overflows(at) => "the total for reach {at} doesn't fit in 64 bits"
     }
   }
 }
@@ -39,6 +42,8 @@ Refusal is Shown {
 // `sea`, and its own patch of land is `areas[r]`. The result, or the refusal, depends only on those
 // lists.
 pub fn measure(downstream: [u32], areas: [Int]) -> Catchments fails Refusal {
+  tested claim if succeeds { is_balanced(downstream, areas, result.totals) }
+
   if downstream.size != areas.size { fail :sizes_differ(downstream.size, areas.size) }
   reach_count = u32.of(downstream.size) else fail :too_many_reaches(downstream.size)
   measure_in_shares(Division.of(reach_count), downstream, areas)
@@ -51,10 +56,34 @@ fn measure_in_shares(division: Division, downstream: [u32], areas: [Int]) -> Cat
     fail :missing_reach(u32(from), downstream[from])
   }
 
-  var totals = parallel.map(areas, area => area)
-  rounds = contraction.accumulate(division, downstream, edit totals) catch Loop(found) {
+  if halves.every_sum_fits(areas) {
+    return contracted(division, downstream, parallel.map(areas, area => area))
+  }
+
+  highs = contracted(division, downstream, parallel.map(areas, halves.high)).totals
+  var catchments = contracted(division, downstream, parallel.map(areas, halves.low))
+  catchments.totals.parallel_each((at, edit total) => {
+    total = halves.joined(highs[at], total) else fail Refusal.total_overflows(u32(at))
+  })
+
+  catchments
+}
+
+fn contracted(division: Division, downstream: [u32], take areas: List<Int>) -> Catchments
+    fails Refusal {
+  rounds = contraction.accumulate(division, downstream, edit areas) catch Loop(found) {
     fail :has_loop(found.reach)
   }
 
-  Catchments { totals, rounds }
+  Catchments { totals: areas, rounds }
+}
+
+// Each total is the reach's own area plus its tributaries' totals. Without loops, only the right
+// totals satisfy this.
+spec fn is_balanced(downstream: [u32], areas: [Int], totals: [Int]) -> Bool {
+  totals.size == areas.size and every at, total in totals {
+    total
+      == areas[at] + range_list(0, totals.size)
+        .sum(from => if downstream[from] == at { totals[from] } else { 0 })
+  }
 }

@@ -56,6 +56,9 @@ fn expect_plain_answer(downstream: [u32], areas: [Int], bits: SmallBits) {
     expect match refusal {
       :missing_reach(from, to) => first_missing == Int(from) and to == downstream[from]
       :has_loop(through) => first_missing is none and is_on_loop(downstream, through)
+      :total_overflows(at) => {
+        expected is some(totals) and totals.find_where(total => Int.of(total) is none) == Int(at)
+      }
       :sizes_differ(_, _) | :too_many_reaches(_) => false
     }
 
@@ -129,4 +132,36 @@ fn outcome(downstream: [u32], bits: Int) -> Text {
   division = Division { reach_count: u32(downstream.size), bits }
   areas = List.filled_by(downstream.size, reach => reach)
   "{measure_in_shares(division, downstream, areas) catch refusal { return "{refusal}" }}"
+}
+
+const most = Int.max_value()
+const least = Int.min_value()
+
+expect measure([sea, 0], [most - 1, 1]).totals == [most, 1]
+expect measure([sea, 0], [least + 1, -1]).totals == [least, -1]
+expect measure([sea, 0, 1], [0, most, 1]) fails :total_overflows(0)
+expect measure([sea, 0, 1], [5, least, -1]) fails :total_overflows(1)
+expect measure([1, 0], [most, most]) fails :has_loop(_)
+
+test "totals that fit are given, even if a sum along the way wouldn't" {
+  expect measure([sea, 0, 0, 0], [most, most, least, least + 2]).totals[0] == 0
+  expect measure([sea, sea], [most, most]).totals == [most, most]
+}
+
+test "areas of any size get the plain answer" (
+  reaches: List<(u8, Int)>,
+  seed: u32,
+  bits: SmallBits,
+) {
+  river = forest(reaches, seed)
+  expect_plain_answer(river.downstream, river.areas, bits)
+}
+
+// Random huge areas nearly always overflow, so these are worked out from totals that don't.
+test "a river whose totals swing wildly gets them exactly" (swings: List<Int>, bits: SmallBits) {
+  totals = swings.map(swing => swing / 2)
+  areas = List.filled_by(totals.size, at => totals[at] - (totals.get(at + 1) else 0))
+  downstream = samples.river(:unbranched, u32(totals.size)).downstream
+  division = Division { reach_count: u32(totals.size), bits }
+  expect measure_in_shares(division, downstream, areas).totals == totals
 }
