@@ -64,7 +64,14 @@ pub inline fn post<S: Plain, T: Letter + Plain>(
 
 // Reads the letters for one share, in the order of their senders.
 pub inline fn deliver<T: Plain>(outboxes: [Outbox<T>], share: Int, receive: fn(T)) {
-  for outbox in outboxes {
+  for k, outbox in outboxes {
+    // Other cores wrote these. Ask early for where a sender's letters start, and then for the
+    // letters.
+    if outboxes.get(k + 8) is some(far) { far.starts.prefetch(share) }
+    if outboxes.get(k + 4) is some(near) and near.starts.get(share) is some(start) {
+      near.letters.prefetch(start)
+    }
+
     if outbox.letters.is_empty() { continue }
     for letter in outbox.letters[outbox.starts[share]..outbox.starts[share + 1]] { receive(letter) }
   }

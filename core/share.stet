@@ -6,6 +6,9 @@
 import ./choice
 import ./mail { Division, Letter, Outbox }
 
+// Live reaches thin out until each is a cache miss, so loops ask for them this many turns early.
+const lookahead = 48
+
 // A reach's place in what's left of the network. `tributaries` is the exclusive or of their
 // numbers, which is all that's needed to name the last one.
 data Links { downstream: u32, tributary_count: u32 = 0, tributaries: u32 = 0 }
@@ -71,7 +74,8 @@ pub fn Share.receive_greetings(edit self, outboxes: [Outbox<Greeting>]) {
 // Picks the reaches that will leave in this round.
 pub fn Share.choose(edit self, round: u32) {
   var staying = List<u32>(), leaves = List<u32>(), splices = List<Splice>()
-  for at in @live {
+  for k, at in @live {
+    if @live.get(k + lookahead) is some(later) { @links.prefetch(later) }
     Links { downstream, tributary_count, tributaries } = @links[at]
     if tributary_count == 0 {
       leaves.push(at)
@@ -96,12 +100,15 @@ pub fn Share.first_live(self) -> u32? { @first + try @live.first() }
 
 // A spliced reach hands its tributary to its downstream neighbour, along with its area.
 pub fn Share.splice(self, areas: [Int], round: u32) -> (Outbox<Inflow>, Outbox<Detour>) {
-  inflows = mail.post(@division, @splices_by_round[round], splice => {
+  splices = @splices_by_round[round]
+  for splice in splices { areas.prefetch(splice.at) }
+
+  inflows = mail.post(@division, splices, splice => {
     tributary_change = (@first + splice.at) ^ splice.tributary
     Inflow { to: @links[splice.at].downstream, tributary_change, area: areas[splice.at] }
   })
 
-  detours = mail.post(@division, @splices_by_round[round], splice => {
+  detours = mail.post(@division, splices, splice => {
     Detour { to: splice.tributary, downstream: @links[splice.at].downstream }
   })
 
@@ -144,9 +151,17 @@ pub fn Share.receive_rakes(edit self, edit areas: [Int], outboxes: [Outbox<Inflo
 // Reads the total of each tributary that this round's splices cut off. A tributary always leaves
 // later than its splice, so that total is final once the later rounds have been replayed.
 pub fn Share.look_upstream(self, all_totals: [Int], round: u32) -> List<Int> {
-  @splices_by_round[round].map(splice => all_totals[splice.tributary])
+  splices = @splices_by_round[round]
+  List.filled_by(splices.size, k => {
+    if splices.get(k + lookahead) is some(later) { all_totals.prefetch(later.tributary) }
+    all_totals[splices[k].tributary]
+  })
 }
 
 pub fn Share.replay(self, edit areas: [Int], round: u32, upstream_totals: [Int]) {
-  for k, splice in @splices_by_round[round] { areas[splice.at] += upstream_totals[k] }
+  splices = @splices_by_round[round]
+  for k, splice in splices {
+    if splices.get(k + lookahead) is some(later) { areas.prefetch(later.at) }
+    areas[splice.at] += upstream_totals[k]
+  }
 }
