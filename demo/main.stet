@@ -1,0 +1,52 @@
+// A program that uses the package. It totals a small named river, and then a large made-up one.
+
+import catchment { sea }
+import catchment/samples
+
+data Reach { name: Text, flows_into: Text?, square_km: Int }
+
+data UnknownName { name: Text }
+
+// The package knows reaches by their positions in a list, so names are turned into those first.
+fn downstream_numbers(reaches: [Reach]) -> List<u32> {
+  var numbers = Map<Text, u32>()
+  for number, reach in reaches { numbers[reach.name] = u32(number) }
+
+  reaches.map(reach => {
+    name = reach.flows_into else return sea
+    numbers.get(name) else fail UnknownName { name }
+  })
+}
+
+fn print_totals(reaches: [Reach]) {
+  areas = reaches.map(reach => reach.square_km)
+  found = catchment.measure(downstream_numbers(reaches), areas) catch catchment.Refusal(refusal) {
+    Console.print("Refused: {refusal}")
+    return
+  }
+
+  for number, reach in reaches {
+    Console.print("{reach.name} drains {found.totals[number]} km²")
+  }
+}
+
+fn main() {
+  var reaches: List<Reach> = [
+    Reach { name: "Estuary", flows_into: none, square_km: 12 },
+    Reach { name: "Mill Race", flows_into: "Estuary", square_km: 30 },
+    Reach { name: "Otter Brook", flows_into: "Mill Race", square_km: 45 },
+    Reach { name: "Heron Beck", flows_into: "Mill Race", square_km: 8 },
+  ]
+
+  print_totals(reaches)
+
+  // A slip in the survey sends the water uphill.
+  reaches[1].flows_into = "Otter Brook"
+  print_totals(reaches)
+
+  long = samples.river(:unbranched, 10_000)
+  found = catchment.measure(long.downstream, long.areas)
+  Console.print(
+    "A river of 10,000 reaches drains {found.totals[0]} km², found in {found.rounds} rounds"
+  )
+}
