@@ -39,7 +39,7 @@ fn main() -> u8 {
   start = Clock.monotonic()
   found = catchment.measure(river.downstream, river.areas) catch refusal {
     Console.print("refused: {refusal}")
-    return 0
+    return if options.looped { 0 } else { 1 }
   }
 
   middle = Clock.monotonic()
