@@ -81,9 +81,12 @@ fn contracted(division: Division, downstream: [u32], take areas: List<Int>) -> C
 // Each total is the reach's own area plus its tributaries' totals. Without loops, only the right
 // totals satisfy this.
 spec fn is_balanced(downstream: [u32], areas: [Int], totals: [Int]) -> Bool {
-  totals.size == areas.size and every at, total in totals {
-    total
-      == areas[at] + range_list(0, totals.size)
-        .sum(from => if downstream[from] == at { totals[from] } else { 0 })
-  }
+  downstream.size == totals.size == areas.size
+    and every at, total in totals { total == areas[at] + inflow(downstream, totals, at) }
+}
+
+spec fn inflow(downstream: [u32], totals: [Int], at: Int) -> Int {
+  require downstream.size == totals.size
+
+  range_list(0, totals.size).sum(from => if downstream[from] == at { totals[from] } else { 0 })
 }
