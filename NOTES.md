@@ -12,3 +12,8 @@
 4. No two neighbours leave the network in the same step, so no land is lost or counted twice.
 5. Even one enormous unbranched river takes only logarithmically many rounds.
 6. Memory stays at a few words per reach, whatever the river's shape.
+
+## Other rules
+- Of several missing links or overflowing totals, a refusal names the one with the lowest reach number.
+- Of several loops, a refusal names one reach on one of them. It's the same on every run, but needn't be the lowest.
+- A sample river depends only on its shape, size and seed. Its areas are from 1 to 1,000.
