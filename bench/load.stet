@@ -1,0 +1,56 @@
+// Times the load in TICKET.md, or one of its networks, as an ordinary caller would run it.
+//
+// The answers go to standard output, and are the same on every run. Times go to standard error.
+
+import catchment
+import cli
+import ./networks { Network }
+import ./sequential
+
+// Times the load in TICKET.md.
+data Options {
+  only: Network?,             // time just this network
+  reaches: u32 = 20_000_000,  // the size of each network, apart from the last
+  check: Bool,                // compare the totals with a sequential pass
+}
+
+Options is cli.Cli { only as "--only" }
+
+// Returns the time spent in `measure`.
+fn time(network: Network, reaches: u32, repeats: Int, check: Bool) -> Duration {
+  river = networks.river(network, reaches)
+  var spent = 0s
+  for repeat in 0..repeats {
+    start = Clock.monotonic()
+    found = catchment.measure(river.downstream, river.areas)
+    spent += Clock.monotonic() - start
+    if repeat > 0 { continue }
+
+    Console.print("{network.name}: {found.rounds} rounds, totals add up to {sum(found.totals)}")
+    if check and found.totals != sequential.totals(river.downstream, river.areas) {
+      panic("the totals differ from the sequential pass's")
+    }
+  }
+
+  Log.line("{network.name}, {reaches} reaches: {(spent / repeats).micros()} us a call")
+  spent
+}
+
+fn sum(totals: [Int]) -> i128 { totals.sum(total => i128(total)) }
+
+fn main() -> u8 {
+  options = cli.read<Options>("load") catch error { return cli.report(error) }
+  if options.only is some(network) {
+    _ = time(network, options.reaches, repeats: 5, options.check)
+    return 0
+  }
+
+  var spent = 0s
+  for network in Network.all {
+    spent += time(network, options.reaches, repeats: 5, options.check)
+  }
+
+  spent += time(:terrain, options.reaches * 5, repeats: 1, options.check)
+  Log.line("in all: {spent.ms()} ms")
+  0
+}
