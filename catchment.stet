@@ -10,6 +10,7 @@ import ./core/contraction { Loop }
 import ./core/halves
 import ./core/mail { Division }
 import ./core/reach
+import ./core/stages { Totalled, Tuning }
 
 // The downstream neighbour of a reach that has none, such as a river's mouth.
 pub const sea: u32 = reach.sea
@@ -45,8 +46,16 @@ pub fn measure(downstream: [u32], areas: [Int]) -> Catchments fails Refusal {
   tested claim if succeeds { is_balanced(downstream, areas, result.totals) }
 
   if downstream.size != areas.size { fail :sizes_differ(downstream.size, areas.size) }
-  reach_count = u32.of(downstream.size) else fail :too_many_reaches(downstream.size)
-  measure_in_shares(Division.of(reach_count), downstream, areas)
+  if u32.of(downstream.size) is none { fail :too_many_reaches(downstream.size) }
+  measure_in_stages(Tuning {}, downstream, areas)
+}
+
+// The stages give up on a network that has to be refused, or whose sums need more than 64 bits.
+fn measure_in_stages(tuning: Tuning, downstream: [u32], areas: [Int]) -> Catchments fails Refusal {
+  match take (stages.total(tuning, downstream, areas) catch _ { none }) {
+    some(Totalled { totals, rounds }) => Catchments { totals, rounds }
+    none => measure_in_shares(Division.of(u32(downstream.size)), downstream, areas)
+  }
 }
 
 fn measure_in_shares(division: Division, downstream: [u32], areas: [Int]) -> Catchments

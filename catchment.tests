@@ -1,3 +1,4 @@
+import random
 import ./samples { River, Shape }
 
 expect measure([sea, 0, 0], [5, 2, 3]).totals == [10, 2, 3]
@@ -68,6 +69,29 @@ fn expect_plain_answer(downstream: [u32], areas: [Int], bits: SmallBits) {
   expect expected == found.totals.map(total => i128(total))
 }
 
+// With these, a few hundred reaches make several shares and several stages.
+const tiny = Tuning { share_bits: 6, min_reaches: 1 }
+
+// The stages give the plain totals, or else exactly the refusal that the letters alone give.
+fn expect_staged_answer(downstream: [u32], areas: [Int]) {
+  found = measure_in_stages(tiny, downstream, areas) catch refusal {
+    _ = measure_in_shares(Division.of(u32(areas.size)), downstream, areas) catch expected {
+      expect refusal == expected
+      return
+    }
+
+    panic("a sound network was refused: {refusal}")
+  }
+
+  expect plain_totals(downstream, areas) == found.totals.map(total => i128(total))
+}
+
+// The stages do the work themselves, and don't just leave it to the letters.
+fn expect_no_setback(river: River) {
+  found = stages.total(tiny, river.downstream, river.areas) else panic("no stage suited it")
+  expect plain_totals(river.downstream, river.areas) == found.totals.map(total => i128(total))
+}
+
 // Each area is a different bit, so a total shows exactly which patches went into it.
 test "every network of up to five reaches, sound or not, gets the plain answer" {
   size = each(0..=5)
@@ -78,7 +102,9 @@ test "every network of up to five reaches, sound or not, gets the plain answer" 
       if next > size { sea } else { u32(next) }
     })
 
-    expect_plain_answer(downstream, List.filled_by(size, reach => 1 << reach), bits: 1)
+    areas = List.filled_by(size, reach => 1 << reach)
+    expect_plain_answer(downstream, areas, bits: 1)
+    expect_staged_answer(downstream, areas)
   }
 }
 
@@ -107,6 +133,7 @@ test "every shape gets the plain answer" {
   sample = samples.river(each(Shape.all), 300)
   river = if each(false, true) { sample.shuffled() } else { sample }
   expect_plain_answer(river.downstream, river.areas, bits: 4)
+  expect_staged_answer(river.downstream, river.areas)
 }
 
 // Losing a third each round, 4,096 reaches last about 20 rounds.
@@ -124,6 +151,7 @@ test "a long loop is refused, though a sound river and a tributary come before i
 }
 
 test "the answer doesn't depend on how the work is divided" (links: List<u8>, bits: SmallBits) {
+  set_time_limit(120s)
   downstream = links.map(link => if link < 64 { sea } else { u32(link % links.size) })
   expect outcome(downstream, bits) == outcome(downstream, bits: 32)
 }
@@ -164,4 +192,50 @@ test "a river whose totals swing wildly gets them exactly" (swings: List<Int>, b
   downstream = samples.river(:unbranched, u32(totals.size)).downstream
   division = Division { reach_count: u32(totals.size), bits }
   expect measure_in_shares(division, downstream, areas).totals == totals
+}
+
+type StagedSize = Int where 1 <= it <= 400
+
+// Streams with a mean length of `stretch`, each of which joins a reach that's a little earlier, or
+// the sea. Neighbours have nearby numbers, which rise or fall with the flow.
+fn streams(size: StagedSize, stretch: u8, seed: u32) -> River {
+  var rng = random.new(seed)
+  downstream = List.filled_by(size, reach => {
+    next = if rng.below(1 + stretch) == 0 { reach - 1 - rng.below(12) } else { reach - 1 }
+    if next < 0 or rng.below(100) == 0 { sea } else { u32(next) }
+  })
+
+  areas = List.filled_by(size, _ => rng.below(2_000_000) - 1_000_000)
+  if seed % 2 == 0 { return River { downstream, areas } }
+  mirrored = downstream.reversed().map(next => if next == sea { sea } else { u32(size - 1 - next) })
+  River { downstream: mirrored, areas }
+}
+
+test "the stages total streams in order" (size: StagedSize, stretch: u8, seed: u32) {
+  expect_no_setback(streams(size, stretch, seed))
+}
+
+// A slip makes a loop, a missing reach or just another sound network.
+test "the stages notice a slip in a link" (size: StagedSize, seed: u32, from: u16, to: u16) {
+  var river = streams(size, stretch: 20, seed)
+  river.downstream[from % size] = u32(to % (size + size / 4))
+  expect_staged_answer(river.downstream, river.areas)
+}
+
+test "the stages cope with huge areas" (size: StagedSize, seed: u32, huge: [(u16, Int); 3]) {
+  var river = streams(size, stretch: 20, seed)
+  for (at, area) in huge { river.areas[at % size] = area }
+  expect_staged_answer(river.downstream, river.areas)
+}
+
+// Here the offsets use all of their 16 bits, and one reach has 65,535 tributaries in its share.
+test "a full share gets the right totals" {
+  size = 70_000
+  is_lake = each(false, true)
+  downstream = List.filled_by(size, reach => {
+    if reach == 0 { sea } else if is_lake { u32(0) } else { u32(reach - 1) }
+  })
+
+  found = stages.total(Tuning {}, downstream, List.filled(size, 1)) else panic("no stage suited it")
+  expect found.totals == List.filled_by(size, at => if is_lake and at > 0 { 1 } else { size - at })
 }

@@ -21,3 +21,28 @@ pub proof fn neighbours_never_go_together(round: u32, a: u32, b: u32, c: u32, d:
 pub proof fn a_loop_never_vanishes(round: u32, reach: u32) {
   claim not is_spliced(round, reach, reach, reach)
 }
+
+// The same rule, for three reaches in one share. Their offsets have 16 bits, so a vector decides
+// for many reaches at once.
+pub inline fn is_spliced_within(salt: u16, tributary: u16, reach: u16, downstream: u16) -> Bool {
+  short_rank(salt, reach) > max(short_rank(salt, tributary), short_rank(salt, downstream))
+}
+
+// The part of the hash that's the same for a whole share, which begins at reach `first`.
+pub fn share_salt(round: Int, first: u32) -> u16 {
+  u16(scramble(u64(first) ^ scramble(u64(round))) >> 48)
+}
+
+inline fn short_rank(salt: u16, offset: u16) -> i16 {
+  mixed = (offset ^ salt) *% 0x9e3b
+  i16.wrap((mixed ^ (mixed >> 7)) *% 0xd6e9)
+}
+
+pub proof fn neighbours_within_never_go_together(salt: u16, a: u16, b: u16, c: u16, d: u16) {
+  claim not (is_spliced_within(salt, a, b, c) and is_spliced_within(salt, b, c, d))
+}
+
+// That keeps both a loop and a reach that flows out of its share, which is made to look like one.
+pub proof fn a_reach_that_flows_into_itself_stays(salt: u16, tributary: u16, reach: u16) {
+  claim not is_spliced_within(salt, tributary, reach, reach)
+}

@@ -9,3 +9,12 @@ pub fn scramble(number: u64) -> u64 {
   first = number *% 0x9e37_79b9_7f4a_7c15
   (first ^ (first >> 32)) *% 0xd6e8_feb8_6659_fd93
 }
+
+// A stage met a missing reach, a loop or a sum that doesn't fit. It needn't say which or where,
+// since the network is then measured again without stages.
+pub data Setback {}
+
+pub inline fn plus(a: Int, b: Int) -> Int fails Setback { a.checked_add(b) else fail Setback {} }
+
+// What's left after a stage, with its reaches numbered afresh.
+pub data Remainder { downstream: List<u32>, areas: List<Int> }
