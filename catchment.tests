@@ -70,7 +70,7 @@ fn expect_plain_answer(downstream: [u32], areas: [Int], bits: SmallBits) {
 }
 
 // With these, a few hundred reaches make several shares and several stages.
-const tiny = Tuning { share_bits: 6, min_reaches: 1 }
+const tiny = Tuning { share_bits: 6, step_bits: 2, min_reaches: 1 }
 
 // The stages give the plain totals, or else exactly the refusal that the letters alone give.
 fn expect_staged_answer(downstream: [u32], areas: [Int]) {
@@ -215,15 +215,29 @@ test "the stages total streams in order" (size: StagedSize, stretch: u8, seed: u
   expect_no_setback(streams(size, stretch, seed))
 }
 
+// With fewer than four shares, the sample could take such a network to be in order.
+test "the stages total streams numbered at random" (extra: u8, stretch: u8, seed: u32) {
+  river = streams(Int(extra) / 2 + 270, max(stretch, 20), seed).shuffled(seed)
+  expect_no_setback(river)
+}
+
+// Notes for 400 reaches have 54 bits for an area, so some of these reaches have to stay.
+test "areas too large for a note are still totalled in stages" (seed: u32) {
+  river = streams(400, stretch: 100, seed).shuffled(seed)
+  expect_no_setback(River { ..river, areas: river.areas.map(area => area * (1 << 33)) })
+}
+
 // A slip makes a loop, a missing reach or just another sound network.
 test "the stages notice a slip in a link" (size: StagedSize, seed: u32, from: u16, to: u16) {
-  var river = streams(size, stretch: 20, seed)
+  sample = streams(size, stretch: 20, seed)
+  var river = if each(false, true) { sample.shuffled(seed) } else { sample }
   river.downstream[from % size] = u32(to % (size + size / 4))
   expect_staged_answer(river.downstream, river.areas)
 }
 
 test "the stages cope with huge areas" (size: StagedSize, seed: u32, huge: [(u16, Int); 3]) {
-  var river = streams(size, stretch: 20, seed)
+  sample = streams(size, stretch: 20, seed)
+  var river = if each(false, true) { sample.shuffled(seed) } else { sample }
   for (at, area) in huge { river.areas[at % size] = area }
   expect_staged_answer(river.downstream, river.areas)
 }

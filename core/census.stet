@@ -31,6 +31,28 @@ pub fn inlets(bits: ShareBits, downstream: [u32]) -> List<u64> fails Setback {
   found
 }
 
+// Marks the reaches that have exactly one tributary.
+pub fn singles(bits: ShareBits, downstream: [u32]) -> List<u64> fails Setback {
+  batch_size = batch_size_for(bits, downstream.size)
+  outboxes = parallel.filled_by(downstream.size.ceil_div(batch_size), k => {
+    post(bits, downstream.size, downstream.chunk_up_to(k, batch_size))
+  })
+
+  var found = List<u64>.filled(downstream.size.ceil_div(64), 0)
+  found.parallel_chunks(1 << (bits - 6), (start, edit own) => {
+    count_letters(outboxes, start >> (bits - 6), edit own)
+  })
+
+  found
+}
+
+simd fn count_letters(outboxes: [Outbox], share: Int, edit singles: [u64]) {
+  // Each letter shifts in a bit, so that any number of them fits in a byte.
+  var tallies = List<u8>.filled(singles.size * 64, 0)
+  deliver(outboxes, share, at => { tallies[at] = (tallies[at] <<% 1) | 1 })
+  singles.copy_from(marks.of(tallies, tally => tally == 1))
+}
+
 fn batch_size_for(bits: ShareBits, reach_count: Size) -> Size {
   max(reach_count.ceil_div(max_outboxes << bits), 1) << bits
 }
@@ -50,13 +72,11 @@ simd fn crossings(bits: ShareBits, first: u32, downstream: [u32]) -> List<u32> {
 
 // Sorts links by the share that they lead to. Those to the sea come last, where no share reads
 // them.
-fn post(bits: ShareBits, reach_count: Size, links: [u32]) -> Outbox fails Setback {
+simd fn post(bits: ShareBits, reach_count: Size, links: [u32]) -> Outbox fails Setback {
   share_count = reach_count.ceil_div(1 << bits)
   var starts = List<u32>.filled(share_count + 1, 0)
-  for next in links {
-    if (next >= reach_count) & (next != sea) { fail Setback {} }
-    starts[share_of(bits, share_count, next)] += 1
-  }
+  if furthest(links) > reach_count { fail Setback {} }
+  for next in links { starts[share_of(bits, share_count, next)] += 1 }
 
   for share in 1..starts.size { starts[share] += starts[share - 1] }
 
@@ -68,6 +88,13 @@ fn post(bits: ShareBits, reach_count: Size, links: [u32]) -> Outbox fails Setbac
   }
 
   Outbox { letters, starts }
+}
+
+// One more than the highest reach that's linked to. The sea wraps around to 0.
+simd fn furthest(links: [u32]) -> u32 {
+  var most = u32(0)
+  for next in links { most = max(most, next +% 1) }
+  most
 }
 
 inline fn share_of(bits: ShareBits, share_count: Size, next: u32) -> Size {

@@ -30,7 +30,8 @@ pub type Stage {
   kept_before: List<Int>,  // How many reaches were kept before each share, and then in all.
 }
 
-pub fn contract(bits: ShareBits, downstream: [u32], areas: [Int]) -> Stage fails Setback {
+pub fn contract(bits: ShareBits, downstream: [u32], areas: [Int], round: Int) -> Stage
+    fails Setback {
   require downstream.size == areas.size
 
   inlets = census.inlets(bits, downstream)
@@ -40,7 +41,7 @@ pub fn contract(bits: ShareBits, downstream: [u32], areas: [Int]) -> Stage fails
   histories = parallel.map_parts(edit totals, bounds, (k, edit held) => {
     held.copy_from(areas.chunk_up_to(k, share_size))
     own = downstream.chunk_up_to(k, share_size)
-    contract_share(u32(k << bits), own, inlets.chunk_up_to(k, share_size / 64), edit held)
+    contract_share(round, u32(k << bits), own, inlets.chunk_up_to(k, share_size / 64), edit held)
   })
 
   var kept_before: List<Int> = [0]
@@ -50,8 +51,13 @@ pub fn contract(bits: ShareBits, downstream: [u32], areas: [Int]) -> Stage fails
 
 pub fn Stage.rounds(self) -> Int { @histories.map(history => history.rounds).max() else 0 }
 
-simd fn contract_share(first: u32, downstream: [u32], inlets: [u64], edit held: [Int]) -> History
-    fails Setback {
+simd fn contract_share(
+  round: Int,
+  first: u32,
+  downstream: [u32],
+  inlets: [u64],
+  edit held: [Int],
+) -> History fails Setback {
   hint.no_inline()
   var next = offsets(first, downstream)
   var counts = tributary_counts(next, inlets)
@@ -65,7 +71,7 @@ simd fn contract_share(first: u32, downstream: [u32], inlets: [u64], edit held: 
   var splices = List.filled(marks.count(links), Splice { at: 0, tributary: 0 })
   var picked = List<u64>.filled(live.size, 0), spliced = 0, rounds = 0
   loop {
-    count = choose(choice.share_salt(rounds, first), tributaries, next, links, edit picked)
+    count = choose(choice.share_salt(round + rounds, first), tributaries, next, links, edit picked)
     splice(picked, edit tributaries, edit next, edit held, edit splices[spliced..])
     for k, word in picked {
       live[k] ^= word

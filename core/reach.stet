@@ -15,6 +15,7 @@ pub fn scramble(number: u64) -> u64 {
 pub data Setback {}
 
 pub inline fn plus(a: Int, b: Int) -> Int fails Setback { a.checked_add(b) else fail Setback {} }
+pub inline fn minus(a: Int, b: Int) -> Int fails Setback { a.checked_sub(b) else fail Setback {} }
 
 // What's left after a stage, with its reaches numbered afresh.
 pub data Remainder { downstream: List<u32>, areas: List<Int> }

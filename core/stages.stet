@@ -3,6 +3,9 @@
 
 import ./census { ShareBits }
 import ./contraction
+import ./schedule { Schedule, StepBits }
+import ./marks
+import ./stretches
 import ./halves
 import ./inner
 import ./mail { Division }
@@ -11,30 +14,43 @@ import ./reach { Remainder, Setback, scramble, sea }
 // Tests pass small numbers, so that a small network has many shares and stages.
 pub data Tuning {
   share_bits: ShareBits = 16,
+  step_bits: StepBits = 6,
   min_reaches: Size where it > 0 = 1024,  // A smaller network isn't worth a stage.
 }
 
 pub data Totalled { totals: List<Int>, rounds: Int }
 
-// Returns none if no stage suits the network.
-pub fn total(tuning: Tuning, downstream: [u32], areas: [Int]) -> Totalled? fails Setback {
-  // allow(may-not-terminate): `finish` calls this again only on a network that's a quarter smaller.
+// Returns none if no stage suits the network. `round` is how many rounds earlier stages have run,
+// and the result's count includes them.
+pub fn total(tuning: Tuning, downstream: [u32], areas: [Int], round: Int = 0) -> Totalled?
+    fails Setback {
   require downstream.size == areas.size
 
   if areas.size < tuning.min_reaches { return none }
-  if not is_local(tuning.share_bits, downstream) { return none }
+  if is_local(tuning.share_bits, downstream) {
+    stage = inner.contract(tuning.share_bits, downstream, areas, round)
+    rest = finish(tuning, stage.remainder(), areas.size, round + stage.rounds())
+    return Totalled { totals: stage.replay(rest.totals), rounds: rest.rounds }
+  }
 
-  stage = inner.contract(tuning.share_bits, downstream, areas)
-  rest = finish(tuning, stage.remainder(), areas.size)
-  rounds = stage.rounds() + rest.rounds
-  Totalled { totals: stage.replay(rest.totals), rounds }
+  schedule = Schedule.new(u32(areas.size), tuning.step_bits, round)
+  if not stretches.can_number(schedule) { return none }
+  singles = census.singles(tuning.share_bits, downstream)
+  if marks.count(singles) * 3 < areas.size * 2 { return none }
+
+  stage = stretches.contract(schedule, singles, downstream, areas)
+  remainder = stage.remainder()
+  rest = finish(tuning, remainder, areas.size, round + 1)
+  Totalled { totals: stage.replay(remainder.areas, rest.totals, areas), rounds: rest.rounds }
 }
 
 // There's another stage only if the last removed a quarter of the reaches. That keeps the rounds
 // logarithmic, and the memory linear.
-fn finish(tuning: Tuning, take rest: Remainder, size_before: Size) -> Totalled fails Setback {
+fn finish(tuning: Tuning, take rest: Remainder, size_before: Size, round: Int) -> Totalled
+    fails Setback {
+  // allow(may-not-terminate): each stage has at most three quarters of the last one's reaches.
   if rest.areas.size * 4 <= size_before * 3
-      and total(tuning, rest.downstream, rest.areas) is some(found) {
+      and total(tuning, rest.downstream, rest.areas, round) is some(found) {
     return found
   }
 
@@ -45,7 +61,7 @@ fn finish(tuning: Tuning, take rest: Remainder, size_before: Size) -> Totalled f
     fail Setback {}
   }
 
-  Totalled { totals, rounds }
+  Totalled { totals, rounds: round + rounds }
 }
 
 const sample_size = 256
