@@ -53,7 +53,7 @@ simd fn count_letters(outboxes: [Outbox], share: Int, edit singles: [u64]) {
   singles.copy_from(marks.of(tallies, tally => tally == 1))
 }
 
-fn batch_size_for(bits: ShareBits, reach_count: Size) -> Size {
+pub fn batch_size_for(bits: ShareBits, reach_count: Size) -> Size {
   max(reach_count.ceil_div(max_outboxes << bits), 1) << bits
 }
 

@@ -14,14 +14,14 @@ import ./reach { Remainder, Setback, plus, sea }
 // Raking is cheaper than splicing, and needs no replay, so the first round rakes several times.
 const max_rakes = 64
 
-// A round looks at all of a share, so it's the last if fewer than one reach in this many leaves.
+// A round looks at all of a share, so it's the last if at most one reach in this many leaves.
 const worthwhile = 64
 
 // Records a spliced reach, whose total is what it held plus the total of this tributary.
 data Splice { at: u16, tributary: u16 }
 
-// What a share did. `downstream` says where each of its kept reaches flows now.
-type History { splices: List<Splice>, kept: List<u64>, downstream: List<u32>, rounds: Int }
+// What a share did. `onward` says where each kept reach flows, until the remainder has been made.
+type History { splices: List<Splice>, kept: List<u64>, onward: List<u32>, rounds: Int }
 
 pub type Stage {
   bits: ShareBits,
@@ -32,26 +32,99 @@ pub type Stage {
 
 pub fn contract(bits: ShareBits, downstream: [u32], areas: [Int], round: Int) -> Stage
     fails Setback {
-  require downstream.size == areas.size
+  contract_into(List.filled(areas.size, 0), bits, downstream, areas, round)
+}
+
+// The same, for an earlier stage's remainder, whose areas are turned into its totals in place.
+pub fn contract_remainder(bits: ShareBits, take rest: Remainder, round: Int) -> Stage
+    fails Setback {
+  contract_into(take rest.areas, bits, rest.downstream, none, round)
+}
+
+// If there are `areas`, each share copies in its own just before it needs them.
+fn contract_into(
+  take totals: List<Int>,
+  bits: ShareBits,
+  downstream: [u32],
+  areas: [Int]?,
+  round: Int,
+) -> Stage fails Setback {
+  require downstream.size == totals.size
 
   inlets = census.inlets(bits, downstream)
-  share_size = 1 << bits
-  bounds = List.filled_by(areas.size.ceil_div(share_size) + 1, k => min(k << bits, areas.size))
-  var totals = List.filled(areas.size, 0)
-  histories = parallel.map_parts(edit totals, bounds, (k, edit held) => {
-    held.copy_from(areas.chunk_up_to(k, share_size))
-    own = downstream.chunk_up_to(k, share_size)
-    contract_share(round, u32(k << bits), own, inlets.chunk_up_to(k, share_size / 64), edit held)
+  size = downstream.size
+  batch_size = census.batch_size_for(bits, size)
+  bounds = List.filled_by(size.ceil_div(batch_size) + 1, k => min(k * batch_size, size))
+  batches = parallel.map_parts(edit totals, bounds, (batch, edit own) => {
+    var share = Box.of(Share {})
+    List.filled_by(own.size.ceil_div(1 << bits), k => {
+      edit held = own.chunk_up_to(k, 1 << bits)
+      first = bounds[batch] + (k << bits)
+      end = first + held.size
+      share.link(u32(first), downstream[first..end])
+      if areas is some(all) {
+        share.count(all[first..end])
+        held.copy_from(all[first..end])
+      } else {
+        share.count(held)
+      }
+
+      share.contract(
+        round,
+        u32(first),
+        downstream[first..end],
+        inlets[first / 64..end.ceil_div(64)],
+        edit held,
+      )
+    })
   })
 
-  var kept_before: List<Int> = [0]
-  for k, history in histories { kept_before.push(kept_before[k] + history.downstream.size) }
+  var histories = List<History>(), kept_before: List<Int> = [0]
+  for batch in take batches { histories.append(batch) }
+  for k, history in histories { kept_before.push(kept_before[k] + history.onward.size) }
   Stage { bits, totals, histories, kept_before }
 }
 
+pub fn Stage.size(self) -> Size { @totals.size }
 pub fn Stage.rounds(self) -> Int { @histories.map(history => history.rounds).max() else 0 }
 
-simd fn contract_share(
+const max_share = 1 << 16
+
+// One share, while it runs its rounds. The arrays have room for any offset, so they need no guards.
+type Share {
+  next: [u16; max_share] = [0; max_share],         // Each reach's downstream neighbour.
+  counts: [u32; max_share] = [0; max_share],       // How many tributaries it has after the rakes.
+  tributaries: [u16; max_share] = [0; max_share],  // Its tributary, if it has just one.
+}
+
+// Finds each reach's downstream neighbour within the share. A reach that has none there is made its
+// own tributary, so that it's never raked or spliced.
+simd fn Share.link(edit self, first: u32, downstream: [u32]) {
+  require downstream.size <= max_share
+
+  hint.no_inline()
+  size = u32(downstream.size)
+  for at, to in downstream {
+    // A reach before the share wraps around to a large offset.
+    offset = to -% first
+    @next[at] = u16(if offset < size { offset } else { u32(at) })
+  }
+}
+
+// Counts tributaries. The areas are needed next, and have time to arrive meanwhile.
+fn Share.count(edit self, areas: [Int]) {
+  require areas.size <= max_share
+
+  hint.no_inline()
+  @counts[..areas.size].fill(0)
+  for at in 0..areas.size {
+    areas.prefetch(at)
+    @counts[@next[at]] += 1
+  }
+}
+
+simd fn Share.contract(
+  edit self,
   round: Int,
   first: u32,
   downstream: [u32],
@@ -59,187 +132,166 @@ simd fn contract_share(
   edit held: [Int],
 ) -> History fails Setback {
   hint.no_inline()
-  var next = offsets(first, downstream)
-  var counts = tributary_counts(next, inlets)
-  rake(next, edit counts, edit held)
 
-  var live = marks.of(counts[..held.size], count => count != 0)
-  var links = marks.of(counts[..held.size], count => count == 1)
-  var tributaries = List<u16>.filled(next.size, 0)
-  marks.for_each(live, at => { tributaries[next[at]] = u16(at) })
+  // An inlet gets two more tributaries, so that it never looks like a leaf or a link in a chain.
+  marks.for_each(inlets, at => { @counts[at] += 2 })
+  @rake(edit held)
+
+  var live = marks.of(@counts[..held.size], count => count != 0)
+  var links = marks.of(@counts[..held.size], count => count == 1)
+  @name_tributaries(live)
 
   var splices = List.filled(marks.count(links), Splice { at: 0, tributary: 0 })
   var picked = List<u64>.filled(live.size, 0), spliced = 0, rounds = 0
   loop {
-    count = choose(choice.share_salt(round + rounds, first), tributaries, next, links, edit picked)
-    splice(picked, edit tributaries, edit next, edit held, edit splices[spliced..])
-    for k, word in picked {
-      live[k] ^= word
-      links[k] ^= word
-    }
-
+    @choose(choice.share_salt(round + rounds, first), links, edit picked)
+    count = marks.count(picked)
+    @splice(picked, edit held, edit splices[spliced..])
+    marks.remove_all(edit live, picked)
+    marks.remove_all(edit links, picked)
     spliced += count
     rounds += 1
     if count * worthwhile <= held.size { break }
   }
 
   splices.truncate(spliced)
-  var kept = List<u64>.filled(live.size, 0), onward = List<u32>()
-  onward.reserve_exact(marks.count(live))
-  marks.for_each(live, at => {
-    to = if next[at] == at and not first <= downstream[at] < first + held.size {
-      downstream[at]
-    } else {
-      first + next[at]
-    }
-
-    // An outlet whose tributaries have all left is raked into the sea.
-    if to != sea or counts[at] > 1 {
-      marks.add(edit kept, at)
-      onward.push(to)
-    }
-  })
-
-  History { splices, kept, downstream: onward, rounds }
-}
-
-// Finds each reach's downstream neighbour within the share, for whole words of marks. A reach that
-// has none there gets itself, so that it's never raked or spliced.
-simd fn offsets(first: u32, downstream: [u32]) -> List<u16> {
-  hint.no_inline()
-  size = u32(downstream.size)
-  var next = List<u16>.filled(downstream.size.round_up(64), 0)
-  edit own = next[..downstream.size]
-  for at, to in downstream {
-    // A reach before the share wraps around to a large offset.
-    offset = to -% first
-    own[at] = u16.wrap(if offset < size { offset } else { u32.wrap(at) })
-  }
-
-  for at in downstream.size..next.size { next[at] = u16(at) }
-  next
-}
-
-// An inlet gets two more, so that it never looks like a leaf or a link in a chain.
-simd fn tributary_counts(next: [u16], inlets: [u64]) -> List<u32> {
-  hint.no_inline()
-  var counts = List<u32>.filled(next.size, 0)
-  for to in next { counts[to] += 1 }
-  marks.for_each(inlets, at => { counts[at] += 2 })
-  counts
+  onward = @onward(first, downstream, edit live)
+  History { splices, kept: live, onward, rounds }
 }
 
 // Rakes the leaves, then the reaches that became leaves, and so on. Afterwards, a count of 0 means
 // that a reach has left.
-simd fn rake(next: [u16], edit counts: [u32], edit held: [Int]) fails Setback {
+simd fn Share.rake(edit self, edit held: [Int]) fails Setback {
   hint.no_inline()
-  leaves = marks.of(counts, count => count == 0)
-  var queue = List<u16>.filled(marks.count(leaves), 0), size = 0
-  marks.for_each(leaves, at => {
-    queue[size] = u16(at)
-    size += 1
+  edit leaves = @tributaries  // Those aren't needed until later.
+  var count = 0
+  marks.for_each(marks.of(@counts[..held.size], left => left == 0), at => {
+    leaves[count] = at
+    count += 1
   })
 
   for _ in 0..max_rakes {
     var bared = 0
-    for k in 0..size {
-      at = queue[k]
-      to = next[at]
+    for k in 0..count {
+      at = leaves[k]
+      to = @next[at]
       held[to] = plus(held[to], held[at])
-      left = counts[to] - 1
-      counts[to] = left
-      queue[bared] = to
-      bared += Int(left == 0)
+      @counts[to] -= 1
+      leaves[bared] = to
+      bared += Int(@counts[to] == 0)
     }
 
-    size = bared
+    count = bared
   }
 
-  for at in queue[..size] { counts[at] = 2 }
+  // The leaves that are left are kept, as if they were inlets.
+  for at in leaves[..count] { @counts[at] = 2 }
 }
 
-// Picks a round's splices from the reaches that have one tributary, and returns how many there are.
-simd fn choose(
-  salt: u16,
-  tributaries: [u16],
-  next: [u16],
-  links: [u64],
-  edit picked: [u64],
-) -> Int {
+simd fn Share.name_tributaries(edit self, live: [u64]) {
   hint.no_inline()
-  var count = 0
+  marks.for_each(live, at => { @tributaries[@next[at]] = at })
+}
+
+// Picks a round's splices from the links, which are the reaches that have one tributary.
+simd fn Share.choose(self, salt: u16, links: [u64], edit picked: [u64]) {
+  require links.size == picked.size, links.size <= max_share / 64
+
+  hint.no_inline()
   for k, candidates in links {
-    above = tributaries.chunk(k, 64)
-    below = next.chunk(k, 64)
+    above = @tributaries.chunk(k, 64)
+    below = @next.chunk(k, 64)
     first = u16(k * 64)
     picked[k] = candidates & masks.bitmask_x64(lane => {
       choice.is_spliced_within(salt, above[lane], first | u16(lane), below[lane])
     })
-
-    count += picked[k].count_ones()
   }
-
-  count
 }
 
 // A spliced reach hands its tributary to its downstream neighbour, along with its area.
-simd fn splice(
-  picked: [u64],
-  edit tributaries: [u16],
-  edit next: [u16],
-  edit held: [Int],
-  edit splices: [Splice],
-) fails Setback {
+simd fn Share.splice(edit self, picked: [u64], edit held: [Int], edit splices: [Splice])
+    fails Setback {
   hint.no_inline()
   var count = 0
   marks.for_each(picked, at => {
-    (tributary, to) = (tributaries[at], next[at])
-    next[tributary] = to
-    tributaries[to] = tributary
+    (tributary, to) = (@tributaries[at], @next[at])
+    @next[tributary] = to
+    @tributaries[to] = tributary
     held[to] = plus(held[to], held[at])
-    splices[count] = Splice { at: u16(at), tributary }
+    splices[count] = Splice { at, tributary }
     count += 1
   })
 }
 
+// Lists where the live reaches flow, after raking the outlets that have no tributaries left.
+simd fn Share.onward(self, first: u32, downstream: [u32], edit live: [u64]) -> List<u32>
+    fails Setback {
+  hint.no_inline()
+  var onward = List<u32>.filled(marks.count(live), 0), count = 0
+  marks.for_each(copy live, at => {
+    var to = first + @next[at]
+    if @next[at] == at {
+      to = downstream[at]
+      if first <= to < first + downstream.size { fail Setback {} }  // It's what's left of a loop.
+      if to == sea and @counts[at] == 1 { return marks.remove(edit live, at) }
+    }
+
+    onward[count] = to
+    count += 1
+  })
+
+  onward.truncate(count)
+  onward
+}
+
+// A word of marks, and the new number of the first kept reach in it.
+data Ranked { kept: u64, first: u32 }
+
 // The kept reaches stay in order, so that neighbours still have nearby numbers.
-pub fn Stage.remainder(self) -> Remainder {
-  ranks = parallel.filled_by(@histories.size, k => ranks_of(@histories[k].kept, @kept_before[k]))
+pub fn Stage.remainder(edit self) -> Remainder {
+  var ranks = parallel.filled_by(@totals.size.ceil_div(64), _ => Ranked { kept: 0, first: 0 })
+  ranks.parallel_chunks(1 << (@bits - 6), (start, edit own) => {
+    share = start >> (@bits - 6)
+    rank(@histories[share].kept, u32(@kept_before[share]), edit own)
+  })
+
   size = @kept_before[@histories.size]
-  var downstream = List<u32>.filled(size, 0), areas = List.filled(size, 0)
-  parallel.parts(edit downstream, @kept_before, (k, edit own) => @renumber(ranks, k, edit own))
+  var downstream = parallel.filled_by(size, _ => sea)
+  parallel.parts(edit downstream, @kept_before, (k, edit own) => {
+    renumber(ranks, @histories[k].onward, edit own)
+  })
+
+  for edit history in @histories { history.onward = [] }
+  var areas = parallel.filled_by(size, _ => 0)
   parallel.parts(edit areas, @kept_before, (k, edit own) => {
-    held = @totals.chunk_up_to(k, 1 << @bits)
-    var count = 0
-    marks.for_each(@histories[k].kept, at => {
-      own[count] = held[at]
-      count += 1
-    })
+    gather(@histories[k].kept, @totals.chunk_up_to(k, 1 << @bits), edit own)
   })
 
   Remainder { downstream, areas }
 }
 
-// The new number of the first kept reach in each word of marks.
-simd fn ranks_of(kept: [u64], before: Int) -> List<u32> {
-  var rank = before
-  kept.map(word => {
-    rank += word.count_ones()
-    u32(rank - word.count_ones())
-  })
+simd fn rank(kept: [u64], kept_before: u32, edit ranks: [Ranked]) {
+  var first = kept_before
+  for k, word in kept {
+    ranks[k] = Ranked { kept: word, first }
+    first += u32(word.count_ones())
+  }
 }
 
-simd fn Stage.renumber(self, ranks: [List<u32>], share: Int, edit numbers: [u32]) {
-  for k, to in @histories[share].downstream {
-    if to == sea {
-      numbers[k] = sea
-      continue
-    }
-
-    (other, at) = (Int(to) >> @bits, Int(to) & ((1 << @bits) - 1))
-    earlier = @histories[other].kept[at >> 6] & ((u64(1) << (at & 63)) - 1)
-    numbers[k] = ranks[other][at >> 6] + u32(earlier.count_ones())
+simd fn renumber(ranks: [Ranked], links: [u32], edit renumbered: [u32]) {
+  for k, to in links {
+    if to == sea { continue }
+    word = ranks[to >> 6]
+    renumbered[k] = word.first + u32((word.kept & ((u64(1) << (to & 63)) - 1)).count_ones())
   }
+}
+
+simd fn gather(kept: [u64], held: [Int], edit areas: [Int]) {
+  var count = 0
+  marks.for_each(kept, at => {
+    areas[count] = held[at]
+    count += 1
+  })
 }
 
 // Takes the remainder's totals, and replays each share's rounds backwards to fill in the rest.
@@ -256,6 +308,12 @@ pub fn Stage.replay(take self, kept_totals: [Int]) -> List<Int> fails Setback {
 
 simd fn replay_share(history: History, kept_totals: [Int], edit totals: [Int]) fails Setback {
   hint.no_inline()
+
+  // Reading the whole share in order is faster than missing the cache for most of it.
+  if history.splices.size * 16 > totals.size {
+    for at in 0..totals.size by 8 { totals.prefetch(at) }
+  }
+
   var count = 0
   marks.for_each(history.kept, at => {
     totals[at] = kept_totals[count]

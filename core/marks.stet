@@ -2,22 +2,27 @@
 
 import masks
 
-pub inline fn has(marks: [u64], at: Int) -> Bool { (marks[at >> 6] >> (at & 63)) & 1 != 0 }
-
 pub inline fn add(edit marks: [u64], at: Int) { marks[at >> 6] |= u64(1) << (at & 63) }
+pub inline fn remove(edit marks: [u64], at: Int) { marks[at >> 6] &= ~(u64(1) << (at & 63)) }
+
+pub inline fn remove_all(edit marks: [u64], others: [u64]) {
+  require marks.size == others.size
+
+  for k, word in others { marks[k] &= ~word }
+}
 
 pub simd fn count(marks: [u64]) -> Int { marks.sum(word => word.count_ones()) }
 
-// Calls `visit` with each marked reach, in order.
-pub inline fn for_each<E>(marks: [u64], visit: fn(Int) fails E) fails E {
-  for k, word in marks { for_each_in_word(word, k * 64, visit) }
-}
+// Calls `visit` with each marked offset in a share or a block, in order.
+pub inline fn for_each<E>(marks: [u64], visit: fn(u16) fails E) fails E {
+  require marks.size <= 1024
 
-pub inline fn for_each_in_word<E>(word: u64, first: Int, visit: fn(Int) fails E) fails E {
-  var left = word
-  while left != 0 {
-    visit(first + masks.first_set_bit(left))
-    left = masks.clear_first_set_bit(left)
+  for k, word in marks {
+    var left = word
+    while left != 0 {
+      visit(u16(k * 64 + left.trailing_zeros()))
+      left = masks.clear_first_set_bit(left)
+    }
   }
 }
 

@@ -20,40 +20,77 @@ pub data Tuning {
 
 pub data Totalled { totals: List<Int>, rounds: Int }
 
-// Returns none if no stage suits the network. `round` is how many rounds earlier stages have run,
-// and the result's count includes them.
-pub fn total(tuning: Tuning, downstream: [u32], areas: [Int], round: Int = 0) -> Totalled?
-    fails Setback {
+// How a network is contracted next.
+type Plan = within_shares | along_stretches(Schedule, List<u64>) | by_letters
+
+// Returns none if no stage suits the network.
+pub fn total(tuning: Tuning, downstream: [u32], areas: [Int]) -> Totalled? fails Setback {
   require downstream.size == areas.size
 
-  if areas.size < tuning.min_reaches { return none }
-  if is_local(tuning.share_bits, downstream) {
-    stage = inner.contract(tuning.share_bits, downstream, areas, round)
-    rest = finish(tuning, stage.remainder(), areas.size, round + stage.rounds())
-    return Totalled { totals: stage.replay(rest.totals), rounds: rest.rounds }
+  match take plan(tuning, downstream, round: 0) {
+    :within_shares =>
+      after_inner(tuning, inner.contract(tuning.share_bits, downstream, areas, round: 0), round: 0)
+    :along_stretches(schedule, singles) => {
+      after_stretches(
+        tuning,
+        stretches.contract(schedule, singles, downstream, areas),
+        areas,
+        round: 0,
+      )
+    }
+    :by_letters => none
   }
+}
 
-  schedule = Schedule.new(u32(areas.size), tuning.step_bits, round)
-  if not stretches.can_number(schedule) { return none }
+fn plan(tuning: Tuning, downstream: [u32], round: Int) -> Plan fails Setback {
+  if downstream.size < tuning.min_reaches { return :by_letters }
+  if is_local(tuning.share_bits, downstream) { return :within_shares }
+
+  schedule = Schedule.new(u32(downstream.size), tuning.step_bits, round)
+  if not stretches.can_number(schedule) { return :by_letters }
   singles = census.singles(tuning.share_bits, downstream)
-  if marks.count(singles) * 3 < areas.size * 2 { return none }
+  if marks.count(singles) * 3 < downstream.size * 2 { return :by_letters }
+  :along_stretches(schedule, singles)
+}
 
-  stage = stretches.contract(schedule, singles, downstream, areas)
-  remainder = stage.remainder()
-  rest = finish(tuning, remainder, areas.size, round + 1)
-  Totalled { totals: stage.replay(remainder.areas, rest.totals, areas), rounds: rest.rounds }
+// Here and below, `round` is how many rounds the earlier stages ran, and the result includes them.
+fn after_inner(tuning: Tuning, take stage: inner.Stage, round: Int) -> Totalled fails Setback {
+  // allow(may-not-terminate): each stage has at most three quarters of the last one's reaches.
+  rest = finish(tuning, stage.remainder(), stage.size(), round + stage.rounds())
+  Totalled { totals: stage.replay(rest.totals), rounds: rest.rounds }
+}
+
+fn after_stretches(
+  tuning: Tuning,
+  take stage: stretches.Stage,
+  areas: [Int],
+  round: Int,
+) -> Totalled fails Setback {
+  rest = finish(tuning, stage.remainder(), areas.size, round + 1)
+  Totalled { totals: stage.replay(rest.totals, areas), rounds: rest.rounds }
 }
 
 // There's another stage only if the last removed a quarter of the reaches. That keeps the rounds
 // logarithmic, and the memory linear.
 fn finish(tuning: Tuning, take rest: Remainder, size_before: Size, round: Int) -> Totalled
     fails Setback {
-  // allow(may-not-terminate): each stage has at most three quarters of the last one's reaches.
-  if rest.areas.size * 4 <= size_before * 3
-      and total(tuning, rest.downstream, rest.areas, round) is some(found) {
-    return found
+  has_shrunk = rest.areas.size * 4 <= size_before * 3
+  match take (if has_shrunk { plan(tuning, rest.downstream, round) } else { Plan.by_letters }) {
+    :within_shares =>
+      after_inner(tuning, inner.contract_remainder(tuning.share_bits, rest, round), round)
+    :along_stretches(schedule, singles) => {
+      after_stretches(
+        tuning,
+        stretches.contract(schedule, singles, rest.downstream, rest.areas),
+        rest.areas,
+        round,
+      )
+    }
+    :by_letters => finish_by_letters(rest, round)
   }
+}
 
+fn finish_by_letters(take rest: Remainder, round: Int) -> Totalled fails Setback {
   if not halves.every_sum_fits(rest.areas) { fail Setback {} }
   var totals = take rest.areas
   division = Division.of(u32(totals.size))

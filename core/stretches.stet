@@ -105,7 +105,7 @@ simd fn splice(
   kept.reserve_exact(marks.count(staying))
   marks.for_each(staying, k => {
     if k >= notes.size { return }
-    kept.push(Kept { area: replace(edit notes[k], 0), target: targets[k], offset: u16(k) })
+    kept.push(Kept { area: replace(edit notes[k], 0), target: targets[k], offset: k })
   })
 
   for k, target in targets[..notes.size] { notes[k] = (notes[k] << format.target_bits) | target }
@@ -138,7 +138,7 @@ simd fn follow(format: Format, notes: [Int], edit targets: [u32], edit areas: [I
   var moving = List<u16>.filled(targets.size, 0), count = 0
   marks.for_each(marks.of(targets, target => target < written), k => {
     notes.prefetch(targets[k])
-    moving[count] = u16(k)
+    moving[count] = k
     count += 1
   })
 
@@ -161,9 +161,9 @@ simd fn follow(format: Format, notes: [Int], edit targets: [u32], edit areas: [I
 }
 
 // Links each kept reach to the next one downstream.
-pub fn Stage.remainder(self) -> Remainder fails Setback {
+pub fn Stage.remainder(edit self) -> Remainder fails Setback {
   size = @kept_before[@kept.size]
-  var downstream = List<u32>.filled(size, 0), areas = List.filled(size, 0)
+  var downstream = parallel.filled_by(size, _ => sea), areas = parallel.filled_by(size, _ => 0)
   ends = parallel.map_parts(edit areas, @kept_before, (block, edit own) => {
     for k, reach in @kept[block] { own[k] = reach.area }
     var targets = @kept[block].map(reach => reach.target)
@@ -177,17 +177,19 @@ pub fn Stage.remainder(self) -> Remainder fails Setback {
     }
   })
 
+  // The replay subtracts these from the kept reaches' totals.
+  @kept = []
+  @notes[@format.kept_base..][..size].parallel_each((k, edit area) => { area = areas[k] })
   Remainder { downstream, areas }
 }
 
-// Takes the remainder's areas and totals, and replays the steps backwards. Each note is replaced by
+// Takes the remainder's totals, and replays the steps backwards. Each note is replaced by
 // its reach's inflow.
-pub fn Stage.replay(take self, kept_areas: [Int], kept_totals: [Int], areas: [Int]) -> List<Int>
-    fails Setback {
+pub fn Stage.replay(take self, kept_totals: [Int], areas: [Int]) -> List<Int> fails Setback {
   Stage { schedule, format, notes, .. } = take self
   var inflows = notes
-  edit kept_inflows = inflows[format.kept_base..format.kept_base + kept_areas.size]
-  kept_inflows.parallel_each((k, edit inflow) => { inflow = minus(kept_totals[k], kept_areas[k]) })
+  edit kept_inflows = inflows[format.kept_base..format.kept_base + kept_totals.size]
+  kept_inflows.parallel_each((k, edit inflow) => { inflow = minus(kept_totals[k], inflow) })
 
   for step in reverse 0..schedule.step_count() {
     step_end = u32((step + 1) * schedule.step_size())
