@@ -44,11 +44,22 @@ pub fn total(tuning: Tuning, downstream: [u32], areas: [Int]) -> Totalled? fails
 
 fn plan(tuning: Tuning, downstream: [u32], round: Int) -> Plan fails Setback {
   if downstream.size < tuning.min_reaches { return :by_letters }
-  if is_local(tuning.share_bits, downstream) { return :within_shares }
+
+  bits = tuning.share_bits
+  has_far_links = are_common(downstream.size, at => {
+    downstream[at] != sea and (Int(downstream[at]) >> bits) != (at >> bits)
+  })
+
+  if not has_far_links { return :within_shares }
+
+  // These confluences can be seen without a census, which is at its slowest on them.
+  if are_common(downstream.size, at => downstream.get(at + 1) == downstream[at]) {
+    return :by_letters
+  }
 
   schedule = Schedule.new(u32(downstream.size), tuning.step_bits, round)
   if not stretches.can_number(schedule) { return :by_letters }
-  singles = census.singles(tuning.share_bits, downstream)
+  singles = census.singles(bits, downstream)
   if marks.count(singles) * 3 < downstream.size * 2 { return :by_letters }
   :along_stretches(schedule, singles)
 }
@@ -103,13 +114,13 @@ fn finish_by_letters(take rest: Remainder, round: Int) -> Totalled fails Setback
 
 const sample_size = 256
 
-// Guesses from a sample whether at least two thirds of the links stay within their shares.
-fn is_local(bits: ShareBits, downstream: [u32]) -> Bool {
-  var crossing = 0
+// Guesses from a sample whether over a third of the reaches pass a test. It's the same sample on
+// every run, and a wrong guess costs only time.
+inline fn are_common(reach_count: Size, passes: fn(Int) -> Bool) -> Bool {
+  var found = 0
   for k in 0..sample_size {
-    at = Int(scramble(u64(k)).mul_high(u64(downstream.size)))
-    crossing += Int(downstream[at] != sea and (Int(downstream[at]) >> bits) != (at >> bits))
+    found += Int(passes(Int(scramble(u64(k)).mul_high(u64(reach_count)))))
   }
 
-  crossing * 3 <= sample_size
+  found * 3 > sample_size
 }
