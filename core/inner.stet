@@ -3,7 +3,6 @@
 // Each share runs rounds on its own, in its core's cache. A reach can leave if all of its
 // neighbours are in its share, since that takes no letters. The others are kept for the next stage.
 
-import hint
 import masks
 import parallel
 import ./census { ShareBits }
@@ -102,7 +101,6 @@ type Share {
 simd fn Share.link(edit self, first: u32, downstream: [u32]) {
   require downstream.size <= max_share
 
-  hint.no_inline()
   size = u32(downstream.size)
   for at, to in downstream {
     // A reach before the share wraps around to a large offset.
@@ -115,7 +113,6 @@ simd fn Share.link(edit self, first: u32, downstream: [u32]) {
 fn Share.count(edit self, areas: [Int]) {
   require areas.size <= max_share
 
-  hint.no_inline()
   @counts[..areas.size].fill(0)
   for at in 0..areas.size {
     areas.prefetch(at)
@@ -131,8 +128,6 @@ simd fn Share.contract(
   inlets: [u64],
   edit held: [Int],
 ) -> History fails Setback {
-  hint.no_inline()
-
   // An inlet gets two more tributaries, so that it never looks like a leaf or a link in a chain.
   marks.for_each(inlets, at => { @counts[at] += 2 })
   @rake(edit held)
@@ -162,7 +157,6 @@ simd fn Share.contract(
 // Rakes the leaves, then the reaches that became leaves, and so on. Afterwards, a count of 0 means
 // that a reach has left.
 simd fn Share.rake(edit self, edit held: [Int]) fails Setback {
-  hint.no_inline()
   edit leaves = @tributaries  // Those aren't needed until later.
   var count = 0
   marks.for_each(marks.of(@counts[..held.size], left => left == 0), at => {
@@ -189,7 +183,6 @@ simd fn Share.rake(edit self, edit held: [Int]) fails Setback {
 }
 
 simd fn Share.name_tributaries(edit self, live: [u64]) {
-  hint.no_inline()
   marks.for_each(live, at => { @tributaries[@next[at]] = at })
 }
 
@@ -197,7 +190,6 @@ simd fn Share.name_tributaries(edit self, live: [u64]) {
 simd fn Share.choose(self, salt: u16, links: [u64], edit picked: [u64]) {
   require links.size == picked.size, links.size <= max_share / 64
 
-  hint.no_inline()
   for k, candidates in links {
     above = @tributaries.chunk(k, 64)
     below = @next.chunk(k, 64)
@@ -211,7 +203,6 @@ simd fn Share.choose(self, salt: u16, links: [u64], edit picked: [u64]) {
 // A spliced reach hands its tributary to its downstream neighbour, along with its area.
 simd fn Share.splice(edit self, picked: [u64], edit held: [Int], edit splices: [Splice])
     fails Setback {
-  hint.no_inline()
   var count = 0
   marks.for_each(picked, at => {
     (tributary, to) = (@tributaries[at], @next[at])
@@ -226,7 +217,6 @@ simd fn Share.splice(edit self, picked: [u64], edit held: [Int], edit splices: [
 // Lists where the live reaches flow, after raking the outlets that have no tributaries left.
 simd fn Share.onward(self, first: u32, downstream: [u32], edit live: [u64]) -> List<u32>
     fails Setback {
-  hint.no_inline()
   var onward = List<u32>.filled(marks.count(live), 0), count = 0
   marks.for_each(copy live, at => {
     var to = first + @next[at]
@@ -307,8 +297,6 @@ pub fn Stage.replay(take self, kept_totals: [Int]) -> List<Int> fails Setback {
 }
 
 simd fn replay_share(history: History, kept_totals: [Int], edit totals: [Int]) fails Setback {
-  hint.no_inline()
-
   // Reading the whole share in order is faster than missing the cache for most of it.
   if history.splices.size * 16 > totals.size {
     for at in 0..totals.size by 8 { totals.prefetch(at) }

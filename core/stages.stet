@@ -3,13 +3,13 @@
 
 import ./census { ShareBits }
 import ./contraction
-import ./schedule { Schedule, StepBits }
-import ./marks
-import ./stretches
 import ./halves
 import ./inner
 import ./mail { Division }
+import ./marks
 import ./reach { Remainder, Setback, scramble, sea }
+import ./schedule { Schedule, StepBits }
+import ./stretches
 
 // Tests pass small numbers, so that a small network has many shares and stages.
 pub data Tuning {
@@ -28,15 +28,13 @@ pub fn total(tuning: Tuning, downstream: [u32], areas: [Int]) -> Totalled? fails
   require downstream.size == areas.size
 
   match take plan(tuning, downstream, round: 0) {
-    :within_shares =>
-      after_inner(tuning, inner.contract(tuning.share_bits, downstream, areas, round: 0), round: 0)
+    :within_shares => {
+      stage = inner.contract(tuning.share_bits, downstream, areas, round: 0)
+      after_inner(tuning, stage, round: 0)
+    }
     :along_stretches(schedule, singles) => {
-      after_stretches(
-        tuning,
-        stretches.contract(schedule, singles, downstream, areas),
-        areas,
-        round: 0,
-      )
+      stage = stretches.contract(schedule, singles, downstream, areas)
+      after_stretches(tuning, stage, areas, round: 0)
     }
     :by_letters => none
   }
@@ -59,6 +57,8 @@ fn plan(tuning: Tuning, downstream: [u32], round: Int) -> Plan fails Setback {
 
   schedule = Schedule.new(u32(downstream.size), tuning.step_bits, round)
   if not stretches.can_number(schedule) { return :by_letters }
+
+  // Stretches are worth a stage if two reaches in three have just one tributary.
   singles = census.singles(bits, downstream)
   if marks.count(singles) * 3 < downstream.size * 2 { return :by_letters }
   :along_stretches(schedule, singles)
@@ -87,15 +87,13 @@ fn finish(tuning: Tuning, take rest: Remainder, size_before: Size, round: Int) -
     fails Setback {
   has_shrunk = rest.areas.size * 4 <= size_before * 3
   match take (if has_shrunk { plan(tuning, rest.downstream, round) } else { Plan.by_letters }) {
-    :within_shares =>
-      after_inner(tuning, inner.contract_remainder(tuning.share_bits, rest, round), round)
+    :within_shares => {
+      stage = inner.contract_remainder(tuning.share_bits, rest, round)
+      after_inner(tuning, stage, round)
+    }
     :along_stretches(schedule, singles) => {
-      after_stretches(
-        tuning,
-        stretches.contract(schedule, singles, rest.downstream, rest.areas),
-        rest.areas,
-        round,
-      )
+      stage = stretches.contract(schedule, singles, rest.downstream, rest.areas)
+      after_stretches(tuning, stage, rest.areas, round)
     }
     :by_letters => finish_by_letters(rest, round)
   }

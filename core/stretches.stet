@@ -10,7 +10,6 @@
 // A reach's *inflow* is its total less its own area. A reach is spliced only if its downstream
 // neighbour has no other tributary, so the replay finds its inflow by subtracting from that one's.
 
-import hint
 import parallel
 import ./marks
 import ./reach { Remainder, Setback, minus, plus, sea }
@@ -85,7 +84,6 @@ simd fn splice(
   block: Block,
   edit notes: [Int],
 ) -> List<Kept> fails Setback {
-  hint.no_inline()
   to_sea = format.sea()
   var targets =
     block.downstream.map(next => if next == sea { to_sea } else { schedule.place(next) })
@@ -114,7 +112,6 @@ simd fn splice(
 
 // Marks the reaches of a block whose downstream neighbours are marked.
 simd fn flowing_onto(marked: [u64], block: Block) -> List<u64> {
-  hint.no_inline()
   var flags = List<u8>.filled(block.downstream.size, 0)
   for start in 0..flags.size by 64 {
     // The areas are needed next, and can arrive while this waits for the marks.
@@ -133,7 +130,6 @@ simd fn flowing_onto(marked: [u64], block: Block) -> List<u64> {
 simd fn follow(format: Format, notes: [Int], edit targets: [u32], edit areas: [Int]) fails Setback {
   require targets.size == areas.size
 
-  hint.no_inline()
   written = u32(notes.size)
   var moving = List<u16>.filled(targets.size, 0), count = 0
   marks.for_each(marks.of(targets, target => target < written), k => {
@@ -215,7 +211,6 @@ const lookahead = 64
 
 // `later` has the inflows for every target from `base` on.
 simd fn replay_block(format: Format, later: [Int], base: u32, edit notes: [Int]) fails Setback {
-  hint.no_inline()
   for note in notes.first_items(lookahead) { later.prefetch(Int(format.target(note)) - base) }
   for k in 0..notes.size {
     if notes.get(k + lookahead) is some(note) { later.prefetch(Int(format.target(note)) - base) }
