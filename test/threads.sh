@@ -1,12 +1,14 @@
 #!/bin/sh
 set -e
-# Runs the built benchmark, since unit tests never start threads. It compares every total with a
-# sequential pass, and exits with 1 if any differs.
+# Runs the built benchmarks, since unit tests never start threads. They compare every total with a
+# sequential pass, and fail if any differs.
 
 folder=$(mktemp -d)
 trap 'rm -r "$folder"' EXIT
 bench=$folder/bench
+load=$folder/load
 stet build bench/main.stet -o "$bench"
+stet build bench/load.stet -o "$load"
 
 # Expects the same output on any number of threads, and that it has the given words.
 same_on_any_threads() {
@@ -34,3 +36,14 @@ for river in "unbranched" "unbranched --shuffled" "hillside" "bushy --shuffled" 
   echo "$river: $answer"
   [ "${answer%% rounds*}" -le 48 ]
 done
+
+# The ticket's networks, which go through several stages. The last terrain has five million cells.
+alone=$(STET_CORES=1 "$load" --check --reaches 1000003)
+echo "$alone"
+for threads in 2 3 4 16; do
+  together=$(STET_CORES=$threads "$load" --check --reaches 1000003)
+  [ "$together" = "$alone" ]
+done
+
+"$load" --check --only terrain
+"$load" --check --only branching
