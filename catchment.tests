@@ -221,6 +221,27 @@ test "the stages total streams numbered at random" (extra: u8, stretch: u8, seed
   expect_no_setback(river)
 }
 
+// Runs of reaches are in order, and the runs are shuffled, so one kind of stage follows another.
+test "the stages total a river that's only partly in order" (run_size: u8, seed: u32) {
+  run = 1 + Int(run_size) % 8
+  runs = samples.river(:unbranched, u32(600 / run)).shuffled(seed).downstream
+  downstream = List.filled_by(runs.size * run, reach => {
+    next_run = runs[reach / run]
+    if (reach + 1) % run > 0 {
+      u32(reach + 1)
+    } else if next_run == sea {
+      sea
+    } else {
+      u32(next_run * run)
+    }
+  })
+
+  expect_no_setback(River {
+    downstream,
+    areas: List.filled_by(downstream.size, reach => reach - 99),
+  })
+}
+
 // Notes for 400 reaches have 54 bits for an area, so some of these reaches have to stay.
 test "areas too large for a note are still totalled in stages" (seed: u32) {
   river = streams(400, stretch: 100, seed).shuffled(seed)
