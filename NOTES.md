@@ -1,6 +1,8 @@
 # Notes
 
 ## Open questions about the spec
+- **What counts as one round?** The spec doesn't say. Here it's one chance for each reach to be spliced, with one value of the hash, and it has a bounded number of steps, which README.md lists. Neighbours may leave in the same round, but never in the same step. So `rounds` describes the work and isn't a fact about the river: it's the same on every run, but may change when the package is tuned.
+- **May the hash pick several reaches at once?** For long stretches numbered at random, it's a hash of the upper bits of a reach's number, so a block of up to 2,048 reaches gets the same step. The other stages hash each reach's own number.
 - **May an area be negative?** The spec says only that areas are integers, so any 64-bit integer is accepted. A negative one can stand for water that's diverted.
 - **What if a total doesn't fit in 64 bits?** The spec doesn't say. The network is refused, but only if a reach's true total doesn't fit, and never because of a sum along the way.
 - **May a network have several outlets?** The spec speaks of one river tree. Any number of separate rivers is accepted, including none.

@@ -1,5 +1,5 @@
 # catchment
-A Stet package that totals the land draining through every reach of a river network. It contracts the river tree on all cores, and gives the same answer however the threads are scheduled. Twenty million reaches take about half a second on four cores.
+A Stet package that totals the land draining through every reach of a river network. It contracts the river tree on all cores, and gives the same answer however the threads are scheduled. On four cores, twenty million reaches take about 0.1 s if neighbours have nearby numbers, and 0.25 s if long rivers are numbered at random.
 
 ## Using it
 Add this folder to your program with `stet add FOLDER rivers/catchment`. It needs no permissions.
@@ -31,40 +31,61 @@ fn main() {
 `STET_CORES` sets the number of threads. Inside a server's request, Stet runs parallel loops on one.
 
 ## How it works
-The reaches are divided into at most 256 shares. A thread writes only to its own share, and changes other reaches by letters that their shares read in the next step (core/mail.stet), so there are no locks or atomics. Each round has two steps (core/share.stet):
+The river tree is contracted in rounds, in which a reach leaves in one of two ways:
 
-1. **Splice.** A reach with one tributary leaves if the hash of its number and the round beats both of its neighbours' (core/choice.stet). Its area goes downstream, and its tributary takes its place. That removes a third of every chain.
-2. **Rake.** A reach with no tributaries leaves, and its area goes downstream.
+- **Rake.** A reach with no tributaries leaves, and its area goes downstream.
+- **Splice.** A reach with one tributary leaves if a hash of its number and the round picks it, and its tributary takes its place. No two neighbours go in the same step.
 
-The rounds are then replayed backwards, and each spliced reach adds its tributary's total to its own. A loop shrinks to one reach that flows into itself, which is how it's found.
+The rounds are then replayed backwards, to fill in the spliced reaches' totals. A thread writes only to its own share of the reaches, so there are no locks or atomics.
+
+The rounds run in stages, each of which hands a smaller network to the next (core/stages.stet). The kind of stage depends only on the network, and never on the threads.
+
+| The network | Its stage | A round's steps |
+|-|-|-|
+| Most links stay within a share of 65,536 reaches, as in a grid | Each share contracts its own interior, in its core's cache (core/inner.stet). A reach is spliced if its hash beats both of its neighbours'. | One splice. Up to 64 rakes come before the first. |
+| Most reaches have one tributary, and links are scattered | One round removes about 95% of a long stretch (core/stretches.stet). The hash gives each block of reaches a step, and a reach stays if its downstream neighbour has the same one. | 64 splices |
+| Anything else, and whatever the other stages leave | Shares change each other's reaches by letters (core/share.stet). A reach is spliced if its hash beats both of its neighbours'. | One splice, and one rake |
+
+A loop shrinks to one reach that flows into itself, which is how it's found. If a stage meets a loop, a missing reach or a sum that doesn't fit, the whole network is measured again by letters, which work out the refusal or the exact totals.
 
 ## Speed and memory
+    stet build bench/load.stet -o tmp/load && tmp/load
+
+That runs the load in TICKET.md. These are the best of three runs on a shared four-core Xeon, whose times vary by a third or more. Memory includes 12 bytes a reach for the input, and 8 for the totals.
+
+| Network | Reaches | Seconds | By letters alone | Peak bytes per reach |
+|-|-:|-:|-:|-:|
+| Terrain grid | 20 million | 0.12 | 0.70 | 25 |
+| Branching, with stretches of about 50, shuffled | 20 million | 0.28 | 0.90 | 33 |
+| Unbranched, in flow order | 20 million | 0.11 | 0.77 | 25 |
+| Unbranched, shuffled | 20 million | 0.23 | 0.90 | 32 |
+| Terrain grid | 100 million | 0.76 | 3.6 | 26 |
+
     stet build bench/main.stet -o tmp/bench && tmp/bench unbranched 20000000 --shuffled
 
-These are seconds on a four-core Xeon, with a sequential pass in brackets.
+That times a sample river. These are seconds, with a sequential pass in brackets. A star means that the whole network goes by letters.
 
-| Shape | Reaches | Rounds | Numbered in order | Shuffled |
-|-|-:|-:|-:|-:|
-| unbranched | 20 million | 40 | 0.6 (0.2) | 0.6 (3.6) |
-| hillside | 20 million | 34 | 0.5 (0.5) | 0.5 (2.5) |
-| bushy | 20 million | 22 | 0.4 (1.2) | 0.4 (1.3) |
-| forked | 20 million | 25 | 0.2 (0.1) | 0.4 (1.2) |
-| comb | 20 million | 39 | 0.4 (0.1) | 0.5 (2.2) |
-| lake | 20 million | 2 | 0.4 (0.2) | 0.4 (0.2) |
-| unbranched | 300 million | 47 | 11 (2.6) | 15 (84) |
+| Shape | Reaches | Numbered in order | Shuffled |
+|-|-:|-:|-:|
+| unbranched | 20 million | 0.13 (0.2) | 0.27 (3.8) |
+| hillside | 20 million | 0.14 (0.7) | 1.0* (3.0) |
+| bushy | 20 million | 0.7* (2.0) | 0.8* (1.9) |
+| forked | 20 million | 0.4* (0.2) | 0.7* (1.6) |
+| comb | 20 million | 0.10 (0.2) | 0.9* (2.3) |
+| lake | 20 million | 0.5* (0.2) | 0.5* (0.2) |
+| unbranched | 300 million | 1.9 (2.8) | 5.0 (60) |
 
-On four cores, the sequential pass wins where it seldom misses the cache. One thread reads all of a share's letters, so a lake that everything flows straight into gains least from more cores.
-
-Peak memory is 47 to 53 bytes per reach, including 12 for the input and 8 for the totals. A billion reaches should therefore need about 50 GB, though the largest run so far is 300 million. If the areas' magnitudes add up to 2^63 or more, they're totalled in two halves, which takes twice the time and 8 more bytes per reach.
+Letters take 47 to 53 bytes per reach. They also do all of the work for a network that's refused, and should for a grid that's more than about 29,000 cells wide, since too many of its links leave their shares. So allow 50 GB for a billion reaches. The largest run so far is a terrain of 400 million, in 4.5 s and 31 bytes per reach. If the areas' magnitudes add up to 2^63 or more, they may be totalled by letters in two halves, which takes twice as long as letters do, and 8 more bytes per reach.
 
 ## What's proved, and what's tested
 **Proved:**
-- The rule that picks splices never picks two neighbours in one round, or a reach that flows into itself. That it's given each reach's true neighbours is only tested.
+- The two rules that compare a reach's hash with its neighbours', by letters and within a share, never pick two neighbours in one round, or a reach that flows into itself. That they're given each reach's true neighbours is only tested.
 - An area's two halves make up exactly that area, and joining two totals gives their exact value unless that doesn't fit in 64 bits.
 
 **Only tested:**
-- Totals and refusals match a plain version's, on every network of up to five reaches and on generated ones, with shares of several sizes. The refusal of 2^32 reaches isn't tested, since that input takes 48 GiB.
-- The built program matches a sequential pass, with the same rounds or the same refusal, on 1, 2, 3, 4 and 16 threads (test/threads.sh).
+- Totals and refusals match a plain version's, on every network of up to five reaches and on generated ones, with shares of several sizes. That covers each kind of stage, and nothing about the stage for scattered stretches is proved. The refusal of 2^32 reaches isn't tested, since that input takes 48 GiB.
+- A network that goes through stages gets the same refusal as it would by letters alone.
+- The built program matches a sequential pass, with the same rounds or the same refusal, on 1, 2, 3, 4 and 16 threads, for the sample rivers and the ticket's networks (test/threads.sh).
 - The rounds stay logarithmic for the sample shapes, up to twenty million reaches. The hash is fixed, so that's an expectation over networks that weren't built against it.
 
 Memory was measured by hand. Indexes and sums that aren't proved are checked at run time.
