@@ -33,7 +33,7 @@ pub fn total(tuning: Tuning, downstream: [u32], areas: [Int]) -> Totalled? fails
       after_inner(tuning, stage, round: 0)
     }
     :along_stretches(schedule, singles) => {
-      stage = stretches.contract(schedule, singles, downstream, areas)
+      stage = try try_stretches(schedule, singles, downstream, areas)
       after_stretches(tuning, stage, areas, round: 0)
     }
     :by_letters => none
@@ -64,6 +64,21 @@ fn plan(tuning: Tuning, downstream: [u32], round: Int) -> Plan fails Setback {
   :along_stretches(schedule, singles)
 }
 
+// There's another stage only if the last removed a quarter of the reaches. That keeps the rounds
+// logarithmic, and the memory linear.
+fn has_shrunk(kept_count: Size, size_before: Size) -> Bool { kept_count * 4 <= size_before * 3 }
+
+// A stage that removes too little is dropped, or the letters would need their memory on top of its.
+fn try_stretches(
+  schedule: Schedule,
+  singles: [u64],
+  downstream: [u32],
+  areas: [Int],
+) -> stretches.Stage? fails Setback {
+  stage = stretches.contract(schedule, singles, downstream, areas)
+  if has_shrunk(stage.kept_count(), areas.size) { stage } else { none }
+}
+
 // Here and below, `round` is how many rounds the earlier stages ran, and the result includes them.
 fn after_inner(tuning: Tuning, take stage: inner.Stage, round: Int) -> Totalled fails Setback {
   // allow(may-not-terminate): each stage has at most three quarters of the last one's reaches.
@@ -81,18 +96,19 @@ fn after_stretches(
   Totalled { totals: stage.replay(rest.totals, areas), rounds: rest.rounds }
 }
 
-// There's another stage only if the last removed a quarter of the reaches. That keeps the rounds
-// logarithmic, and the memory linear.
 fn finish(tuning: Tuning, take rest: Remainder, size_before: Size, round: Int) -> Totalled
     fails Setback {
-  has_shrunk = rest.areas.size * 4 <= size_before * 3
-  match take (if has_shrunk { plan(tuning, rest.downstream, round) } else { Plan.by_letters }) {
+  goes_on = has_shrunk(rest.areas.size, size_before)
+  match take (if goes_on { plan(tuning, rest.downstream, round) } else { Plan.by_letters }) {
     :within_shares => {
       stage = inner.contract_remainder(tuning.share_bits, rest, round)
       after_inner(tuning, stage, round)
     }
     :along_stretches(schedule, singles) => {
-      stage = stretches.contract(schedule, singles, rest.downstream, rest.areas)
+      stage = try_stretches(schedule, singles, rest.downstream, rest.areas)
+        else return finish_by_letters(rest, round)
+
+      rest.downstream = []  // The replay doesn't need the links, and later stages need the room.
       after_stretches(tuning, stage, rest.areas, round)
     }
     :by_letters => finish_by_letters(rest, round)

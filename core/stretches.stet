@@ -73,6 +73,8 @@ pub fn contract(schedule: Schedule, singles: [u64], downstream: [u32], areas: [I
   Stage { schedule, format, notes, kept, kept_before }
 }
 
+pub fn Stage.kept_count(self) -> Size { @kept_before[@kept_before.size - 1] }
+
 type Block { first: Int, downstream: [u32], areas: [Int] }
 
 // Writes the notes of a block's spliced reaches, and returns the others.
@@ -158,7 +160,7 @@ simd fn follow(format: Format, notes: [Int], edit targets: [u32], edit areas: [I
 
 // Links each kept reach to the next one downstream.
 pub fn Stage.remainder(edit self) -> Remainder fails Setback {
-  size = @kept_before[@kept.size]
+  size = @kept_count()
   var downstream = parallel.filled_by(size, _ => sea), areas = parallel.filled_by(size, _ => 0)
   ends = parallel.map_parts(edit areas, @kept_before, (block, edit own) => {
     for k, reach in @kept[block] { own[k] = reach.area }
