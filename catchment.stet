@@ -53,7 +53,7 @@ pub fn measure(downstream: [u32], areas: [Int]) -> Catchments fails Refusal {
 // The stages give up on a network that has to be refused, or whose sums need more than 64 bits.
 fn measure_in_stages(tuning: Tuning, downstream: [u32], areas: [Int]) -> Catchments fails Refusal {
   match take (stages.total(tuning, downstream, areas) catch _ { none }) {
-    some(Totalled { totals, rounds }) => Catchments { totals, rounds }
+    some(Totalled { totals, rounds, .. }) => Catchments { totals, rounds }
     none => measure_in_shares(Division.of(u32(downstream.size)), downstream, areas)
   }
 }

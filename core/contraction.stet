@@ -5,6 +5,8 @@ import parallel
 import ./mail { Division, Outbox }
 import ./share { Detour, Inflow, Share }
 
+pub const steps_per_round = 2  // A splice and a rake.
+
 // The reach is on the loop itself, and not just upstream of it.
 pub data Loop { reach: u32 }
 

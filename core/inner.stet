@@ -86,6 +86,7 @@ fn contract_into(
 
 pub fn Stage.size(self) -> Size { @totals.size }
 pub fn Stage.rounds(self) -> Int { @histories.map(history => history.rounds).max() else 0 }
+pub fn Stage.steps(self) -> Int { max_rakes + @rounds() }
 
 const max_share = 1 << 16
 

@@ -18,7 +18,8 @@ pub data Tuning {
   min_reaches: Size where it > 0 = 1024,  // A smaller network isn't worth a stage.
 }
 
-pub data Totalled { totals: List<Int>, rounds: Int }
+// A round may have many steps, so `steps` says at most how many had to be taken one after another.
+pub data Totalled { totals: List<Int>, rounds: Int, steps: Int }
 
 // How a network is contracted next.
 type Plan = within_shares | along_stretches(Schedule, List<u64>) | by_letters
@@ -83,7 +84,8 @@ fn try_stretches(
 fn after_inner(tuning: Tuning, take stage: inner.Stage, round: Int) -> Totalled fails Setback {
   // allow(may-not-terminate): each stage has at most three quarters of the last one's reaches.
   rest = finish(tuning, stage.remainder(), stage.size(), round + stage.rounds())
-  Totalled { totals: stage.replay(rest.totals), rounds: rest.rounds }
+  steps = stage.steps() + rest.steps
+  Totalled { totals: stage.replay(rest.totals), rounds: rest.rounds, steps }
 }
 
 fn after_stretches(
@@ -93,7 +95,8 @@ fn after_stretches(
   round: Int,
 ) -> Totalled fails Setback {
   rest = finish(tuning, stage.remainder(), areas.size, round + 1)
-  Totalled { totals: stage.replay(rest.totals, areas), rounds: rest.rounds }
+  steps = stage.steps() + rest.steps
+  Totalled { totals: stage.replay(rest.totals, areas), rounds: rest.rounds, steps }
 }
 
 fn finish(tuning: Tuning, take rest: Remainder, size_before: Size, round: Int) -> Totalled
@@ -123,7 +126,7 @@ fn finish_by_letters(take rest: Remainder, round: Int) -> Totalled fails Setback
     fail Setback {}
   }
 
-  Totalled { totals, rounds: round + rounds }
+  Totalled { totals, rounds: round + rounds, steps: rounds * contraction.steps_per_round }
 }
 
 const sample_size = 256

@@ -74,6 +74,7 @@ pub fn contract(schedule: Schedule, singles: [u64], downstream: [u32], areas: [I
 }
 
 pub fn Stage.kept_count(self) -> Size { @kept_before[@kept_before.size - 1] }
+pub fn Stage.steps(self) -> Int { @schedule.step_count() }
 
 type Block { first: Int, downstream: [u32], areas: [Int] }
 
