@@ -7,6 +7,7 @@ pub module
 
 import parallel
 import ./core/contraction { Loop }
+import ./core/drainage
 import ./core/halves
 import ./core/mail { Division }
 import ./core/reach
@@ -43,7 +44,7 @@ Refusal is Shown {
 // `sea`, and its own patch of land is `areas[r]`. The result, or the refusal, depends only on those
 // lists.
 pub fn measure(downstream: [u32], areas: [Int]) -> Catchments fails Refusal {
-  tested claim if succeeds { is_balanced(downstream, areas, result.totals) }
+  tested claim if succeeds { drainage.adds_up(downstream, areas, result.totals) }
 
   if downstream.size != areas.size { fail :sizes_differ(downstream.size, areas.size) }
   if u32.of(downstream.size) is none { fail :too_many_reaches(downstream.size) }
@@ -85,17 +86,4 @@ fn contracted(division: Division, downstream: [u32], take areas: List<Int>) -> C
   }
 
   Catchments { totals: areas, rounds }
-}
-
-// Each total is the reach's own area plus its tributaries' totals. Without loops, only the right
-// totals satisfy this.
-spec fn is_balanced(downstream: [u32], areas: [Int], totals: [Int]) -> Bool {
-  downstream.size == totals.size == areas.size
-    and every at, total in totals { total == areas[at] + inflow(downstream, totals, at) }
-}
-
-spec fn inflow(downstream: [u32], totals: [Int], at: Int) -> Int {
-  require downstream.size == totals.size
-
-  range_list(0, totals.size).sum(from => if downstream[from] == at { totals[from] } else { 0 })
 }
