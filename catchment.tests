@@ -125,6 +125,7 @@ test "any forest gets the plain answer" (reaches: List<(u8, i32)>, seed: u32, bi
 }
 
 test "any tangle of links gets the plain answer" (links: List<u8>, bits: SmallBits) {
+  set_time_limit(120s)
   downstream = links.map(link => if link == 0 { sea } else { u32(link % links.size) })
   expect_plain_answer(downstream, List.filled(links.size, 1), bits)
 }

@@ -4,6 +4,8 @@
 // a letter in its own share's outbox. Once all of the threads have finished that pass, each share
 // reads the letters that are addressed to it, always in the same order.
 
+part proofs/mail
+
 import ./reach { sea }
 
 // Small shares fit in a core's cache, but each share has to look in every share's outbox.
@@ -26,16 +28,45 @@ pub fn Division.share_size(self) -> Size { 1 << @bits }
 pub fn Division.share_count(self) -> Size { (Int(@reach_count) + @share_size() - 1) >> @bits }
 
 // The sea counts as one more share, after the real ones.
+pub spec fn Division.owner(self, address: Int) -> Int {
+  claim if address >= 0 { result >= 0 }
+
+  if address == sea { @share_count() } else { address >> @bits }
+}
+
 fn Division.share_of(self, address: u32) -> Size {
+  claim result == @owner(address)
+
   if address == sea { @share_count() } else { Int(address) >> @bits }
 }
 
 pub trait Letter { address(self) -> u32 }
 
 // The letters for share k are those from starts[k] up to starts[k + 1].
-pub type Outbox<T: Plain> { letters: List<T>, starts: List<u32> }
+pub type Outbox<T: Plain> {
+  letters: List<T>,
+  starts: List<u32>,
+  pub readonly sent: ProofOnly<List<T>>,  // All of the letters, in the order they were written.
+}
 
-pub fn Outbox.empty() -> Outbox<T> { Outbox { letters: [], starts: [] } }
+pub fn Outbox.empty() -> Outbox<T> { Outbox { letters: [], starts: [], sent: proof_only([]) } }
+
+// Each share's place in the outbox has just the letters that were sent to it, in order.
+pub spec fn Outbox.is_sorted<T: Letter + Plain>(self, division: Division) -> Bool {
+  @letters.size == @sent.size
+    and (@letters.is_empty()
+      or (@starts.size == division.share_count() + 1 and every share in 0..division.share_count() {
+        @starts[share] <= @starts[share + 1] <= @letters.size
+          and identical(
+            @letters[@starts[share]..@starts[share + 1]],
+            addressed_to(division, @sent, share),
+          )
+      }))
+}
+
+pub spec fn addressed_to<T: Letter + Plain>(division: Division, letters: [T], share: Int) -> [T] {
+  letters.filter(letter => division.owner(letter.address()) == share)
+}
 
 // Writes a letter for each source, and sorts them by the share that they're for. Letters to the sea
 // come last, where no share reads them.
@@ -44,35 +75,87 @@ pub inline fn post<S: Plain, T: Letter + Plain>(
   sources: [S],
   write: fn(S) -> T,
 ) -> Outbox<T> {
+  claim result.sent.size == sources.size
+  claim every k, source in sources { identical(result.sent[k], write(source)) }
+  claim result.is_sorted(division)
+
   if sources.is_empty() { return Outbox<T>.empty() }
 
   var starts = List<u32>.filled(division.share_count() + 1, 0)
-  for source in sources { starts[division.share_of(write(source).address())] += 1 }
+  spec var sent = List<T>()
+  for k, source in sources {
+    invariant sent.size == k and starts.size == division.share_count() + 1
+    invariant every j in 0..k { identical(sent[j], write(sources[j])) }
+    invariant every share, count in starts { count == addressed_to(division, sent, share).size }
 
-  for share in 1..starts.size { starts[share] += starts[share - 1] }
+    letter = write(source)
+    starts[division.share_of(letter.address())] += 1
+    spec sent = sent + [letter]
+  }
+
+  prove every share in 0..starts.size {
+    count_before(division, sent, share + 1)
+      == count_before(division, sent, share) + addressed_to(division, sent, share).size
+  } by {
+    counts_add_up(division, sent, share, 0)
+  }
+
+  proof counts_add_up(division, sent, 0, 0)
+  for share in 1..starts.size {
+    invariant starts.size == division.share_count() + 1
+    invariant every j, count in starts {
+      count
+        == if j < share {
+          count_before(division, sent, j + 1)
+        } else {
+          addressed_to(division, sent, j).size
+        }
+    }
+
+    starts[share] += starts[share - 1]
+  }
 
   var letters = List.filled(sources.size, write(sources[0]))
-  for source in reverse sources {
+  for k, source in reverse sources {
+    invariant letters.size == sources.size and starts.size == division.share_count() + 1
+    invariant every share, start in starts {
+      is_filled_from(division, sent, k, letters, share, start)
+    }
+
     letter = write(source)
     edit start = starts[division.share_of(letter.address())]
     start -= 1
+    spec before = letters
     letters[start] = letter
+    prove every share, from in starts {
+      is_filled_from(division, sent, k, letters, share, from)
+    } by {
+      counts_add_up(division, sent, share, division.owner(letter.address()))
+      counts_add_up(division, sent, division.owner(letter.address()), share)
+    }
   }
 
-  Outbox { letters, starts }
+  Outbox { letters, starts, sent: proof_only(sent) }
 }
 
-// Reads the letters for one share, in the order of their senders.
-pub inline fn deliver<T: Plain>(outboxes: [Outbox<T>], share: Int, receive: fn(T)) {
-  for k, outbox in outboxes {
-    // Other cores wrote these. Ask early for where a sender's letters start, and then for the
-    // letters.
-    if outboxes.get(k + 8) is some(far) { far.starts.prefetch(share) }
-    if outboxes.get(k + 4) is some(near) and near.starts.get(share) is some(start) {
-      near.letters.prefetch(start)
+// Returns one sender's letters for a share. A share opens the outboxes in order.
+pub inline fn open<T: Letter + Plain>(outboxes: [Outbox<T>], sender: Int, share: Int) -> [T] {
+  claim every division: Division {
+    if 0 <= sender < outboxes.size
+        and outboxes[sender].is_sorted(division)
+        and 0 <= share < division.share_count() {
+      identical(result, addressed_to(division, outboxes[sender].sent, share))
     }
-
-    if outbox.letters.is_empty() { continue }
-    for letter in outbox.letters[outbox.starts[share]..outbox.starts[share + 1]] { receive(letter) }
   }
+
+  // Other cores wrote these. Ask early for where a sender's letters start, and then for the
+  // letters.
+  if outboxes.get(sender + 8) is some(far) { far.starts.prefetch(share) }
+  if outboxes.get(sender + 4) is some(near) and near.starts.get(share) is some(start) {
+    near.letters.prefetch(start)
+  }
+
+  outbox = outboxes[sender]
+  if outbox.letters.is_empty() { return outbox.letters }
+  outbox.letters[outbox.starts[share]..outbox.starts[share + 1]]
 }

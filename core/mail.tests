@@ -21,7 +21,7 @@ test "a share gets just its own letters, in order" (senders: List<List<Address>>
 
   for share in 0..division.share_count() {
     var received = List<Note>()
-    deliver(outboxes, share, note => received.push(note))
+    for sender in 0..outboxes.size { received.extend(open(outboxes, sender, share)) }
     expect received == notes.filter(note => note.to != sea and note.to / (1 << bits) == share)
   }
 }
@@ -35,7 +35,5 @@ test "the shares cover a network of any size, and there are never too many" (rea
 test "in the largest network, the last share doesn't get the sea's letters" {
   division = Division.of(u32.max_value())
   notes = [Note { to: sea, serial: 0 }, Note { to: sea - 1, serial: 1 }]
-  var received = List<Note>()
-  deliver([post(division, notes, note => note)], max_shares - 1, note => received.push(note))
-  expect received == [notes[1]]
+  expect open([post(division, notes, note => note)], sender: 0, max_shares - 1) == [notes[1]]
 }

@@ -64,11 +64,13 @@ pub fn Share.greet(self) -> Outbox<Greeting> {
 }
 
 pub fn Share.receive_greetings(edit self, outboxes: [Outbox<Greeting>]) {
-  mail.deliver(outboxes, @index, greeting => {
-    edit links = @links[greeting.to - @first]
-    links.tributary_count += 1
-    links.tributaries ^= greeting.from
-  })
+  for sender in 0..outboxes.size {
+    for greeting in mail.open(outboxes, sender, @index) {
+      edit links = @links[greeting.to - @first]
+      links.tributary_count += 1
+      links.tributaries ^= greeting.from
+    }
+  }
 }
 
 // Picks the reaches that will leave in this round.
@@ -121,15 +123,19 @@ pub fn Share.receive_splices(
   inflows: [Outbox<Inflow>],
   detours: [Outbox<Detour>],
 ) {
-  mail.deliver(inflows, @index, inflow => {
-    at = inflow.to - @first
-    areas[at] += inflow.area
-    @links[at].tributaries ^= inflow.tributary_change
-  })
+  for sender in 0..inflows.size {
+    for inflow in mail.open(inflows, sender, @index) {
+      at = inflow.to - @first
+      areas[at] += inflow.area
+      @links[at].tributaries ^= inflow.tributary_change
+    }
+  }
 
-  mail.deliver(detours, @index, detour => {
-    @links[detour.to - @first].downstream = detour.downstream
-  })
+  for sender in 0..detours.size {
+    for detour in mail.open(detours, sender, @index) {
+      @links[detour.to - @first].downstream = detour.downstream
+    }
+  }
 }
 
 // A leaf already holds its total, and keeps it.
@@ -140,12 +146,14 @@ pub fn Share.rake(self, areas: [Int]) -> Outbox<Inflow> {
 }
 
 pub fn Share.receive_rakes(edit self, edit areas: [Int], outboxes: [Outbox<Inflow>]) {
-  mail.deliver(outboxes, @index, inflow => {
-    at = inflow.to - @first
-    areas[at] += inflow.area
-    @links[at].tributaries ^= inflow.tributary_change
-    @links[at].tributary_count -= 1
-  })
+  for sender in 0..outboxes.size {
+    for inflow in mail.open(outboxes, sender, @index) {
+      at = inflow.to - @first
+      areas[at] += inflow.area
+      @links[at].tributaries ^= inflow.tributary_change
+      @links[at].tributary_count -= 1
+    }
+  }
 }
 
 // Reads the total of each tributary that this round's splices cut off. A tributary always leaves
