@@ -1,9 +1,16 @@
 // Runs the rounds. Each parallel loop is one step, in which a share reads the letters of the step
 // before and writes only to itself.
 
+part proofs/contraction
+
 import parallel
+import ./drainage { is_on_loop, is_sound, true_totals }
+import ./ledgers { Ledger, has_all_links }
 import ./mail { Division, Outbox }
-import ./share { Detour, Inflow, Share }
+import ./share {
+  Detour, Inflow, Share, all_greet, all_rake, all_splice, brings_rakes, brings_splices, redirects,
+  a_rake_changes_no_list, nothing_to_rake, nothing_is_chosen, nothing_is_live,
+}
 
 pub const steps_per_round = 2  // A splice and a rake.
 
@@ -14,58 +21,273 @@ pub data Loop { reach: u32 }
 // to lead to a reach or to the sea.
 pub fn accumulate(division: Division, downstream: [u32], edit areas: [Int]) -> Int fails Loop {
   require downstream.size == division.reach_count, areas.size == division.reach_count
+  spec is_ready = has_all_links(downstream)
+  claim if is_ready { succeeds == is_sound(downstream) }
+  claim if is_ready and succeeds { areas == true_totals(downstream, old areas) }
+  claim if is_ready and fails Loop(found) { is_on_loop(downstream, found.reach) }
 
-  var shares = linked_shares(division, downstream)
-  rounds = contract(edit shares, edit areas, division.share_size())
+  var ledger: ProofOnly<Ledger> = proof_only(Ledger.new(downstream, areas))
+  proof if is_ready { ledgers.it_starts_true(downstream, areas) }
+  var shares = linked_shares(division, downstream, ledger)
+  rounds = contract(division, edit shares, edit areas, edit ledger)
 
-  // A tree always has a leaf, and a loop of two or more always has a reach that outranks the rest.
-  // So whatever is left is a loop that has shrunk to one reach.
-  for share in shares {
-    if share.first_live() is some(reach) { fail Loop { reach } }
+  // A tree always has a leaf, so whatever is left is on a loop.
+  for k, share in shares {
+    invariant every j in 0..k { shares[j].live_count() == 0 }
+
+    if share.first_live() is some(reach) {
+      proof if is_ready {
+        ledgers.only_loops_are_left(ledger, reach)
+        if is_sound(downstream) { drainage.a_sound_network_has_no_fault(downstream, reach) }
+      }
+
+      fail Loop { reach }
+    }
   }
 
-  replay(shares, edit areas, division.share_size(), rounds)
+  proof if is_ready { it_is_finished(division, shares, ledger) }
+  replay(division, shares, edit areas, rounds, ledger)
   rounds
 }
 
-fn linked_shares(division: Division, downstream: [u32]) -> List<Share> {
+fn linked_shares(division: Division, downstream: [u32], ledger: ProofOnly<Ledger>) -> List<Share> {
+  require downstream.size == division.reach_count
+  spec is_ready = ledger.is_new() and ledger.downstream == downstream
+  claim are_numbered(division, result), every share in result { share.round_count() == 0 }
+  claim if is_ready {
+    every share in result { share.has_links(ledger) and share.remembers(ledger) }
+  }
+
   var shares = parallel.filled_by(division.share_count(), k => Share.new(division, k, downstream))
-  greetings = parallel.map(shares, share => share.greet())
-  shares.parallel_each((_, edit share) => share.receive_greetings(greetings))
+  greetings = parallel.map(shares, share => share.greet(ledger))
+  prove if is_ready { all_greet(greetings, division, ledger) }
+  shares.parallel_each((k, edit share) => {
+    invariant are_numbered(division, shares) and every one in shares { one.round_count() == 0 }
+    invariant if is_ready {
+      every j, one in shares {
+        if j < k { one.has_links(ledger) and one.remembers(ledger) } else { one.is_new(downstream) }
+      }
+    }
+
+    share.receive_greetings(greetings, ledger)
+  })
+
   shares
 }
 
 // Runs rounds until no reach can leave, and returns how many there were. A round splices first and
 // rakes afterwards, so that a leaf never flows into a reach that's leaving in the same step.
-fn contract(edit shares: [Share], edit areas: [Int], share_size: Size) -> u32 {
+fn contract(
+  division: Division,
+  edit shares: [Share],
+  edit areas: [Int],
+  edit ledger: ProofOnly<Ledger>,
+) -> u32 {
+  proved require are_numbered(division, shares), every share in shares { share.round_count() == 0 }
+  spec is_ready = (old ledger).is_true()
+    and (old ledger).round == 0
+    and not (old ledger).leaves.has(true)
+    and old areas == (old ledger).held
+    and areas.size == division.reach_count
+    and every share in old shares { share.has_links(old ledger) and share.remembers(old ledger) }
+  claim are_numbered(division, shares)
+  claim ledger.downstream == (old ledger).downstream and ledger.areas == (old ledger).areas
+  claim if is_ready {
+    ledger.is_true()
+      and ledger.has_stopped(result)
+      and areas == ledger.held
+      and every share in shares { share.remembers(ledger) }
+  }
+
   var rakes = List.filled(shares.size, Outbox<Inflow>.empty())
   var inflows = List.filled(shares.size, Outbox<Inflow>.empty())
   var detours = List.filled(shares.size, Outbox<Detour>.empty())
   var round: u32 = 0
+  proof if is_ready {
+    prove every k, outbox in rakes { brings_rakes(outbox, division, k, ledger) } by {
+      nothing_to_rake(outbox, division, k, ledger)
+    }
+  }
+
   loop {
-    parallel.each_index(shares.size, k => {
-      edit own_areas = areas.chunk_up_to(k, share_size)
-      shares[k].receive_rakes(edit own_areas, rakes)
-      shares[k].choose(round)
-      (inflows[k], detours[k]) = shares[k].splice(own_areas, round)
-    })
+    decreases shares.sum(share => share.live_count())
+    invariant are_numbered(division, shares), every share in shares { share.round_count() == round }
+    invariant rakes.size == inflows.size == detours.size == shares.size
+    invariant ledger.downstream == (old ledger).downstream and ledger.areas == (old ledger).areas
+    invariant if is_ready {
+      ledger.is_true()
+        and ledger.round == round
+        and await_rakes(division, shares, areas, rakes, ledger)
+    }
 
-    if not shares.any(share => share.has_chosen_any(round)) { return round }
-    parallel.each_index(shares.size, k => {
-      edit own_areas = areas.chunk_up_to(k, share_size)
-      shares[k].receive_splices(edit own_areas, inflows, detours)
-      rakes[k] = shares[k].rake(own_areas)
-    })
+    spec before = shares
+    proof if is_ready { ledgers.a_rake_keeps_it_true(ledger) }
+    choose_and_splice(
+      division,
+      edit shares,
+      edit areas,
+      rakes,
+      edit inflows,
+      edit detours,
+      round,
+      ledger,
+    )
+    ledger = proof_only(ledger.raked())
+    proof if is_ready { ledgers.a_splice_keeps_it_true(ledger) }
+    if not shares.any(share => share.has_chosen_any(round)) {
+      proof if is_ready { it_has_stopped(division, shares, ledger, round) }
+      ledger = proof_only(ledger.spliced())
+      return round
+    }
 
+    proof fewer_are_live(before, shares)
+    spec chosen = shares
+    receive_and_rake(division, edit shares, edit areas, inflows, detours, edit rakes, ledger)
+    proof sum_of_live(chosen, shares)
+    ledger = proof_only(ledger.spliced())
     round += 1
   }
 }
 
-fn replay(shares: [Share], edit areas: [Int], share_size: Size, rounds: u32) {
+fn choose_and_splice(
+  division: Division,
+  edit shares: [Share],
+  edit areas: [Int],
+  rakes: [Outbox<Inflow>],
+  edit inflows: [Outbox<Inflow>],
+  edit detours: [Outbox<Detour>],
+  round: u32,
+  ledger: ProofOnly<Ledger>,
+) {
+  proved require are_numbered(division, shares),
+    every share in shares { share.round_count() == round }
+  proved require inflows.size == detours.size == shares.size
+  spec raked = ledger.raked()
+  spec is_ready = raked.is_between_rounds()
+    and ledger.round == round
+    and await_rakes(division, old shares, old areas, rakes, ledger)
+  claim are_numbered(division, shares),
+    every k, share in shares { has_moved_on(share, old shares[k], round) }
+  claim if is_ready {
+    await_splices(division, shares, areas, inflows, detours, raked)
+  }
+
+  next: ProofOnly<Ledger> = proof_only(raked)
+  share_size = division.share_size()
+  proof mail.the_shares_cover_it(division)
+  parallel.each_index(shares.size, k => {
+    invariant every j, share in shares {
+      if j < k {
+        share.is_number(division, j) and has_moved_on(share, old shares[j], round)
+      } else {
+        identical(share, old shares[j])
+      }
+    }
+
+    invariant if is_ready {
+      are_between(areas, division.first_of(k), raked.held, ledger.held)
+    }
+
+    invariant if is_ready {
+      every j in 0..k {
+        has_chosen(shares[j], raked)
+          and brings_splices(inflows[j], division, j, raked)
+          and redirects(detours[j], division, j, raked)
+      }
+    }
+
+    proof mail.where_a_share_is(division, k)
+    proof if is_ready { a_rake_changes_no_list(shares[k], ledger) }
+    edit own_areas = areas.chunk_up_to(k, share_size)
+    shares[k].receive_rakes(edit own_areas, rakes, ledger)
+    shares[k].choose(round, next)
+    (inflows[k], detours[k]) = shares[k].splice(own_areas, round, next)
+  })
+}
+
+fn receive_and_rake(
+  division: Division,
+  edit shares: [Share],
+  edit areas: [Int],
+  inflows: [Outbox<Inflow>],
+  detours: [Outbox<Detour>],
+  edit rakes: [Outbox<Inflow>],
+  ledger: ProofOnly<Ledger>,
+) {
+  proved require are_numbered(division, shares), rakes.size == shares.size
+  spec spliced = ledger.spliced()
+  spec is_ready = ledger.is_linked()
+    and spliced.is_linked()
+    and await_splices(division, old shares, old areas, inflows, detours, ledger)
+  claim are_numbered(division, shares),
+    every k, share in shares { has_same_counts(share, old shares[k]) }
+  claim if is_ready { await_rakes(division, shares, areas, rakes, spliced) }
+
+  next: ProofOnly<Ledger> = proof_only(spliced)
+  share_size = division.share_size()
+  proof mail.the_shares_cover_it(division)
+  parallel.each_index(shares.size, k => {
+    invariant every j, share in shares {
+      if j < k {
+        share.is_number(division, j) and has_same_counts(share, old shares[j])
+      } else {
+        identical(share, old shares[j])
+      }
+    }
+
+    invariant if is_ready {
+      are_between(areas, division.first_of(k), spliced.held, ledger.held)
+    }
+
+    invariant if is_ready {
+      every j in 0..k {
+        shares[j].has_links(spliced)
+          and shares[j].remembers(spliced)
+          and brings_rakes(rakes[j], division, j, spliced)
+      }
+    }
+
+    proof mail.where_a_share_is(division, k)
+    edit own_areas = areas.chunk_up_to(k, share_size)
+    shares[k].receive_splices(edit own_areas, inflows, detours, ledger)
+    rakes[k] = shares[k].rake(own_areas, next)
+  })
+}
+
+fn replay(
+  division: Division,
+  shares: [Share],
+  edit areas: [Int],
+  rounds: u32,
+  ledger: ProofOnly<Ledger>,
+) {
+  proved require are_numbered(division, shares)
+  spec is_ready = ledger.is_finished()
+    and ledger.has_stopped(rounds)
+    and old areas == ledger.held
+    and areas.size == division.reach_count
+    and every share in shares { share.remembers(ledger) }
+  claim if is_ready { areas == ledger.totals() }
+
+  share_size = division.share_size()
+  proof mail.the_shares_cover_it(division)
   for round in reverse 0..rounds {
-    upstream_totals = parallel.map(shares, share => share.look_upstream(areas, round))
+    invariant if is_ready { ledger.is_replayed(areas, round) }
+
+    upstream_totals = parallel.map(shares, share => share.look_upstream(areas, round, ledger))
+    prove if is_ready {
+      every k, share in shares { share.are_upstream(upstream_totals[k], round, ledger) }
+    }
+
     parallel.each_index(shares.size, k => {
-      shares[k].replay(edit areas.chunk_up_to(k, share_size), round, upstream_totals[k])
+      invariant if is_ready {
+        every at, area in areas {
+          area == ledger.replayed(at, if at < division.first_of(k) { round } else { round + 1 })
+        }
+      }
+
+      proof mail.where_a_share_is(division, k)
+      shares[k].replay(edit areas.chunk_up_to(k, share_size), round, upstream_totals[k], ledger)
     })
   }
 }

@@ -6,6 +6,7 @@
 
 part proofs/mail
 
+import ./drainage
 import ./reach { sea }
 
 // Small shares fit in a core's cache, but each share has to look in every share's outbox.
@@ -27,8 +28,19 @@ pub fn Division.of(reach_count: u32) -> Division {
 pub fn Division.share_size(self) -> Size { 1 << @bits }
 pub fn Division.share_count(self) -> Size { (Int(@reach_count) + @share_size() - 1) >> @bits }
 
+// Where a share starts, and so where the one before it ends.
+pub spec fn Division.first_of(self, share: Int) -> Int {
+  opaque
+
+  claim 0 <= result <= @reach_count
+
+  (share * @share_size()).clamp(0, @reach_count)
+}
+
 // The sea counts as one more share, after the real ones.
 pub spec fn Division.owner(self, address: Int) -> Int {
+  opaque
+
   claim if address >= 0 { result >= 0 }
 
   if address == sea { @share_count() } else { address >> @bits }
@@ -66,6 +78,19 @@ pub spec fn Outbox.is_sorted<T: Letter + Plain>(self, division: Division) -> Boo
 
 pub spec fn addressed_to<T: Letter + Plain>(division: Division, letters: [T], share: Int) -> [T] {
   letters.filter(letter => division.owner(letter.address()) == share)
+}
+
+// Adds up something that's written in the letters to one reach.
+pub spec fn total_for<T: Letter + Plain>(letters: [T], to: Int, value: fn(T) -> Int) -> Int {
+  letters.sum(letter => if letter.address() == to { value(letter) } else { 0 })
+}
+
+pub spec fn arriving<T: Letter + Plain>(
+  outboxes: [Outbox<T>],
+  to: Int,
+  value: fn(T) -> Int,
+) -> Int {
+  outboxes.sum(outbox => total_for(outbox.sent, to, value))
 }
 
 // Writes a letter for each source, and sorts them by the share that they're for. Letters to the sea

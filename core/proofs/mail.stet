@@ -1,4 +1,4 @@
-// Why an outbox is sorted.
+// Why the shares cover the network, an outbox is sorted, and every letter arrives.
 
 part of mail
 
@@ -40,4 +40,167 @@ spec fn is_filled_from<T: Letter + Plain>(
     and start
       == count_before(division, sent, share) + addressed_to(division, sent[..first], share).size
     and identical(letters[start..end], addressed_to(division, sent[first..], share))
+}
+
+proof fn in_range(size: Int, share: Int, at: Int) {
+  require size > 0, at >= 0
+  claim (at / size < share) == (at < share * size)
+}
+
+pub proof fn where_a_share_is(division: Division, share: Int) {
+  require 0 <= share < division.share_count()
+
+  spec (first, end) = (division.first_of(share), division.first_of(share + 1))
+  claim first == share * division.share_size()
+  claim first < end == min(first + division.share_size(), division.reach_count)
+  claim every at in 0..division.reach_count { (division.owner(at) == share) == (first <= at < end) }
+
+  unfold division.first_of(share)
+  unfold division.first_of(share + 1)
+  in_range(division.share_size(), share + 1, division.reach_count + division.share_size() - 1)
+  prove every at in 0..division.reach_count {
+    (division.owner(at) == share) == (first <= at < end)
+  } by {
+    unfold division.owner(at)
+    in_range(division.share_size(), share, at)
+    in_range(division.share_size(), share + 1, at)
+  }
+}
+
+pub proof fn the_shares_cover_it(division: Division) {
+  claim division.first_of(0) == 0, division.first_of(division.share_count()) == division.reach_count
+  claim every at in 0..division.reach_count { division.owner(at) < division.share_count() }
+
+  unfold division.first_of(0)
+  unfold division.first_of(division.share_count())
+  in_range(
+    division.share_size(),
+    division.share_count() + 1,
+    division.reach_count + division.share_size() - 1,
+  )
+  prove every at in 0..division.reach_count { division.owner(at) < division.share_count() } by {
+    unfold division.owner(at)
+    in_range(division.share_size(), division.share_count(), at)
+  }
+}
+
+pub proof fn a_share_gets_all_of_its_letters<T: Letter + Plain>(
+  division: Division,
+  letters: [T],
+  to: Int,
+  value: fn(T) -> Int,
+) {
+  decreases letters.size
+  claim total_for(addressed_to(division, letters, division.owner(to)), to, value)
+    == total_for(letters, to, value)
+
+  if letters.size > 0 {
+    a_share_gets_all_of_its_letters(division, letters[..letters.size - 1], to, value)
+  }
+}
+
+// The offsets in a share that pass a test, each once.
+pub spec fn lists(offsets: [Int], size: Int, passes: fn(Int) -> Bool) -> Bool {
+  (every j in 0..offsets.size {
+    every i in 0..j { offsets[i] < offsets[j] }
+  })
+    and (every at in offsets { 0 <= at < size and passes(at) })
+    and every at in 0..size { not passes(at) or offsets.has(at) }
+}
+
+// There's one letter from each reach in `first..end` that has somewhere to send its value.
+pub spec fn are_from<T: Letter + Plain>(
+  letters: [T],
+  offsets: [Int],
+  first: Int,
+  end: Int,
+  next: [Int],
+  values: [Int],
+  value: fn(T) -> Int,
+) -> Bool {
+  0 <= first <= end <= next.size == values.size
+    and lists(offsets, end - first, at => next[first + at] >= 0)
+    and letters.size == offsets.size
+    and every k, at in offsets {
+      letters[k].address() == next[first + at] and value(letters[k]) == values[first + at]
+    }
+}
+
+pub proof fn letters_add_up<T: Letter + Plain>(
+  letters: [T],
+  offsets: [Int],
+  first: Int,
+  end: Int,
+  next: [Int],
+  values: [Int],
+  value: fn(T) -> Int,
+  to: Int,
+) {
+  require are_from(letters, offsets, first, end, next, values, value), to >= 0
+  decreases end - first
+  claim total_for(letters, to, value) == drainage.inflow_between(next, values, to, first, end)
+
+  if first == end {
+    prove offsets.size == 0 or offsets[0] < 0
+  } else if next[end - 1] >= 0 {
+    last = offsets.size - 1
+    prove offsets.has(end - 1 - first)
+    prove offsets[last] == end - 1 - first
+    letters_add_up(letters[..last], offsets[..last], first, end - 1, next, values, value, to)
+  } else {
+    letters_add_up(letters, offsets, first, end - 1, next, values, value, to)
+  }
+}
+
+// One share's outbox has the values that its reaches send.
+pub spec fn Outbox.carries<T: Letter + Plain>(
+  self,
+  division: Division,
+  sender: Int,
+  next: [Int],
+  values: [Int],
+  value: fn(T) -> Int,
+) -> Bool {
+  every to in 0..division.reach_count {
+    total_for(@sent, to, value) == drainage.inflow_between(
+      next,
+      values,
+      to,
+      division.first_of(sender),
+      division.first_of(sender + 1),
+    )
+  }
+}
+
+proof fn inflows_join(next: [Int], values: [Int], to: Int, middle: Int, end: Int) {
+  require 0 <= middle <= end
+  decreases end
+  claim drainage.inflow_between(next, values, to, 0, middle)
+      + drainage.inflow_between(next, values, to, middle, end)
+    == drainage.inflow_between(next, values, to, 0, end)
+
+  if middle < end { inflows_join(next, values, to, middle, end - 1) }
+}
+
+pub proof fn it_all_arrives<T: Letter + Plain>(
+  division: Division,
+  outboxes: [Outbox<T>],
+  next: [Int],
+  values: [Int],
+  value: fn(T) -> Int,
+  to: Int,
+) {
+  require outboxes.size <= division.share_count(), 0 <= to < division.reach_count
+  require every k, outbox in outboxes { outbox.carries(division, k, next, values, value) }
+  decreases outboxes.size
+  claim arriving(outboxes, to, value)
+    == drainage.inflow_between(next, values, to, 0, division.first_of(outboxes.size))
+
+  the_shares_cover_it(division)
+  if outboxes.size > 0 {
+    last = outboxes.size - 1
+    where_a_share_is(division, last)
+    it_all_arrives(division, outboxes[..last], next, values, value, to)
+    inflows_join(next, values, to, division.first_of(last), division.first_of(last + 1))
+  }
 }

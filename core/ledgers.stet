@@ -2,7 +2,7 @@
 // once, with no shares or mail. It's proved here that the steps keep the land and the loops, and in
 // share.stet and contraction.stet that the code takes exactly these steps.
 
-part proofs/ledger
+part proofs/ledgers
 
 import ./choice
 import ./drainage { flow, flows_to, inflow, inflow_between, is_on_loop, is_sound, true_totals }
@@ -200,6 +200,43 @@ pub spec fn Ledger.keeps_loops(self) -> Bool {
 
 pub spec fn Ledger.is_true(self) -> Bool {
   @is_linked() and @is_in_order() and @keeps_land() and @keeps_loops()
+}
+
+pub spec fn Ledger.is_new(self) -> Bool {
+  self == Ledger.new(@downstream, @areas) and @size() <= sea
+}
+
+pub spec fn Ledger.is_between_rounds(self) -> Bool {
+  @is_linked() and @is_in_order() and not @leaves.has(true)
+}
+
+// This round found nothing to rake or splice.
+pub spec fn Ledger.has_stopped(self, round: Int) -> Bool {
+  @round == round + 1 and every at in 0..@size() {
+    @spliced_in[at] < round and not @leaves[at] and (not @is_live(at) or count_of(@next, at) != 0)
+  }
+}
+
+// Each reach of a sound network has left, and lacks at most the total of one tributary.
+pub spec fn Ledger.is_finished(self) -> Bool {
+  @is_in_order() and every at, held in @held {
+    @totals()[at] == held + if @spliced_in[at] == -1 { 0 } else { @totals()[@cut_off[at]] }
+  }
+}
+
+// What a reach holds once this round and the later ones have been replayed.
+pub spec fn Ledger.replayed(self, at: Int, round: Int) -> Int {
+  if not 0 <= at < @size() {
+    0
+  } else if @spliced_in[at] >= round {
+    @totals()[at]
+  } else {
+    @held[at]
+  }
+}
+
+pub spec fn Ledger.is_replayed(self, areas: [Int], round: Int) -> Bool {
+  areas.size == @size() and every at, area in areas { area == @replayed(at, round) }
 }
 
 pub spec fn has_all_links(downstream: [u32]) -> Bool {

@@ -1,6 +1,6 @@
 // Why each step keeps a ledger true.
 
-part of ledger
+part of ledgers
 
 pub proof fn no_tributary(next: [Int], values: [Int], at: Int) {
   require every to in next { to != at }
