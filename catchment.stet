@@ -7,7 +7,7 @@ pub module
 
 import parallel
 import ./core/contraction { Loop }
-import ./core/drainage
+import ./core/drainage { has_all_links, is_missing, is_sound, true_total, true_totals }
 import ./core/halves
 import ./core/mail { Division }
 import ./core/reach
@@ -44,15 +44,32 @@ Refusal is Shown {
 // `sea`, and its own patch of land is `areas[r]`. The result, or the refusal, depends only on those
 // lists.
 pub fn measure(downstream: [u32], areas: [Int]) -> Catchments fails Refusal {
+  // Every refusal is true.
+  claim if fails Refusal(refusal) { is_true(refusal, downstream, areas) }
+
+  // A sound network is never refused, as long as its totals fit.
+  claim if is_measurable(downstream, areas) { succeeds }
+
   tested claim if succeeds { drainage.adds_up(downstream, areas, result.totals) }
 
   if downstream.size != areas.size { fail :sizes_differ(downstream.size, areas.size) }
   if u32.of(downstream.size) is none { fail :too_many_reaches(downstream.size) }
+  proof if is_sound(downstream) {
+    prove every at in 0..areas.size {
+      not is_missing(downstream, downstream[at]) and not drainage.is_on_loop(downstream, at)
+    } by {
+      drainage.a_sound_network_has_no_fault(downstream, at)
+    }
+  }
+
   measure_in_stages(Tuning {}, downstream, areas)
 }
 
 // The stages give up on a network that has to be refused, or whose sums need more than 64 bits.
 fn measure_in_stages(tuning: Tuning, downstream: [u32], areas: [Int]) -> Catchments fails Refusal {
+  require downstream.size == areas.size <= sea
+  claim if fails Refusal(refusal) { is_true(refusal, downstream, areas) }
+
   match take (stages.total(tuning, downstream, areas) catch _ { none }) {
     some(Totalled { totals, rounds, .. }) => Catchments { totals, rounds }
     none => measure_in_shares(Division.of(u32(downstream.size)), downstream, areas)
@@ -61,6 +78,12 @@ fn measure_in_stages(tuning: Tuning, downstream: [u32], areas: [Int]) -> Catchme
 
 fn measure_in_shares(division: Division, downstream: [u32], areas: [Int]) -> Catchments
     fails Refusal {
+  require downstream.size == areas.size == division.reach_count
+  claim if fails Refusal(refusal) { is_true(refusal, downstream, areas) }
+  claim if succeeds {
+    is_sound(downstream) and result.totals == true_totals(downstream, areas)
+  }
+
   if parallel.find_where(downstream, next => next != sea and next >= downstream.size)
       is some(from) {
     fail :missing_reach(u32(from), downstream[from])
@@ -72,18 +95,63 @@ fn measure_in_shares(division: Division, downstream: [u32], areas: [Int]) -> Cat
 
   highs = contracted(division, downstream, parallel.map(areas, halves.high)).totals
   var catchments = contracted(division, downstream, parallel.map(areas, halves.low))
-  catchments.totals.parallel_each((at, edit total) => {
-    total = halves.joined(highs[at], total) else fail Refusal.total_overflows(u32(at))
-  })
-
+  proof halves.totals_join_up(downstream, areas, areas.map(halves.high), areas.map(halves.low))
+  if halves.join_all(highs, edit catchments.totals) is some(at) { fail :total_overflows(u32(at)) }
   catchments
 }
 
 fn contracted(division: Division, downstream: [u32], take areas: List<Int>) -> Catchments
     fails Refusal {
+  require downstream.size == areas.size == division.reach_count
+  claim if has_all_links(downstream) {
+    if succeeds {
+      is_sound(downstream) and result.totals == true_totals(downstream, areas)
+    } else {
+      fails :has_loop(through) and drainage.is_on_loop(downstream, through)
+    }
+  }
+
   rounds = contraction.accumulate(division, downstream, edit areas) catch Loop(found) {
     fail :has_loop(found.reach)
   }
 
   Catchments { totals: areas, rounds }
+}
+
+spec fn is_measurable(downstream: [u32], areas: [Int]) -> Bool {
+  downstream.size == areas.size
+    and is_sound(downstream)
+    and have_room(downstream, areas, areas.size)
+}
+
+// Whether the true totals of the first `count` reaches fit in an Int.
+spec fn have_room(downstream: [u32], areas: [Int], count: Int) -> Bool {
+  every at in 0..count {
+    Int.min_value() <= true_total(downstream, areas, at) <= Int.max_value()
+  }
+}
+
+// The refusal says something true, and no refusal that comes before it applies.
+spec fn is_true(refusal: Refusal, downstream: [u32], areas: [Int]) -> Bool {
+  is_numbered = downstream.size == areas.size <= sea
+  match refusal {
+    :sizes_differ(links, count) =>
+      links == downstream.size and count == areas.size and links != count
+    :too_many_reaches(count) => downstream.size == areas.size == count and count > sea
+    :missing_reach(from, to) => {
+      is_numbered
+        and downstream.get(from) == to
+        and is_missing(downstream, to)
+        and every next in downstream[..from] { not is_missing(downstream, next) }
+    }
+    :has_loop(through) =>
+      is_numbered and has_all_links(downstream) and drainage.is_on_loop(downstream, through)
+    :total_overflows(at) => {
+      is_numbered
+        and is_sound(downstream)
+        and at < areas.size
+        and have_room(downstream, areas, at)
+        and not have_room(downstream, areas, at + 1)
+    }
+  }
 }

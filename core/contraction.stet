@@ -4,8 +4,8 @@
 part proofs/contraction
 
 import parallel
-import ./drainage { is_on_loop, is_sound, true_totals }
-import ./ledgers { Ledger, has_all_links }
+import ./drainage { has_all_links, is_on_loop, is_sound, true_totals }
+import ./ledgers { Ledger }
 import ./mail { Division, Outbox }
 import ./share {
   Detour, Inflow, Share, all_greet, all_rake, all_splice, brings_rakes, brings_splices, redirects,

@@ -25,6 +25,10 @@ pub spec fn is_missing(downstream: [u32], next: Int) -> Bool {
   next != sea and not is_reach(downstream, next)
 }
 
+pub spec fn has_all_links(downstream: [u32]) -> Bool {
+  every next in downstream { not is_missing(downstream, next) }
+}
+
 pub spec fn is_on_loop(downstream: [u32], at: Int) -> Bool {
   is_reach(downstream, at) and flows_to(downstream, downstream[at], at)
 }
@@ -37,8 +41,14 @@ pub spec fn is_sound(downstream: [u32]) -> Bool {
 // A reach's true total is the sum of every patch whose water passes through it.
 pub spec fn true_total(downstream: [u32], areas: [Int], at: Int) -> Int {
   opaque
-  range_list(0, areas.size)
-    .sum(from => if flows_to(downstream, from, at) { areas[from] } else { 0 })
+  land_among(downstream, areas, at, areas.size)
+}
+
+// The same, of just the first `count` patches.
+pub spec fn land_among(downstream: [u32], areas: [Int], at: Int, count: Int) -> Int {
+  require count <= areas.size
+
+  range_list(0, count).sum(from => if flows_to(downstream, from, at) { areas[from] } else { 0 })
 }
 
 pub spec fn true_totals(downstream: [u32], areas: [Int]) -> [Int] {

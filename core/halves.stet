@@ -5,6 +5,7 @@
 // network has enough reaches for those sums to overflow.
 
 import parallel
+import ./drainage { true_total }
 
 const half = 1 << 32
 
@@ -46,4 +47,58 @@ pub fn joined(high_total: Int, low_total: Int) -> Int? {
   Int.of(i128(high_total) * half + low_total)
 }
 
+// Replaces each low total with the whole one, or returns the first reach for which that doesn't
+// fit.
+pub fn join_all(highs: [Int], edit totals: [Int]) -> Int? {
+  require highs.size == totals.size
+  claim if result is some(first) {
+    0 <= first < highs.size
+      and joined(highs[first], old totals[first]) is none
+      and every at in 0..first { joined(highs[at], old totals[at]) is not none }
+  } else {
+    every at, total in totals { total == highs[at] * half + old totals[at] }
+  }
+
+  misfits = parallel.filled_by(highs.size, at => joined(highs[at], totals[at]) is none)
+  if parallel.find_where(misfits, is_misfit => is_misfit) is some(first) { return first }
+  totals.parallel_each((at, edit total) => {
+    total = joined(highs[at], total) else panic("it was found to fit")
+  })
+
+  none
+}
+
 pub proof fn halves_make_the_whole(area: Int) { claim high(area) * half + low(area) == area }
+
+proof fn sums_join_up(
+  downstream: [u32],
+  areas: [Int],
+  highs: [Int],
+  lows: [Int],
+  at: Int,
+  end: Int,
+) {
+  require 0 <= end <= areas.size, areas.size == highs.size == lows.size
+  require every k, area in areas { highs[k] * half + lows[k] == area }
+  decreases end
+  claim drainage.land_among(downstream, highs, at, end) * half
+      + drainage.land_among(downstream, lows, at, end)
+    == drainage.land_among(downstream, areas, at, end)
+
+  if end > 0 { sums_join_up(downstream, areas, highs, lows, at, end - 1) }
+}
+
+// So the halves' totals make up the whole's.
+pub proof fn totals_join_up(downstream: [u32], areas: [Int], highs: [Int], lows: [Int]) {
+  require areas.size == highs.size == lows.size
+  require every k, area in areas { highs[k] * half + lows[k] == area }
+  claim every at in 0..areas.size {
+    true_total(downstream, highs, at) * half + true_total(downstream, lows, at)
+      == true_total(downstream, areas, at)
+  } by {
+    sums_join_up(downstream, areas, highs, lows, at, areas.size)
+    unfold true_total(downstream, highs, at)
+    unfold true_total(downstream, lows, at)
+    unfold true_total(downstream, areas, at)
+  }
+}

@@ -239,12 +239,8 @@ pub spec fn Ledger.is_replayed(self, areas: [Int], round: Int) -> Bool {
   areas.size == @size() and every at, area in areas { area == @replayed(at, round) }
 }
 
-pub spec fn has_all_links(downstream: [u32]) -> Bool {
-  every next in downstream { not drainage.is_missing(downstream, next) }
-}
-
 pub proof fn it_starts_true(downstream: [u32], areas: [Int]) {
-  require downstream.size == areas.size <= sea, has_all_links(downstream)
+  require downstream.size == areas.size <= sea, drainage.has_all_links(downstream)
   claim Ledger.new(downstream, areas).is_true()
 
   prove every next in downstream { flows_to(downstream, next, next) } by {
