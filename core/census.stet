@@ -1,7 +1,10 @@
 // Tells each share about its reaches' tributaries, before a stage begins. It's the first to read
 // the links, so it's also what notices a missing reach.
 
+part proofs/census
+
 import parallel
+import ./drainage { has_all_links, is_missing }
 import ./marks
 import ./reach { Setback, sea }
 
@@ -15,56 +18,213 @@ const max_outboxes = 128
 // up to starts[k + 1].
 type Outbox { letters: List<u16>, starts: List<u32> }
 
+pub spec fn crosses(bits: ShareBits, from: Int, to: Int) -> Bool { from >> bits != to >> bits }
+
+pub spec fn has_inlets(inlets: [u64], bits: ShareBits, downstream: [u32]) -> Bool {
+  inlets.size == downstream.size.ceil_div(64) and every from, to in downstream {
+    to == sea or not crosses(bits, from, to) or marks.has(inlets, to)
+  }
+}
+
 // Marks the inlets, which are the reaches that have a tributary in another share.
 pub fn inlets(bits: ShareBits, downstream: [u32]) -> List<u64> fails Setback {
+  claim if succeeds {
+    has_all_links(downstream) and has_inlets(result, bits, downstream)
+  }
+
   batch_size = batch_size_for(bits, downstream.size)
   outboxes = parallel.filled_by(downstream.size.ceil_div(batch_size), k => {
-    batch = downstream.chunk_up_to(k, batch_size)
-    post(bits, downstream.size, crossings(bits, u32(k * batch_size), batch))
+    post_crossings(bits, downstream, k, batch_size)
   })
+
+  prove every k, outbox in outboxes { reports_batch(outbox, bits, downstream, k, batch_size) }
+  prove every from, to in downstream {
+    is_reported(outboxes[from / batch_size], bits, downstream.size, from, to)
+  } by {
+    in_its_batch(from, batch_size, downstream.size)
+    unfold reports_batch(
+      outboxes[from / batch_size],
+      bits,
+      downstream,
+      from / batch_size,
+      batch_size,
+    )
+  }
 
   var found = List<u64>.filled(downstream.size.ceil_div(64), 0)
   found.parallel_chunks(1 << (bits - 6), (start, edit own) => {
-    deliver(outboxes, start >> (bits - 6), at => marks.add(edit own, at))
+    invariant every from, to in downstream {
+      to == sea or to >= start * 64 or not crosses(bits, from, to) or marks.has(found, to)
+    }
+
+    proof a_share_of_words(bits, start)
+    mark_letters(outboxes, start >> (bits - 6), edit own)
+    prove every from, to in downstream {
+      to == sea
+        or not start * 64 <= to < (start + own.size) * 64
+        or not crosses(bits, from, to)
+        or marks.has(own, to - start * 64)
+    } by {
+      prove is_reported(outboxes[from / batch_size], bits, downstream.size, from, to)
+    }
   })
 
   found
+}
+
+fn post_crossings(bits: ShareBits, downstream: [u32], k: Int, batch_size: Size) -> Outbox
+    fails Setback {
+  require batch_size % (1 << bits) == 0
+  claim if succeeds { reports_batch(result, bits, downstream, k, batch_size) }
+
+  batch = downstream.chunk_up_to(k, batch_size)
+  proof batches_have_whole_shares(bits, k, batch_size)
+  links = crossings(bits, u32(k * batch_size), batch)
+  outbox = post(bits, downstream.size, links)
+  proof unfold reports_batch(outbox, bits, downstream, k, batch_size)
+  outbox
+}
+
+fn mark_letters(outboxes: [Outbox], share: Int, edit own: [u64]) {
+  claim every outbox in outboxes {
+    every at in outbox.letters_for(share) { marks.has(own, at) }
+  }
+
+  for sender in 0..outboxes.size {
+    invariant every outbox in outboxes[..sender] {
+      every at in outbox.letters_for(share) { marks.has(own, at) }
+    }
+
+    spec before = own
+    letters = open(outboxes, sender, share)
+    for k, at in letters {
+      invariant every other in 0..own.size * 64 {
+        not marks.has(before, other) or marks.has(own, other)
+      }
+
+      invariant every other in letters[..k] { marks.has(own, other) }
+
+      marks.add(edit own, at)
+    }
+  }
+}
+
+pub spec fn are_singles(singles: [u64], downstream: [u32]) -> Bool {
+  every at in 0..downstream.size {
+    marks.has(singles, at) == (downstream.count(to => to == at) == 1)
+  }
 }
 
 // Marks the reaches that have exactly one tributary.
 pub fn singles(bits: ShareBits, downstream: [u32]) -> List<u64> fails Setback {
+  require downstream.size <= sea
+  claim if succeeds {
+    has_all_links(downstream) and are_singles(result, downstream)
+  }
+
   batch_size = batch_size_for(bits, downstream.size)
   outboxes = parallel.filled_by(downstream.size.ceil_div(batch_size), k => {
-    post(bits, downstream.size, downstream.chunk_up_to(k, batch_size))
+    post_batch(bits, downstream, k, batch_size)
   })
 
+  prove every k, outbox in outboxes { is_batch(outbox, bits, downstream, k, batch_size) }
+  proof every_link_is_posted(outboxes, bits, downstream, batch_size)
   var found = List<u64>.filled(downstream.size.ceil_div(64), 0)
   found.parallel_chunks(1 << (bits - 6), (start, edit own) => {
+    invariant every at in 0..min(start * 64, downstream.size) {
+      marks.has(found, at) == (arrived(outboxes, at >> bits, offset_of(bits, at)) == 1)
+    }
+
+    proof a_share_of_words(bits, start)
     count_letters(outboxes, start >> (bits - 6), edit own)
+    prove every at in start * 64..(start + own.size) * 64 {
+      marks.has(own, at - start * 64) == (arrived(outboxes, at >> bits, offset_of(bits, at)) == 1)
+    }
   })
 
   found
 }
 
+fn post_batch(bits: ShareBits, downstream: [u32], k: Int, batch_size: Size) -> Outbox
+    fails Setback {
+  claim if succeeds { is_batch(result, bits, downstream, k, batch_size) }
+
+  outbox = post(bits, downstream.size, downstream.chunk_up_to(k, batch_size))
+  proof unfold is_batch(outbox, bits, downstream, k, batch_size)
+  outbox
+}
+
 simd fn count_letters(outboxes: [Outbox], share: Int, edit singles: [u64]) {
+  claim every at in 0..singles.size * 64 {
+    marks.has(singles, at) == (arrived(outboxes, share, at) == 1)
+  }
+
   // Each letter shifts in a bit, so that any number of them fits in a byte.
   var tallies = List<u8>.filled(singles.size * 64, 0)
-  deliver(outboxes, share, at => { tallies[at] = (tallies[at] <<% 1) | 1 })
+  for sender in 0..outboxes.size {
+    invariant tallies.size == singles.size * 64
+    invariant every at, tally in tallies {
+      stands_for(tally, arrived(outboxes[..sender], share, at))
+    }
+
+    letters = open(outboxes, sender, share)
+    for k, letter in letters {
+      invariant tallies.size == singles.size * 64
+      invariant every at, tally in tallies {
+        stands_for(
+          tally,
+          arrived(outboxes[..sender], share, at) + letters[..k].count(one => one == at),
+        )
+      }
+
+      proof one_more_letter(tallies.get(letter) else 0)
+      tallies[letter] = (tallies[letter] <<% 1) | 1
+    }
+  }
+
   singles.copy_from(marks.of(tallies, tally => tally == 1))
 }
 
 pub fn batch_size_for(bits: ShareBits, reach_count: Size) -> Size {
+  claim result > 0 and result % (1 << bits) == 0
+
   max(reach_count.ceil_div(max_outboxes << bits), 1) << bits
 }
 
 // Lists the links that leave their shares.
 simd fn crossings(bits: ShareBits, first: u32, downstream: [u32]) -> List<u32> {
+  spec is_aligned = first % (1 << bits) == 0
+  claim if is_aligned {
+    every k, to in downstream {
+      is_inside(bits, first + k, to, first + downstream.size) or result.has(to)
+    }
+  }
+
   var found = List<u32>()
-  for start in 0..downstream.size by 1 << bits {
+  for share in 0..downstream.size.ceil_div(1 << bits) {
+    invariant if is_aligned {
+      every k, to in downstream {
+        k >= share << bits
+          or is_inside(bits, first + k, to, first + downstream.size)
+          or found.has(to)
+      }
+    }
+
+    start = share << bits
     own = downstream[start..min(start + (1 << bits), downstream.size)]
     low = u32(first + start)
     high = u32(low + own.size)
-    marks.for_each(marks.of(own, next => (next < low) | (next >= high)), at => found.push(own[at]))
+    leaving = marks.of(own, next => (next < low) | (next >= high))
+    spec before = found
+    for at in marks.offsets(leaving) {
+      invariant _rest.marks == leaving and before.is_prefix_of(found)
+      invariant every k, to in own { k >= _rest.done or low <= to < high or found.has(to) }
+
+      found.push(own[at])
+    }
+
+    proof if is_aligned { one_share(bits, first, share) }
+    prove every to in own { low <= to < high or found.has(to) }
   }
 
   found
@@ -73,25 +233,64 @@ simd fn crossings(bits: ShareBits, first: u32, downstream: [u32]) -> List<u32> {
 // Sorts links by the share that they lead to. Those to the sea come last, where no share reads
 // them.
 simd fn post(bits: ShareBits, reach_count: Size, links: [u32]) -> Outbox fails Setback {
+  claim if succeeds { result.is_of(bits, reach_count, links) }
+
   share_count = reach_count.ceil_div(1 << bits)
   var starts = List<u32>.filled(share_count + 1, 0)
   if furthest(links) > reach_count { fail Setback {} }
-  for next in links { starts[share_of(bits, share_count, next)] += 1 }
+  spec keys = links.map(next => key_of(bits, share_count, next))
+  for k, next in links {
+    invariant starts.size == share_count + 1
+    invariant every share, count in starts { count == keys[..k].count(key => key == share) }
 
-  for share in 1..starts.size { starts[share] += starts[share - 1] }
+    starts[share_of(bits, share_count, next)] += 1
+  }
+
+  prove every share in 0..starts.size {
+    below(keys, share + 1) == below(keys, share) + keys.count(key => key == share)
+  } by {
+    keys_add_up(keys, share, 0)
+  }
+
+  proof keys_add_up(keys, 0, 0)
+  for share in 1..starts.size {
+    invariant starts.size == share_count + 1
+    invariant every j, count in starts {
+      count == if j < share { below(keys, j + 1) } else { keys.count(key => key == j) }
+    }
+
+    starts[share] += starts[share - 1]
+  }
 
   var letters = List<u16>.filled(links.size, 0)
-  for next in links {
+  spec offsets = links.map(next => offset_of(bits, next))
+  for k, next in links {
+    invariant letters.size == links.size and starts.size == share_count + 1
+    invariant every share, start in starts {
+      is_filled_from(keys, offsets, k, letters, share, start)
+    }
+
     edit start = starts[share_of(bits, share_count, next)]
     start -= 1
     letters[start] = u16(next & ((u32(1) << bits) - 1))
+    prove every share, from in starts {
+      is_filled_from(keys, offsets, k + 1, letters, share, from)
+    } by {
+      keys_add_up(keys, share, keys[k])
+      keys_add_up(keys, keys[k], share)
+      stack_size(keys, offsets, k + 1, keys[k])
+    }
   }
 
-  Outbox { letters, starts }
+  outbox = Outbox { letters, starts }
+  proof it_is_posted(outbox, bits, reach_count, links, keys, offsets)
+  outbox
 }
 
 // One more than the highest reach that's linked to. The sea wraps around to 0.
 simd fn furthest(links: [u32]) -> u32 {
+  claim every next in links { next == sea or next < result }
+
   var most = u32(0)
   for next in links { most = max(most, next +% 1) }
   most
@@ -101,11 +300,13 @@ inline fn share_of(bits: ShareBits, share_count: Size, next: u32) -> Size {
   if next == sea { share_count } else { Int(next) >> bits }
 }
 
-inline fn deliver(outboxes: [Outbox], share: Int, receive: fn(u16)) {
-  for k, outbox in outboxes {
-    // Other cores wrote these. Ask early for where the letters start, and then for the letters.
-    if outboxes.get(k + 8) is some(far) { far.starts.prefetch(share) }
-    if outboxes.get(k + 4) is some(near) { near.letters.prefetch(near.starts[share]) }
-    for at in outbox.letters[outbox.starts[share]..outbox.starts[share + 1]] { receive(at) }
-  }
+// Returns one sender's letters for a share.
+inline fn open(outboxes: [Outbox], sender: Int, share: Int) -> [u16] {
+  claim 0 <= sender < outboxes.size and result == outboxes[sender].letters_for(share)
+
+  // Other cores wrote these. Ask early for where the letters start, and then for the letters.
+  if outboxes.get(sender + 8) is some(far) { far.starts.prefetch(share) }
+  if outboxes.get(sender + 4) is some(near) { near.letters.prefetch(near.starts[share]) }
+  outbox = outboxes[sender]
+  outbox.letters[outbox.starts[share]..outbox.starts[share + 1]]
 }

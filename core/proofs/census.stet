@@ -1,0 +1,267 @@
+// Why each link is reported to the share that it leads to.
+
+part of census
+
+spec fn offset_of(bits: ShareBits, at: Int) -> Int { at.floor_mod(1 << bits) }
+
+spec fn key_of(bits: ShareBits, share_count: Int, next: Int) -> Int {
+  if next == sea { share_count } else { next >> bits }
+}
+
+spec fn Outbox.letters_for(self, share: Int) -> [u16] {
+  if 0 <= share < @starts.size - 1 and @starts[share] <= @starts[share + 1] <= @letters.size {
+    @letters[@starts[share]..@starts[share + 1]]
+  } else {
+    []
+  }
+}
+
+spec fn Outbox.count_for(self, share: Int, offset: Int) -> Int {
+  @letters_for(share).count(letter => letter == offset)
+}
+
+spec fn arrived(outboxes: [Outbox], share: Int, offset: Int) -> Int {
+  outboxes.sum(outbox => outbox.count_for(share, offset))
+}
+
+// None of the links is missing, and there's a letter for each one that leads to a reach.
+spec fn Outbox.is_of(self, bits: ShareBits, reach_count: Int, links: [u32]) -> Bool {
+  (every to in links { to == sea or to < reach_count }) and every at in 0..min(reach_count, sea) {
+    @count_for(at >> bits, offset_of(bits, at)) == links.count(to => to == at)
+  }
+}
+
+spec fn is_inside(bits: ShareBits, from: Int, to: Int, end: Int) -> Bool {
+  to < end and not crosses(bits, from, to)
+}
+
+spec fn is_reported(outbox: Outbox, bits: ShareBits, reach_count: Int, from: Int, to: Int) -> Bool {
+  to == sea
+    or (to < reach_count
+      and (not crosses(bits, from, to) or outbox.count_for(to >> bits, offset_of(bits, to)) > 0))
+}
+
+spec fn stands_for(tally: u8, count: Int) -> Bool {
+  if count <= 1 { tally == count } else { tally > 1 and tally % 4 == 3 }
+}
+
+proof fn one_more_letter(tally: u8) { claim (tally <<% 1) | 1 == (2 * tally + 1) % 256 }
+
+// Shares and batches.
+
+proof fn in_its_batch(at: Int, batch_size: Int, size: Int) {
+  require 0 <= at < size, batch_size > 0
+
+  spec k = at / batch_size
+  claim 0 <= k < size.ceil_div(batch_size) and k * batch_size <= at < (k + 1) * batch_size
+}
+
+pub proof fn batches_have_whole_shares(bits: ShareBits, k: Int, batch_size: Int) {
+  require batch_size % (1 << bits) == 0
+  claim (k * batch_size) % (1 << bits) == 0 by { cases bits }
+}
+
+pub proof fn one_share(bits: ShareBits, first: Int, share: Int) {
+  require first >= 0, first % (1 << bits) == 0, share >= 0
+
+  spec low = first + (share << bits)
+  claim every at in low..low + (1 << bits) { at >> bits == low >> bits } by { cases bits }
+}
+
+proof fn a_share_of_words(bits: ShareBits, start: Int) {
+  require start >= 0, start % (1 << (bits - 6)) == 0
+  claim every at in start * 64..(start + (1 << (bits - 6))) * 64 {
+    at >> bits == start >> (bits - 6) and offset_of(bits, at) == at - start * 64
+  } by {
+    cases bits
+  }
+}
+
+proof fn batches_add_up(
+  outboxes: [Outbox],
+  bits: ShareBits,
+  downstream: [u32],
+  batch_size: Int,
+  count: Int,
+  at: Int,
+) {
+  require are_batches(outboxes, bits, downstream, batch_size),
+    0 <= count <= outboxes.size,
+    0 <= at < downstream.size <= sea
+  decreases count
+  claim arrived(outboxes[..count], at >> bits, offset_of(bits, at))
+    == downstream[..min(count * batch_size, downstream.size)].count(to => to == at)
+
+  if count > 0 {
+    batches_add_up(outboxes, bits, downstream, batch_size, count - 1, at)
+    unfold is_batch(outboxes[count - 1], bits, downstream, count - 1, batch_size)
+  }
+}
+
+spec fn batch_of(downstream: [u32], k: Int, batch_size: Int) -> [u32] {
+  first = (k * batch_size).clamp(0, downstream.size)
+  downstream[first..(k * batch_size + batch_size).clamp(first, downstream.size)]
+}
+
+spec fn is_batch(
+  outbox: Outbox,
+  bits: ShareBits,
+  downstream: [u32],
+  k: Int,
+  batch_size: Int,
+) -> Bool {
+  opaque
+  outbox.is_of(bits, downstream.size, batch_of(downstream, k, batch_size))
+}
+
+spec fn reports_batch(
+  outbox: Outbox,
+  bits: ShareBits,
+  downstream: [u32],
+  k: Int,
+  batch_size: Int,
+) -> Bool {
+  opaque
+  every from, to in downstream {
+    not k * batch_size <= from < (k + 1) * batch_size
+      or is_reported(outbox, bits, downstream.size, from, to)
+  }
+}
+
+spec fn are_batches(
+  outboxes: [Outbox],
+  bits: ShareBits,
+  downstream: [u32],
+  batch_size: Int,
+) -> Bool {
+  batch_size > 0
+    and outboxes.size == downstream.size.ceil_div(batch_size)
+    and every k, outbox in outboxes { is_batch(outbox, bits, downstream, k, batch_size) }
+}
+
+proof fn every_link_is_posted(
+  outboxes: [Outbox],
+  bits: ShareBits,
+  downstream: [u32],
+  batch_size: Int,
+) {
+  require are_batches(outboxes, bits, downstream, batch_size), downstream.size <= sea
+  claim has_all_links(downstream)
+  claim every at in 0..downstream.size {
+    arrived(outboxes, at >> bits, offset_of(bits, at)) == downstream.count(to => to == at)
+  } by {
+    batches_add_up(outboxes, bits, downstream, batch_size, outboxes.size, at)
+  }
+
+  prove every from, to in downstream { to == sea or to < downstream.size } by {
+    in_its_batch(from, batch_size, downstream.size)
+    k = from / batch_size
+    unfold is_batch(outboxes[k], bits, downstream, k, batch_size)
+    prove batch_of(downstream, k, batch_size)[from - k * batch_size] == to
+  }
+}
+
+// The counting sort.
+
+spec fn below(keys: [Int], share: Int) -> Int { keys.count(key => key < share) }
+
+proof fn keys_add_up(keys: [Int], share: Int, later: Int) {
+  require every key in keys { key >= 0 }
+  decreases keys.size
+  claim below(keys, share + 1) == below(keys, share) + keys.count(key => key == share)
+  claim if share < later { below(keys, share + 1) <= below(keys, later) }
+  claim if share <= 0 { below(keys, share) == 0 }
+
+  if keys.size > 0 { keys_add_up(keys[..keys.size - 1], share, later) }
+}
+
+// A share's letters from the first `count` links, with the latest first.
+spec fn stack(keys: [Int], offsets: [Int], count: Int, share: Int) -> [Int] {
+  if not 0 < count <= min(keys.size, offsets.size) { return [] }
+  earlier = stack(keys, offsets, count - 1, share)
+  if keys[count - 1] == share { [offsets[count - 1]] + earlier } else { earlier }
+}
+
+proof fn stack_size(keys: [Int], offsets: [Int], count: Int, share: Int) {
+  require 0 <= count <= keys.size, keys.size == offsets.size
+  decreases count
+  claim stack(keys, offsets, count, share).size == keys[..count].count(key => key == share)
+  claim stack(keys, offsets, count, share).size <= keys.count(key => key == share)
+
+  if count > 0 { stack_size(keys, offsets, count - 1, share) }
+}
+
+spec fn is_filled_from(
+  keys: [Int],
+  offsets: [Int],
+  count: Int,
+  letters: [Int],
+  share: Int,
+  start: Int,
+) -> Bool {
+  end = below(keys, share + 1)
+  0 <= below(keys, share) <= start <= end <= letters.size
+    and letters[start..end] == stack(keys, offsets, count, share)
+}
+
+proof fn stack_count(
+  bits: ShareBits,
+  share_count: Int,
+  links: [u32],
+  keys: [Int],
+  offsets: [Int],
+  count: Int,
+  at: Int,
+) {
+  require 0 <= count <= links.size, 0 <= at < sea, at >> bits < share_count
+  require keys == links.map(next => key_of(bits, share_count, next)),
+    offsets == links.map(next => offset_of(bits, next))
+  decreases count
+  claim stack(keys, offsets, count, at >> bits).count(letter => letter == offset_of(bits, at))
+    == links[..count].count(to => to == at)
+
+  if count > 0 {
+    stack_count(bits, share_count, links, keys, offsets, count - 1, at)
+    prove (keys[count - 1] == at >> bits and offsets[count - 1] == offset_of(bits, at))
+        == (links[count - 1] == at) by {
+      cases bits
+    }
+  }
+}
+
+proof fn it_is_posted(
+  outbox: Outbox,
+  bits: ShareBits,
+  reach_count: Int,
+  links: [u32],
+  keys: [Int],
+  offsets: [Int],
+) {
+  spec share_count = reach_count.ceil_div(1 << bits)
+
+  require reach_count >= 0, outbox.starts.size == share_count + 1
+  require keys == links.map(next => key_of(bits, share_count, next)),
+    offsets == links.map(next => offset_of(bits, next))
+  require every share, start in outbox.starts {
+    is_filled_from(keys, offsets, links.size, outbox.letters, share, start)
+  }
+
+  claim every at in 0..min(reach_count, sea) {
+    outbox.count_for(at >> bits, offset_of(bits, at)) == links.count(to => to == at)
+  } by {
+    share = at >> bits
+    prove share < share_count by { cases bits }
+    prove is_filled_from(
+      keys,
+      offsets,
+      links.size,
+      outbox.letters,
+      share + 1,
+      outbox.starts[share + 1],
+    )
+    stack_size(keys, offsets, links.size, share + 1)
+    keys_add_up(keys, share + 1, 0)
+    prove outbox.letters_for(share) == stack(keys, offsets, links.size, share)
+    stack_count(bits, share_count, links, keys, offsets, links.size, at)
+  }
+}
