@@ -60,6 +60,24 @@ pub spec fn true_totals(downstream: [u32], areas: [Int]) -> [Int] {
   range_list(0, areas.size).map(at => true_total(downstream, areas, at))
 }
 
+// What `measure` promises when it succeeds.
+pub spec fn are_true_totals(downstream: [u32], areas: [Int], totals: [Int]) -> Bool {
+  is_sound(downstream)
+    and downstream.size == areas.size
+    and totals == true_totals(downstream, areas)
+}
+
+pub spec data Network { downstream: List<u32>, areas: List<Int> }
+  where downstream.size == areas.size
+
+pub spec fn Network.size(self) -> Int { @areas.size }
+pub spec fn Network.totals(self) -> [Int] { true_totals(@downstream, @areas) }
+pub spec fn Network.drains(self, at: Int) -> Bool { flows_to(@downstream, at, sea) }
+
+pub spec fn Network.has_totals(self, totals: [Int]) -> Bool {
+  are_true_totals(@downstream, @areas, totals)
+}
+
 // Adds up the values of the reaches that flow straight into `at`.
 pub spec fn inflow(next: [Int], values: [Int], at: Int) -> Int {
   inflow_between(next, values, at, 0, next.size)

@@ -158,18 +158,6 @@ proof fn balanced_totals_agree(downstream: [u32], areas: [Int], one: [Int], othe
   prove inflow(downstream, one, at) == inflow(downstream, other, at)
 }
 
-// A value for one reach, and zeros for the others.
-pub spec fn only(size: Int, at: Int, value: Int) -> [Int] {
-  opaque
-
-  claim result.size == max(size, 0)
-  claim every k in 0..size {
-    result[k] == if k == at { value } else { 0 }
-  }
-
-  range_list(0, size).map(k => if k == at { value } else { 0 })
-}
-
 pub proof fn sum_of_one(first: Int, end: Int, at: Int, f: fn(Int) -> Int) {
   require every k in first..end { k == at or f(k) == 0 }
   decreases max(end - first, 0)
@@ -296,4 +284,74 @@ pub proof fn true_totals_balance(downstream: [u32], areas: [Int]) {
   } by {
     true_total_balances(downstream, areas, at)
   }
+}
+
+proof fn holds_within(downstream: [u32], holds: fn(Int) -> Bool, at: Int, links: Int) {
+  require holds(sea), every from, to in downstream { not holds(to) or holds(from) }
+  require after(downstream, at, links) == sea
+  decreases max(links, 0)
+  claim holds(at)
+
+  if links > 0 and is_reach(downstream, at) {
+    holds_within(downstream, holds, downstream[at], links - 1)
+  }
+}
+
+// What holds of the sea, and passes upstream along each link, holds all over a sound network.
+pub proof fn holds_upstream(downstream: [u32], holds: fn(Int) -> Bool, at: Int) {
+  require holds(sea), every from, to in downstream { not holds(to) or holds(from) }
+  require flows_to(downstream, at, sea)
+  claim holds(at)
+
+  unfold flows_to(downstream, at, sea)
+  prove every count: Count {
+    if after(downstream, at, count.links) == sea { holds(at) }
+  } by {
+    holds_within(downstream, holds, at, count.links)
+  }
+}
+
+pub proof fn inflow_after_a_change(next: [Int], values: [Int], from: Int, to: Int, at: Int) {
+  require 0 <= from < next.size
+
+  spec changed = next.with_item_at(from, to)
+  claim inflow(changed, values, at)
+    == inflow(next, values, at) - flow(next, values, from, at) + flow(changed, values, from, at)
+
+  sum_differs_at(
+    range_list(0, next.size),
+    from,
+    k => flow(next, values, k, at),
+    k => flow(changed, values, k, at),
+  )
+}
+
+pub proof fn inflow_in_parts(next: [Int], values: [Int], at: Int, first: Int, end: Int) {
+  require 0 <= first <= end <= next.size, values.size == next.size
+  claim inflow(next, values, at)
+    == inflow_between(next, values, at, 0, first)
+      + inflow(next[first..end], values[first..end], at)
+      + inflow_between(next, values, at, end, next.size)
+
+  inflows_join(next, values, at, first, end)
+  inflows_join(next, values, at, end, next.size)
+  inflow_of_a_part(next, values, at, first, end, end - first)
+}
+
+proof fn inflow_of_a_part(next: [Int], values: [Int], at: Int, first: Int, end: Int, count: Int) {
+  require 0 <= first <= first + count <= end <= next.size, values.size == next.size
+  decreases count
+  claim inflow_between(next[first..end], values[first..end], at, 0, count)
+    == inflow_between(next, values, at, first, first + count)
+
+  if count > 0 { inflow_of_a_part(next, values, at, first, end, count - 1) }
+}
+
+pub proof fn inflows_join(next: [Int], values: [Int], to: Int, middle: Int, end: Int) {
+  require 0 <= middle <= end
+  decreases end
+  claim inflow_between(next, values, to, 0, middle) + inflow_between(next, values, to, middle, end)
+    == inflow_between(next, values, to, 0, end)
+
+  if middle < end { inflows_join(next, values, to, middle, end - 1) }
 }

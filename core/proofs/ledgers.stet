@@ -177,13 +177,9 @@ pub proof fn a_splice_keeps_counts(ledger: Ledger, at: Int) {
   claim count_of(ledger.spliced().next, at) == count_of(ledger.next, at)
 
   ones = filled(ledger.size(), 1)
+  losses = ledger.losses(ones)
   inflow_after_splices(ledger, ones, at)
-  drainage.sum_of_one(
-    0,
-    ledger.size(),
-    -1,
-    from => flow(ledger.splicing(), ledger.losses(ones), from, at),
-  )
+  drainage.sum_of_one(0, ledger.size(), -1, from => flow(ledger.splicing(), losses, from, at))
 }
 
 proof fn a_splice_keeps_a_link(ledger: Ledger, at: Int) {

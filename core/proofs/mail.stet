@@ -172,16 +172,6 @@ pub spec fn Outbox.carries<T: Letter + Plain>(
   }
 }
 
-proof fn inflows_join(next: [Int], values: [Int], to: Int, middle: Int, end: Int) {
-  require 0 <= middle <= end
-  decreases end
-  claim drainage.inflow_between(next, values, to, 0, middle)
-      + drainage.inflow_between(next, values, to, middle, end)
-    == drainage.inflow_between(next, values, to, 0, end)
-
-  if middle < end { inflows_join(next, values, to, middle, end - 1) }
-}
-
 pub proof fn it_all_arrives<T: Letter + Plain>(
   division: Division,
   outboxes: [Outbox<T>],
@@ -201,6 +191,6 @@ pub proof fn it_all_arrives<T: Letter + Plain>(
     last = outboxes.size - 1
     where_a_share_is(division, last)
     it_all_arrives(division, outboxes[..last], next, values, value, to)
-    inflows_join(next, values, to, division.first_of(last), division.first_of(last + 1))
+    drainage.inflows_join(next, values, to, division.first_of(last), division.first_of(last + 1))
   }
 }
