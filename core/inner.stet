@@ -2,12 +2,21 @@
 //
 // Each share runs rounds on its own, in its core's cache. A reach can leave if all of its
 // neighbours are in its share, since that takes no letters. The others are kept for the next stage.
+//
+// The proofs follow each rake and splice in interior.stet's model, as `truth` and `course`.
+
+part proofs/inner
 
 import masks
 import parallel
 import ./census { ShareBits }
 import ./choice
+import ./drainage { Network, inflow, is_sound }
+import ./interior { Splice, Truth }
+import ./ledgers { count_of, gone }
+import ./mail { Division }
 import ./marks
+import ./reduction { number }
 import ./reach { Remainder, Setback, plus, sea }
 
 // Raking is cheaper than splicing, and needs no replay, so the first round rakes several times.
@@ -16,28 +25,45 @@ const max_rakes = 64
 // A round looks at all of a share, so it's the last if at most one reach in this many leaves.
 const worthwhile = 64
 
-// Records a spliced reach, whose total is what it held plus the total of this tributary.
-data Splice { at: u16, tributary: u16 }
-
 // What a share did. `onward` says where each kept reach flows, until the remainder has been made.
-type History { splices: List<Splice>, kept: List<u64>, onward: List<u32>, rounds: Int }
+type History {
+  splices: List<Splice> = [],
+  kept: List<u64> = [],
+  onward: List<u32> = [],
+  rounds: Int = 0,
+  outcome: ProofOnly<Outcome> = proof_only(Outcome { next: [], held: [] }),
+}
 
 pub type Stage {
   bits: ShareBits,
   totals: List<Int>,
   histories: List<History>,
   kept_before: List<Int>,  // How many reaches were kept before each share, and then in all.
+  pub readonly given: ProofOnly<Network>,
 }
 
 pub fn contract(bits: ShareBits, downstream: [u32], areas: [Int], round: Int) -> Stage
     fails Setback {
-  contract_into(List.filled(areas.size, 0), bits, downstream, areas, round)
+  require downstream.size == areas.size <= sea
+  claim if succeeds {
+    result.given == Network { downstream, areas } and result.is_contracted()
+  }
+
+  given: ProofOnly<Network> = proof_only(Network { downstream, areas })
+  contract_into(List.filled(areas.size, 0), bits, downstream, areas, round, given)
 }
 
 // The same, for an earlier stage's remainder, whose areas are turned into its totals in place.
 pub fn contract_remainder(bits: ShareBits, take rest: Remainder, round: Int) -> Stage
     fails Setback {
-  contract_into(take rest.areas, bits, rest.downstream, none, round)
+  require rest.downstream.size == rest.areas.size <= sea
+  claim if succeeds {
+    result.given == Network { downstream: rest.downstream, areas: rest.areas }
+      and result.is_contracted()
+  }
+
+  given: ProofOnly<Network> = proof_only(Network { downstream: rest.downstream, areas: rest.areas })
+  contract_into(take rest.areas, bits, rest.downstream, none, round, given)
 }
 
 // If there are `areas`, each share copies in its own just before it needs them.
@@ -47,41 +73,127 @@ fn contract_into(
   downstream: [u32],
   areas: [Int]?,
   round: Int,
+  given: ProofOnly<Network>,
 ) -> Stage fails Setback {
-  require downstream.size == totals.size
+  require downstream.size == totals.size <= sea
+  proved require given.downstream == downstream, given.areas == (areas else totals)
+  claim if succeeds { result.given == given and result.is_contracted() }
 
   inlets = census.inlets(bits, downstream)
-  size = downstream.size
-  batch_size = census.batch_size_for(bits, size)
-  bounds = List.filled_by(size.ceil_div(batch_size) + 1, k => min(k * batch_size, size))
-  batches = parallel.map_parts(edit totals, bounds, (batch, edit own) => {
-    var share = Box.of(Share {})
-    List.filled_by(own.size.ceil_div(1 << bits), k => {
-      edit held = own.chunk_up_to(k, 1 << bits)
-      first = bounds[batch] + (k << bits)
-      end = first + held.size
-      share.link(u32(first), downstream[first..end])
-      if areas is some(all) {
-        share.count(all[first..end])
-        held.copy_from(all[first..end])
-      } else {
-        share.count(held)
-      }
+  batch_size = census.batch_size_for(bits, downstream.size)
+  per_batch = batch_size >> bits
+  var histories = List.filled(downstream.size.ceil_div(1 << bits), History {})
+  var is_set_back = List.filled(downstream.size.ceil_div(batch_size), false)
+  spec before = totals
+  parallel.each_index(is_set_back.size, k => {
+    invariant totals.size == downstream.size
+      and histories.size == downstream.size.ceil_div(1 << bits)
+    invariant every at in k * batch_size..totals.size { at < 0 or totals[at] == before[at] }
+    invariant if not is_set_back[..k].has(true) {
+      are_contracted(histories, min(k * per_batch, histories.size), bits, 0, totals, given)
+    }
 
-      share.contract(
-        round,
-        u32(first),
-        downstream[first..end],
-        inlets[first / 64..end.ceil_div(64)],
-        edit held,
+    proof a_batch_of_shares(bits, batch_size, per_batch, k, downstream.size)
+    spec (earlier, so_far) = (histories, totals)
+    batch = Batch { bits, first: k * batch_size, downstream, areas, inlets }
+    edit own = histories.chunk_up_to(k, per_batch)
+    edit held = totals.chunk_up_to(k, batch_size)
+    is_set_back[k] = {
+      contract_batch(batch, round, edit held, edit own, given)
+      false
+    } catch _ {
+      true
+    }
+
+    proof if not is_set_back[..k + 1].has(true) {
+      batches_join(
+        earlier,
+        histories,
+        k * per_batch,
+        min((k + 1) * per_batch, histories.size),
+        bits,
+        so_far,
+        totals,
+        given,
       )
-    })
+    }
   })
 
-  var histories = List<History>(), kept_before: List<Int> = [0]
-  for batch in take batches { histories.append(batch) }
-  for k, history in histories { kept_before.push(kept_before[k] + history.onward.size) }
-  Stage { bits, totals, histories, kept_before }
+  if is_set_back.has(true) { fail Setback {} }
+  var kept_before: List<Int> = [0]
+  for k, history in histories {
+    invariant are_running_totals(kept_before, histories[..k])
+
+    kept_before.push(kept_before[k] + history.onward.size)
+  }
+
+  proof all_batches(bits, batch_size, per_batch, downstream.size)
+  Stage { bits, totals, histories, kept_before, given }
+}
+
+// Some shares in a row, from reach `first` on. The lists are the whole network's.
+type Batch { bits: ShareBits, first: Size, downstream: [u32], areas: [Int]?, inlets: [u64] }
+
+fn contract_batch(
+  batch: Batch,
+  round: Int,
+  edit totals: [Int],
+  edit histories: [History],
+  given: ProofOnly<Network>,
+) fails Setback {
+  proved require batch.downstream == given.downstream,
+    given.size() <= sea,
+    batch.first % (1 << batch.bits) == 0
+  proved require census.has_inlets(batch.inlets, batch.bits, batch.downstream)
+  spec is_ready = batch.first + totals.size <= given.size()
+    and histories.size == totals.size.ceil_div(1 << batch.bits)
+    and (totals.size % (1 << batch.bits) == 0 or batch.first + totals.size == given.size())
+    and if batch.areas is some(all) {
+      all == given.areas
+    } else {
+      old totals == given.areas[batch.first..batch.first + totals.size]
+    }
+
+  claim if succeeds and is_ready {
+    are_contracted(histories, histories.size, batch.bits, batch.first, totals, given)
+  }
+
+  Batch { bits, downstream, inlets, .. } = batch
+  var share = Box.of(Share {})
+  for k in 0..histories.size {
+    invariant if is_ready {
+      are_contracted(histories, k, bits, batch.first, totals, given)
+    }
+
+    invariant every at in k << bits..totals.size { at < 0 or totals[at] == old totals[at] }
+
+    spec (earlier, so_far) = (histories, totals)
+    edit held = totals.chunk_up_to(k, 1 << bits)
+    first = batch.first + (k << bits)
+    end = first + held.size
+    share.link(u32(first), downstream[first..end])
+    if batch.areas is some(all) {
+      share.count(all[first..end])
+      held.copy_from(all[first..end])
+    } else {
+      share.count(held)
+    }
+
+    proof a_share_in_a_batch(bits, batch.first, k, so_far.size, given.size())
+    proof if is_ready { its_inlets(inlets, bits, downstream, first, end) }
+    history = share.contract(
+      round,
+      u32(first),
+      downstream[first..end],
+      inlets[first / 64..end.ceil_div(64)],
+      edit held,
+      given,
+    )
+    histories[k] = history
+    proof if is_ready {
+      one_more_share(earlier, histories, k, bits, batch.first, so_far, totals, given)
+    }
+  }
 }
 
 pub fn Stage.size(self) -> Size { @totals.size }
@@ -101,9 +213,16 @@ type Share {
 // own tributary, so that it's never raked or spliced.
 simd fn Share.link(edit self, first: u32, downstream: [u32]) {
   require downstream.size <= max_share
+  claim if first + downstream.size <= sea {
+    every at in 0..downstream.size { @next[at] == offset_within(first, downstream, at) }
+  }
 
   size = u32(downstream.size)
   for at, to in downstream {
+    invariant if first + size <= sea {
+      every done in 0..at { @next[done] == offset_within(first, downstream, done) }
+    }
+
     // A reach before the share wraps around to a large offset.
     offset = to -% first
     @next[at] = u16(if offset < size { offset } else { u32(at) })
@@ -113,9 +232,12 @@ simd fn Share.link(edit self, first: u32, downstream: [u32]) {
 // Counts tributaries. The areas are needed next, and have time to arrive meanwhile.
 fn Share.count(edit self, areas: [Int]) {
   require areas.size <= max_share
+  claim every to in 0..areas.size { @counts[to] == @next[..areas.size].count(next => next == to) }
 
   @counts[..areas.size].fill(0)
   for at in 0..areas.size {
+    invariant every to in 0..areas.size { @counts[to] == @next[..at].count(next => next == to) }
+
     areas.prefetch(at)
     @counts[@next[at]] += 1
   }
@@ -128,21 +250,61 @@ simd fn Share.contract(
   downstream: [u32],
   inlets: [u64],
   edit held: [Int],
+  given: ProofOnly<Network>,
 ) -> History fails Setback {
+  proved require held.size == downstream.size,
+    held.size <= max_share,
+    first + held.size <= given.size(),
+    given.size() <= sea
+  proved require downstream == given.downstream[first..first + held.size]
+  proved require every at in 0..held.size { @next[at] == offset_within(first, downstream, at) }
+  proved require every to in 0..held.size {
+    @counts[to] == @next[..held.size].count(next => next == to)
+  }
+
+  spec is_ready = old held == given.areas[first..first + held.size]
+    and are_inlets(inlets, first, held.size, given)
+  claim if succeeds and is_ready { result.is_of(given, first, held) and result.has_onward() }
+
+  truth: ProofOnly<Truth> = proof_only(truth_of(given, first, inlets, held))
+  var course: ProofOnly<List<Int>> = proof_only(first_course(first, downstream))
+  proof it_starts_kept(given, first, downstream, inlets, held, @next[..held.size])
+
   // An inlet gets two more tributaries, so that it never looks like a leaf or a link in a chain.
-  marks.for_each(inlets, at => { @counts[at] += 2 })
-  @rake(edit held)
+  for at in marks.offsets(inlets) {
+    invariant _rest.marks == inlets
+    invariant every to in 0..held.size {
+      @counts[to]
+        == count_of(course, to) + if truth.is_inlet[to] and to < _rest.done { 2 } else { 0 }
+    }
+
+    @counts[at] += 2
+  }
+
+  @rake(edit held, truth, edit course)
 
   var live = marks.of(@counts[..held.size], count => count != 0)
   var links = marks.of(@counts[..held.size], count => count == 1)
-  @name_tributaries(live)
+  @name_tributaries(live, course)
 
   var splices = List.filled(marks.count(links), Splice { at: 0, tributary: 0 })
   var picked = List<u64>.filled(live.size, 0), spliced = 0, rounds = 0
   loop {
-    @choose(choice.share_salt(round + rounds, first), links, edit picked)
-    count = marks.count(picked)
-    @splice(picked, edit held, edit splices[spliced..])
+    decreases splices.size - spliced
+    invariant 0 <= spliced <= splices.size
+      and live.size == links.size == picked.size == held.size.ceil_div(64)
+    invariant truth.is_kept(course, held, splices[..spliced]) and has_course(@next, course)
+    invariant knows_tributaries(@counts, @tributaries, truth, course) and are_live(live, course)
+    invariant every at in 0..links.size * 64 {
+      marks.has(links, at) == (marks.has(live, at) and @counts.get(at) == u32(1))
+    }
+
+    salt = choice.share_salt(round + rounds, first)
+    @choose(salt, links, edit picked)
+    proof true_neighbours_never_go_together(
+      salt, @next, @counts, @tributaries, truth, course, picked,
+    )
+    count = @splice(picked, edit held, edit splices, spliced, truth, edit course)
     marks.remove_all(edit live, picked)
     marks.remove_all(edit links, picked)
     spliced += count
@@ -151,85 +313,256 @@ simd fn Share.contract(
   }
 
   splices.truncate(spliced)
-  onward = @onward(first, downstream, edit live)
-  History { splices, kept: live, onward, rounds }
+  outcome: ProofOnly<Outcome> =
+    proof_only(Outcome { next: last_links(first, downstream, @counts, course), held })
+  onward = @onward(first, downstream, edit live, course)
+  history = History { splices, kept: live, onward, rounds, outcome }
+  proof if is_ready {
+    it_ends_well(given, first, downstream, inlets, old held, @counts, course, history)
+  }
+
+  history
 }
 
 // Rakes the leaves, then the reaches that became leaves, and so on. Afterwards, a count of 0 means
 // that a reach has left.
-simd fn Share.rake(edit self, edit held: [Int]) fails Setback {
+simd fn Share.rake(
+  edit self,
+  edit held: [Int],
+  truth: ProofOnly<Truth>,
+  edit course: ProofOnly<List<Int>>,
+) fails Setback {
+  proved require truth.is_kept(course, held, []),
+    has_course(@next, course),
+    are_counted(@counts, truth, course),
+    not course.has(gone)
+  claim if succeeds {
+    truth.is_kept(course, held, [])
+      and has_course(@next, course)
+      and are_settled(@counts, truth, course)
+  }
+
   edit leaves = @tributaries  // Those aren't needed until later.
   var count = 0
-  marks.for_each(marks.of(@counts[..held.size], left => left == 0), at => {
+  bare = marks.of(@counts[..held.size], left => left == 0)
+  for at in marks.offsets(bare) {
+    invariant _rest.marks == bare and 0 <= count <= leaves.size
+    invariant are_waiting(leaves[..count], @counts, course, min(_rest.done, held.size))
+
+    spec before = leaves[..count]
     leaves[count] = at
     count += 1
-  })
+    prove leaves[..count] == before + [at]
+  }
 
   for _ in 0..max_rakes {
+    invariant 0 <= count <= leaves.size
+      and is_raking(truth, course, held, @next, @counts, leaves[..count])
+
     var bared = 0
     for k in 0..count {
+      invariant 0 <= bared <= k
+      invariant is_raking(truth, course, held, @next, @counts, leaves[..bared] + leaves[k..count])
+
       at = leaves[k]
       to = @next[at]
+      spec (done, later, counts, areas) = (leaves[..bared], leaves[k + 1..count], @counts, held)
+      prove leaves[..bared] + leaves[k..count] == done + [at] + later
       held[to] = plus(held[to], held[at])
       @counts[to] -= 1
       leaves[bared] = to
       bared += Int(@counts[to] == 0)
+      proof one_rake(
+        truth,
+        course,
+        areas,
+        @next,
+        counts,
+        done,
+        at,
+        later,
+        held,
+        @counts,
+        leaves[..bared] + leaves[k + 1..count],
+      )
+      course = proof_only(course.with_item_at(at, gone))
     }
 
     count = bared
   }
 
   // The leaves that are left are kept, as if they were inlets.
-  for at in leaves[..count] { @counts[at] = 2 }
+  spec counts = @counts
+  proof unfold is_raking(truth, course, held, @next, @counts, leaves[..count])
+  for k, at in leaves[..count] {
+    invariant every other in 0..held.size {
+      @counts[other] == if leaves[..k].any(leaf => leaf == other) { 2 } else { counts[other] }
+    }
+
+    @counts[at] = 2
+  }
+
+  proof only_live_reaches_are_counted(truth, course)
 }
 
-simd fn Share.name_tributaries(edit self, live: [u64]) {
-  marks.for_each(live, at => { @tributaries[@next[at]] = at })
+simd fn Share.name_tributaries(edit self, live: [u64], course: ProofOnly<List<Int>>) {
+  proved require has_course(@next, course), are_live(live, course)
+  claim every to in course {
+    to == gone or (0 <= to < max_share and course.get(@tributaries[to]) == to)
+  }
+
+  for at in marks.offsets(live) {
+    invariant _rest.marks == live
+    invariant every from, to in course {
+      to == gone
+        or from >= _rest.done
+        or (0 <= to < max_share and course.get(@tributaries[to]) == to)
+    }
+
+    @tributaries[@next[at]] = at
+  }
 }
 
 // Picks a round's splices from the links, which are the reaches that have one tributary.
 simd fn Share.choose(self, salt: u16, links: [u64], edit picked: [u64]) {
   require links.size == picked.size, links.size <= max_share / 64
+  claim every at in 0..links.size * 64 {
+    marks.has(picked, at) == (marks.has(links, at) and wins(salt, @next, @tributaries, at))
+  }
 
   for k, candidates in links {
+    invariant every at in 0..k * 64 {
+      marks.has(picked, at) == (marks.has(links, at) and wins(salt, @next, @tributaries, at))
+    }
+
     above = @tributaries.chunk(k, 64)
     below = @next.chunk(k, 64)
     first = u16(k * 64)
     picked[k] = candidates & masks.bitmask_x64(lane => {
       choice.is_spliced_within(salt, above[lane], first | u16(lane), below[lane])
     })
+
+    prove every lane in 0..64 { first | u16(lane) == k * 64 + lane }
+    prove every lane in 0..64 {
+      has_bit(picked[k], lane)
+        == (has_bit(candidates, lane) and wins(salt, @next, @tributaries, k * 64 + lane))
+    }
   }
 }
 
-// A spliced reach hands its tributary to its downstream neighbour, along with its area.
-simd fn Share.splice(edit self, picked: [u64], edit held: [Int], edit splices: [Splice])
-    fails Setback {
-  var count = 0
-  marks.for_each(picked, at => {
+// A spliced reach hands its tributary to its downstream neighbour, along with its area. The splices
+// are recorded from `start` on, and the result is their number.
+simd fn Share.splice(
+  edit self,
+  picked: [u64],
+  edit held: [Int],
+  edit splices: [Splice],
+  start: Int,
+  truth: ProofOnly<Truth>,
+  edit course: ProofOnly<List<Int>>,
+) -> Int fails Setback {
+  proved require 0 <= start <= splices.size, truth.is_kept(course, held, splices[..start])
+  proved require has_course(@next, course), knows_tributaries(@counts, @tributaries, truth, course)
+  proved require are_apart(picked, @counts, course, 0)
+  claim if succeeds {
+    0 <= result <= splices.size - start
+      and truth.is_kept(course, held, splices[..start + result])
+      and has_course(@next, course)
+      and knows_tributaries(@counts, @tributaries, truth, course)
+      and have_left(picked, old course, course, course.size)
+  }
+
+  var end = start
+  for at in marks.offsets(picked) {
+    invariant _rest.marks == picked and start <= end <= splices.size
+    invariant truth.is_kept(course, held, splices[..end]) and has_course(@next, course)
+    invariant knows_tributaries(@counts, @tributaries, truth, course)
+    invariant are_apart(picked, @counts, course, _rest.done)
+      and have_left(picked, old course, course, _rest.done)
+
+    spec (areas, recorded, named) = (held, splices[..end], @tributaries)
     (tributary, to) = (@tributaries[at], @next[at])
+    splice = Splice { at, tributary }
+    prove interior.may_splice(course, splice)
+      and to == course[at]
+      and not marks.has(picked, tributary)
     @next[tributary] = to
     @tributaries[to] = tributary
     held[to] = plus(held[to], held[at])
-    splices[count] = Splice { at, tributary }
-    count += 1
-  })
+    splices[end] = splice
+    end += 1
+    prove splices[..end] == recorded + [splice] and held == interior.passed_on(areas, at, to)
+    proof one_splice(truth, course, areas, recorded, splice, @counts, named, @tributaries)
+    course = proof_only(interior.bypassed(course, splice))
+  }
+
+  end - start
 }
 
 // Lists where the live reaches flow, after raking the outlets that have no tributaries left.
-simd fn Share.onward(self, first: u32, downstream: [u32], edit live: [u64]) -> List<u32>
-    fails Setback {
+simd fn Share.onward(
+  self,
+  first: u32,
+  downstream: [u32],
+  edit live: [u64],
+  course: ProofOnly<List<Int>>,
+) -> List<u32> fails Setback {
+  proved require course.size == downstream.size, has_course(@next, course), are_live(live, course)
+  spec next = last_links(first, downstream, @counts, course)
+  claim if succeeds {
+    are_live(live, next)
+      and lists_onward(result, next, next.size)
+      and result.size == number(next, next.size)
+  }
+
+  claim if succeeds {
+    every at, to in course {
+      to != at or not first <= downstream[at] < first + course.size
+    }
+  }
+
   var onward = List<u32>.filled(marks.count(live), 0), count = 0
-  marks.for_each(copy live, at => {
+  were_live = copy live
+  spec var done = 0
+  proof reduction.numbers_stay(next, 0, 0)
+  for at in marks.offsets(were_live) {
+    invariant _rest.marks == were_live and _rest.done == done and 0 <= done <= course.size
+    invariant count == number(next, done)
+      and count <= onward.size
+      and lists_onward(onward, next, done)
+    invariant every other in 0..live.size * 64 {
+      marks.has(live, other)
+        == (marks.has(were_live, other) and (other >= done or next[other] != gone))
+    }
+
+    invariant every other in 0..done {
+      course[other] != other or not first <= downstream[other] < first + course.size
+    }
+
+    proof reduction.numbers_stay(next, done, at)
+    spec done = at + 1
     var to = first + @next[at]
     if @next[at] == at {
       to = downstream[at]
       if first <= to < first + downstream.size { fail Setback {} }  // It's what's left of a loop.
-      if to == sea and @counts[at] == 1 { return marks.remove(edit live, at) }
+      if to == sea and @counts[at] == 1 {
+        marks.remove(edit live, at)
+        continue
+      }
+    }
+
+    prove every other in 0..at { next[other] == gone or number(next, other) < count } by {
+      reduction.numbers_rise(next, other, at)
     }
 
     onward[count] = to
     count += 1
-  })
+  }
+
+  proof reduction.numbers_stay(next, done, next.size)
+  prove every other in 0..next.size { next[other] == gone or number(next, other) < count } by {
+    reduction.numbers_rise(next, other, next.size)
+  }
 
   onward.truncate(count)
   onward
@@ -287,7 +620,7 @@ simd fn gather(kept: [u64], held: [Int], edit areas: [Int]) {
 
 // Takes the remainder's totals, and replays each share's rounds backwards to fill in the rest.
 pub fn Stage.replay(take self, kept_totals: [Int]) -> List<Int> fails Setback {
-  Stage { bits, totals, histories, kept_before } = take self
+  Stage { bits, totals, histories, kept_before, .. } = take self
   var all = totals
   all.parallel_chunks(1 << bits, (start, edit own) => {
     k = start >> bits

@@ -51,6 +51,18 @@ pub proof fn numbers_rise(next: [Int], from: Int, to: Int) {
   if from < to { numbers_rise(next, from, to - 1) }
 }
 
+pub proof fn numbers_stay(next: [Int], from: Int, to: Int) {
+  require 0 <= from <= to <= next.size, every at in from..to { next[at] == gone }
+  decreases to
+  claim number(next, to) == number(next, from)
+  claim to == next.size or number(next, to + 1) == number(next, to) + Int(next[to] != gone)
+  claim number(next, 0) == 0
+
+  unfold number(next, to)
+  unfold number(next, to + 1)
+  if from < to { numbers_stay(next, from, to - 1) }
+}
+
 // The old number of each kept reach before `end`.
 spec fn origins(next: [Int], end: Int) -> [Int] {
   if not 0 < end <= next.size { return [] }

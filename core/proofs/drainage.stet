@@ -355,3 +355,19 @@ pub proof fn inflows_join(next: [Int], values: [Int], to: Int, middle: Int, end:
 
   if middle < end { inflows_join(next, values, to, middle, end - 1) }
 }
+
+pub proof fn same_inflow_between(
+  one: [Int],
+  other: [Int],
+  values: [Int],
+  at: Int,
+  first: Int,
+  end: Int,
+) {
+  require every from in first..end { (one.get(from) == at) == (other.get(from) == at) }
+  decreases max(end - first, 0)
+  claim inflow_between(one, values, at, first, end) == inflow_between(other, values, at, first, end)
+  claim not other.is_empty() or inflow_between(one, values, at, first, end) == 0
+
+  if end > first { same_inflow_between(one, other, values, at, first, end - 1) }
+}

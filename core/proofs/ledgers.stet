@@ -348,3 +348,11 @@ proof fn a_rake_keeps_loops(ledger: Ledger) {
     stays_stuck(ledger.raked(), ledger.next[at])
   }
 }
+
+pub proof fn counts_links(next: [Int], at: Int, end: Int) {
+  require 0 <= end <= next.size
+  decreases end
+  claim inflow_between(next, filled(next.size, 1), at, 0, end) == next[..end].count(to => to == at)
+
+  if end > 0 { counts_links(next, at, end - 1) }
+}
