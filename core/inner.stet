@@ -40,6 +40,8 @@ pub type Stage {
   histories: List<History>,
   kept_before: List<Int>,  // How many reaches were kept before each share, and then in all.
   pub readonly given: ProofOnly<Network>,
+  // Where each reach flows now, once there's a remainder.
+  whole: ProofOnly<Outcome> = proof_only(Outcome { next: [], held: [] }),  // All of the shares'.
 }
 
 pub fn contract(bits: ShareBits, downstream: [u32], areas: [Int], round: Int) -> Stage
@@ -573,76 +575,239 @@ data Ranked { kept: u64, first: u32 }
 
 // The kept reaches stay in order, so that neighbours still have nearby numbers.
 pub fn Stage.remainder(edit self) -> Remainder {
-  var ranks = parallel.filled_by(@totals.size.ceil_div(64), _ => Ranked { kept: 0, first: 0 })
-  ranks.parallel_chunks(1 << (@bits - 6), (start, edit own) => {
-    share = start >> (@bits - 6)
-    rank(@histories[share].kept, u32(@kept_before[share]), edit own)
-  })
+  claim result.downstream.size == result.areas.size and @given == old @given
+  claim if (old self).is_contracted() {
+    @awaits(Network { downstream: result.downstream, areas: result.areas })
+  }
 
-  size = @kept_before[@histories.size]
-  var downstream = parallel.filled_by(size, _ => sea)
-  parallel.parts(edit downstream, @kept_before, (k, edit own) => {
-    renumber(ranks, @histories[k].onward, edit own)
-  })
+  spec was = self
+  proof if @is_contracted() { it_has_shares(self) }
+  ranks = @ranks()
+  downstream = @kept_links(ranks)
+  @whole = proof_only(Outcome { next: all_links(@histories, @bits, @totals.size), held: @totals })
+  for k in 0..@histories.size {
+    invariant @histories.size == was.histories.size
+    invariant every j, history in @histories { is_alike(history, was.histories[j]) }
 
-  for edit history in @histories { history.onward = [] }
-  var areas = parallel.filled_by(size, _ => 0)
-  parallel.parts(edit areas, @kept_before, (k, edit own) => {
-    gather(@histories[k].kept, @totals.chunk_up_to(k, 1 << @bits), edit own)
-  })
+    @histories[k].onward = []
+  }
 
+  areas = @kept_areas()
+  proof if was.is_contracted() { it_is_handed_on(was, self, ranks, downstream, areas) }
   Remainder { downstream, areas }
 }
 
+fn Stage.ranks(self) -> List<Ranked> {
+  claim if @has_shares() {
+    every k, history in @histories {
+      are_ranks(result, k << (@bits - 6), history.kept, @kept_before[k])
+    }
+  }
+
+  var ranks = parallel.filled_by(@totals.size.ceil_div(64), _ => Ranked { kept: 0, first: 0 })
+  words = 1 << (@bits - 6)
+  parallel.each_index(@histories.size, share => {
+    invariant if @has_shares() {
+      every k in 0..share {
+        are_ranks(ranks, k << (@bits - 6), @histories[k].kept, @kept_before[k])
+      }
+    }
+
+    proof words_of_shares(@bits, share)
+    rank(@histories[share].kept, u32(@kept_before[share]), edit ranks.chunk_up_to(share, words))
+  })
+
+  ranks
+}
+
 simd fn rank(kept: [u64], kept_before: u32, edit ranks: [Ranked]) {
+  claim are_ranks(ranks, 0, kept, kept_before)
+
   var first = kept_before
   for k, word in kept {
+    invariant first == kept_before + marks.rank(kept, k * 64) and k <= ranks.size
+    invariant every j in 0..k {
+      ranks[j].kept == kept[j] and ranks[j].first == kept_before + marks.rank(kept, j * 64)
+    }
+
+    proof marks.rank_in_a_word(kept, k, 64)
     ranks[k] = Ranked { kept: word, first }
     first += u32(word.count_ones())
   }
 }
 
+fn Stage.kept_links(self, ranks: [Ranked]) -> List<u32> {
+  claim @kept_before.get(@histories.size) == result.size
+  claim if @has_shares() {
+    every k, history in @histories {
+      are_renumbered(result, @kept_before[k], history.onward, ranks)
+    }
+  }
+
+  var downstream = parallel.filled_by(@kept_before[@histories.size], _ => sea)
+  parallel.parts(edit downstream, @kept_before, (k, edit own) => {
+    invariant if @has_shares() {
+      every j in 0..k {
+        are_renumbered(downstream, @kept_before[j], @histories[j].onward, ranks)
+      }
+    }
+
+    invariant if @has_shares() {
+      every at, to in downstream { at < (@kept_before.get(k) else 0) or to == sea }
+    }
+
+    renumber(ranks, @histories[k].onward, edit own)
+  })
+
+  downstream
+}
+
 simd fn renumber(ranks: [Ranked], links: [u32], edit renumbered: [u32]) {
+  spec is_ready = links.size == renumbered.size and every to in old renumbered { to == sea }
+  claim if is_ready { are_renumbered(renumbered, 0, links, ranks) }
+
   for k, to in links {
+    invariant if is_ready {
+      every j, new in renumbered {
+        new == if j < k { new_number(ranks, links[j]) } else { sea }
+      }
+    }
+
     if to == sea { continue }
     word = ranks[to >> 6]
     renumbered[k] = word.first + u32((word.kept & ((u64(1) << (to & 63)) - 1)).count_ones())
   }
 }
 
+fn Stage.kept_areas(self) -> List<Int> {
+  claim @kept_before.get(@histories.size) == result.size
+  claim if @are_in_order() {
+    every k in 0..@histories.size { @is_gathered(result, k) }
+  }
+
+  var areas = parallel.filled_by(@kept_before[@histories.size], _ => 0)
+  parallel.parts(edit areas, @kept_before, (k, edit own) => {
+    invariant if @are_in_order() {
+      every j in 0..k { @is_gathered(areas, j) }
+    }
+
+    gather(@histories[k].kept, @totals.chunk_up_to(k, 1 << @bits), edit own)
+  })
+
+  areas
+}
+
 simd fn gather(kept: [u64], held: [Int], edit areas: [Int]) {
+  claim every at in 0..kept.size * 64 {
+    not marks.has(kept, at) or (at < held.size and areas.get(marks.rank(kept, at)) == held[at])
+  }
+
   var count = 0
-  marks.for_each(kept, at => {
+  spec var done = 0
+  for at in marks.offsets(kept) {
+    invariant _rest.marks == kept and _rest.done == done and count == marks.rank(kept, done)
+    invariant every other in 0..done {
+      not marks.has(kept, other)
+        or (other < held.size
+          and marks.rank(kept, other) < count
+          and areas.get(marks.rank(kept, other)) == held[other])
+    }
+
+    proof marks.rank_stays(kept, done, at)
+    spec done = at + 1
     areas[count] = held[at]
     count += 1
-  })
+  }
 }
 
 // Takes the remainder's totals, and replays each share's rounds backwards to fill in the rest.
-pub fn Stage.replay(take self, kept_totals: [Int]) -> List<Int> fails Setback {
-  Stage { bits, totals, histories, kept_before, .. } = take self
-  var all = totals
-  all.parallel_chunks(1 << bits, (start, edit own) => {
-    k = start >> bits
-    replay_share(histories[k], kept_totals[kept_before[k]..], edit own)
+pub fn Stage.replay(take self, kept_totals: [Int], rest: ProofOnly<Network>) -> List<Int>
+    fails Setback {
+  spec is_ready = (old self).awaits(rest) and rest.has_totals(kept_totals)
+  claim if succeeds and is_ready { @given.has_totals(result) }
+
+  spec stage = self
+  proof if is_ready { it_can_be_replayed(self, rest, kept_totals) }
+  Stage { bits, totals, histories, kept_before, given, .. } = take self
+  var all = totals, is_set_back = List.filled(histories.size, false)
+  parallel.each_index(histories.size, k => {
+    invariant all.size == stage.totals.size
+    invariant every at in k << bits..all.size { at < 0 or all[at] == stage.totals[at] }
+    invariant if is_ready and not is_set_back[..k].has(true) {
+      every at in 0..min(k << bits, all.size) { all[at] == given.totals()[at] }
+    }
+
+    prove if is_ready { stage.can_replay(kept_totals, k) }
+    prove k * (1 << bits) == k << bits and (k + 1) << bits == (k << bits) + (1 << bits) by {
+      cases bits
+    }
+
+    edit own = all.chunk_up_to(k, 1 << bits)
+    is_set_back[k] = {
+      replay_share(histories[k], kept_totals[kept_before[k]..], edit own, given, k << bits)
+      false
+    } catch _ {
+      true
+    }
   })
 
+  if is_set_back.has(true) { fail Setback {} }
   all
 }
 
-simd fn replay_share(history: History, kept_totals: [Int], edit totals: [Int]) fails Setback {
+simd fn replay_share(
+  history: History,
+  kept_totals: [Int],
+  edit totals: [Int],
+  given: ProofOnly<Network>,
+  _first: Int,
+) fails Setback {
+  spec is_ready = is_replayable(history, kept_totals, old totals, given, _first)
+  claim if succeeds and is_ready {
+    every at, total in totals { total == given.totals()[_first + at] }
+  }
+
+  proof unfold is_replayable(history, kept_totals, totals, given, _first)
+
   // Reading the whole share in order is faster than missing the cache for most of it.
   if history.splices.size * 16 > totals.size {
     for at in 0..totals.size by 8 { totals.prefetch(at) }
   }
 
   var count = 0
-  marks.for_each(history.kept, at => {
+  spec var done = 0
+  for at in marks.offsets(history.kept) {
+    invariant _rest.marks == history.kept
+      and _rest.done == done
+      and count == marks.rank(history.kept, done)
+    invariant if is_ready {
+      every other, total in totals {
+        total
+          == if other < done and marks.has(history.kept, other) {
+            given.totals()[_first + other]
+          } else {
+            old totals[other]
+          }
+      }
+    }
+
+    proof marks.rank_stays(history.kept, done, at)
+    spec done = at + 1
     totals[at] = kept_totals[count]
     count += 1
-  })
+  }
 
-  for splice in reverse history.splices {
+  for k, splice in reverse history.splices {
+    invariant if is_ready {
+      every one in history.splices[..k] { totals.get(one.at) == (old totals).get(one.at) }
+    }
+
+    invariant if is_ready {
+      every at, total in totals {
+        total == given.totals()[_first + at] or history.splices[..k].any(one => one.at == at)
+      }
+    }
+
     totals[splice.at] = plus(totals[splice.at], totals[splice.tributary])
   }
 }

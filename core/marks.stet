@@ -134,12 +134,20 @@ pub proof fn rank_rises(marks: [u64], from: Int, to: Int) {
   require 0 <= from <= to
   decreases to
   claim rank(marks, from) + Int(from < to and has(marks, from)) <= rank(marks, to)
-  claim if every at in from + 1..to { not has(marks, at) } {
-    rank(marks, to) == rank(marks, from) + Int(from < to and has(marks, from))
-  }
 
   unfold rank(marks, to)
   if from < to { rank_rises(marks, from, to - 1) }
+}
+
+pub proof fn rank_stays(marks: [u64], from: Int, to: Int) {
+  require 0 <= from <= to, every at in from..to { not has(marks, at) }
+  decreases to
+  claim rank(marks, to) == rank(marks, from),
+    rank(marks, to + 1) == rank(marks, to) + Int(has(marks, to))
+
+  unfold rank(marks, to)
+  unfold rank(marks, to + 1)
+  if from < to { rank_stays(marks, from, to - 1) }
 }
 
 pub spec fn bits_below(word: u64, bit: Int) -> Int {

@@ -3,6 +3,7 @@
 
 import ./census { ShareBits }
 import ./contraction
+import ./drainage { Network }
 import ./halves
 import ./inner
 import ./mail { Division }
@@ -82,10 +83,14 @@ fn try_stretches(
 
 // Here and below, `round` is how many rounds the earlier stages ran, and the result includes them.
 fn after_inner(tuning: Tuning, take stage: inner.Stage, round: Int) -> Totalled fails Setback {
+  remainder = stage.remainder()
+  handed: ProofOnly<Network> =
+    proof_only(Network { downstream: remainder.downstream, areas: remainder.areas })
+
   // allow(may-not-terminate): each stage has at most three quarters of the last one's reaches.
-  rest = finish(tuning, stage.remainder(), stage.size(), round + stage.rounds())
+  rest = finish(tuning, remainder, stage.size(), round + stage.rounds())
   steps = stage.steps() + rest.steps
-  Totalled { totals: stage.replay(rest.totals), rounds: rest.rounds, steps }
+  Totalled { totals: stage.replay(rest.totals, handed), rounds: rest.rounds, steps }
 }
 
 fn after_stretches(

@@ -773,3 +773,538 @@ proof fn batches_join(
 
   unfold are_contracted(histories, end, bits, 0, totals, given)
 }
+
+// The whole network, once every share has finished.
+
+spec fn all_links(histories: [History], bits: ShareBits, size: Int) -> [Int] {
+  opaque
+
+  claim result.size == max(size, 0), every at, to in result { to == link_of(histories, bits, at) }
+
+  range_list(0, size).map(at => link_of(histories, bits, at))
+}
+
+spec fn link_of(histories: [History], bits: ShareBits, at: Int) -> Int {
+  history = histories.get(at >> bits) else return gone
+  history.outcome.next.get(at - (at >> bits << bits)) else gone
+}
+
+spec fn end_of(bits: ShareBits, k: Int, size: Int) -> Int { min((k << bits) + (1 << bits), size) }
+
+proof fn its_share(bits: ShareBits, at: Int, size: Int) {
+  require 0 <= at < size
+
+  spec k = at >> bits
+  claim 0 <= k < size.ceil_div(1 << bits) and k << bits <= at < end_of(bits, k, size) by {
+    cases bits
+  }
+}
+
+// Share k has its own part of `next` and `held`.
+spec fn is_part(
+  history: History,
+  k: Int,
+  bits: ShareBits,
+  next: [Int],
+  held: [Int],
+  given: Network,
+) -> Bool {
+  first = k << bits
+  end = end_of(bits, k, next.size)
+  0 <= first < end
+    and next.size == held.size == given.size()
+    and history.outcome.next == next[first..end]
+    and history.is_of(given, first, held[first..end])
+}
+
+spec fn are_parts(
+  histories: [History],
+  bits: ShareBits,
+  next: [Int],
+  held: [Int],
+  given: Network,
+) -> Bool {
+  next.size == held.size == given.size()
+    and next.size <= sea
+    and drainage.has_all_links(given.downstream)
+    and histories.size == next.size.ceil_div(1 << bits)
+    and every k, history in histories { is_part(history, k, bits, next, held, given) }
+}
+
+proof fn the_shares_are_parts(stage: Stage) {
+  require stage.is_contracted()
+
+  spec next = all_links(stage.histories, stage.bits, stage.totals.size)
+  claim are_parts(stage.histories, stage.bits, next, stage.totals, stage.given)
+  claim every history in stage.histories { history.has_onward() }
+
+  bits = stage.bits
+  unfold are_contracted(stage.histories, stage.histories.size, bits, 0, stage.totals, stage.given)
+  prove every k, history in stage.histories {
+    is_part(history, k, bits, next, stage.totals, stage.given)
+  } by {
+    prove is_share(history, k, bits, 0, stage.totals, stage.given)
+    prove every at in k << bits..end_of(bits, k, next.size) { at >> bits == k } by { cases bits }
+    prove every at, to in history.outcome.next { to == next[(k << bits) + at] }
+  }
+}
+
+// What `keeps_links` says of one reach, and of whatever it flows into.
+proof fn a_link_is_kept(
+  histories: [History],
+  bits: ShareBits,
+  next: [Int],
+  held: [Int],
+  given: Network,
+  at: Int,
+) {
+  require are_parts(histories, bits, next, held, given), 0 <= at < next.size
+
+  spec (to, was) = (next[at], Int(given.downstream[at]))
+  claim to == gone
+    or ((to == sea or (0 <= to < next.size and next[to] != gone))
+      and given.drains(at) == given.drains(to))
+  claim every other in 0..next.size {
+    other >> bits == at >> bits or (to == other) == (was == other)
+  } by {
+    its_share(bits, other, next.size)
+    prove not (at >> bits) << bits <= other < end_of(bits, at >> bits, next.size) by { cases bits }
+  }
+
+  its_share(bits, at, next.size)
+  k = at >> bits
+  history = histories[k]
+  prove is_part(history, k, bits, next, held, given)
+  unfold is_outcome(history.outcome, history.kept, history.splices, given, k << bits)
+  prove history.outcome.next[at - (k << bits)] == to
+  drainage.flows_on(given.downstream, at, sea)
+  if was != sea and not k << bits <= was < end_of(bits, k, next.size) {
+    its_share(bits, was, next.size)
+    j = was >> bits
+    prove not j << bits <= at < end_of(bits, j, next.size) by { cases bits }
+    prove is_part(histories[j], j, bits, next, held, given)
+    unfold is_outcome(
+      histories[j].outcome,
+      histories[j].kept,
+      histories[j].splices,
+      given,
+      j << bits,
+    )
+    prove histories[j].outcome.next[was - (j << bits)] != gone
+  }
+}
+
+proof fn its_total_is_kept(
+  histories: [History],
+  bits: ShareBits,
+  next: [Int],
+  held: [Int],
+  given: Network,
+  at: Int,
+) {
+  require are_parts(histories, bits, next, held, given),
+    0 <= at < next.size,
+    next[at] != gone,
+    is_sound(given.downstream)
+  claim given.totals()[at] == held[at] + inflow(next, given.totals(), at)
+
+  its_share(bits, at, next.size)
+  k = at >> bits
+  (first, end) = (k << bits, end_of(bits, k, next.size))
+  history = histories[k]
+  prove is_part(history, k, bits, next, held, given)
+  unfold is_outcome(history.outcome, history.kept, history.splices, given, first)
+  prove history.outcome.next[at - first] != gone
+  prove every from in 0..next.size {
+    first <= from < end or (next[from] == at) == (given.downstream[from] == at)
+  } by {
+    a_link_is_kept(histories, bits, next, held, given, from)
+    prove from >> bits != k by { cases bits }
+  }
+
+  drainage.inflow_in_parts(next, given.totals(), at, first, end)
+  drainage.inflow_in_parts(given.downstream, given.totals(), at, first, end)
+  drainage.same_inflow_between(next, given.downstream, given.totals(), at, 0, first)
+  drainage.same_inflow_between(next, given.downstream, given.totals(), at, end, next.size)
+}
+
+proof fn it_is_reduced(
+  histories: [History],
+  bits: ShareBits,
+  next: [Int],
+  held: [Int],
+  given: Network,
+) {
+  require are_parts(histories, bits, next, held, given)
+  claim reduction.is_reduced(given, next, held)
+
+  prove every at, to in next {
+    to == gone
+      or ((to == sea or (0 <= to < next.size and next[to] != gone))
+        and given.drains(at) == given.drains(to))
+  } by {
+    a_link_is_kept(histories, bits, next, held, given, at)
+  }
+
+  if is_sound(given.downstream) {
+    prove every at, to in next {
+      to == gone or given.totals()[at] == held[at] + inflow(next, given.totals(), at)
+    } by {
+      its_total_is_kept(histories, bits, next, held, given, at)
+    }
+  } else if every at, to in next { to == gone or given.drains(at) } {
+    prove every at in 0..next.size { given.drains(at) } by {
+      its_share(bits, at, next.size)
+      k = at >> bits
+      prove is_part(histories[k], k, bits, next, held, given)
+      unfold is_outcome(
+        histories[k].outcome,
+        histories[k].kept,
+        histories[k].splices,
+        given,
+        k << bits,
+      )
+      prove every offset, to in histories[k].outcome.next {
+        to == gone or given.drains((k << bits) + offset)
+      }
+
+      prove given.drains((k << bits) + (at - (k << bits)))
+    }
+  }
+}
+
+// The remainder's numbers.
+
+proof fn numbers_in_a_part(next: [Int], first: Int, end: Int, kept: [u64], at: Int) {
+  require 0 <= first <= first + at <= end <= next.size, are_live(kept, next[first..end])
+  decreases at
+  claim number(next, first + at) == number(next, first) + number(next[first..end], at)
+  claim marks.rank(kept, at) == number(next[first..end], at)
+
+  unfold number(next, first + at)
+  unfold number(next[first..end], at)
+  unfold marks.rank(kept, at)
+  if at > 0 { numbers_in_a_part(next, first, end, kept, at - 1) }
+}
+
+proof fn it_has_marks(
+  history: History,
+  k: Int,
+  bits: ShareBits,
+  next: [Int],
+  held: [Int],
+  given: Network,
+) {
+  require is_part(history, k, bits, next, held, given)
+  claim are_live(history.kept, history.outcome.next)
+
+  unfold is_outcome(history.outcome, history.kept, history.splices, given, k << bits)
+}
+
+proof fn kept_before_counts(
+  histories: [History],
+  kept_before: [Int],
+  bits: ShareBits,
+  next: [Int],
+  held: [Int],
+  given: Network,
+  k: Int,
+) {
+  require are_parts(histories, bits, next, held, given),
+    are_running_totals(kept_before, histories),
+    0 <= k <= histories.size
+  decreases k
+  claim kept_before[k] == number(next, min(k << bits, next.size))
+
+  if k > 0 {
+    kept_before_counts(histories, kept_before, bits, next, held, given, k - 1)
+    (first, end) = ((k - 1) << bits, end_of(bits, k - 1, next.size))
+    prove end == min(k << bits, next.size) by { cases bits }
+    it_has_marks(histories[k - 1], k - 1, bits, next, held, given)
+    numbers_in_a_part(next, first, end, histories[k - 1].kept, end - first)
+  }
+}
+
+spec fn Stage.are_in_order(self) -> Bool {
+  @kept_before.size == @histories.size + 1
+    and @kept_before[0] == 0
+    and every j in 0..@kept_before.size {
+      every i in 0..j { @kept_before[i] <= @kept_before[j] }
+    }
+}
+
+spec fn Stage.has_shares(self) -> Bool {
+  @are_in_order() and every k, history in @histories {
+    history.kept.size <= 1 << (@bits - 6)
+      and history.onward.size == @kept_before[k + 1] - @kept_before[k]
+  }
+}
+
+proof fn words_of_shares(bits: ShareBits, share: Int) {
+  claim share * (1 << (bits - 6)) == share << (bits - 6) by { cases bits }
+  claim every k in 0..share { (k << (bits - 6)) + (1 << (bits - 6)) <= share << (bits - 6) } by {
+    cases bits
+  }
+}
+
+spec fn are_ranks(ranks: [Ranked], start: Int, kept: [u64], kept_before: Int) -> Bool {
+  0 <= start and start + kept.size <= ranks.size and every k, word in kept {
+    ranks[start + k].kept == word
+      and ranks[start + k].first == kept_before + marks.rank(kept, k * 64)
+  }
+}
+
+spec fn new_number(ranks: [Ranked], at: u32) -> Int {
+  if at == sea { return sea }
+  word = ranks.get(at / 64) else return gone
+  word.first + marks.bits_below(word.kept, at % 64)
+}
+
+spec fn are_renumbered(downstream: [u32], start: Int, links: [u32], ranks: [Ranked]) -> Bool {
+  0 <= start
+    and start + links.size <= downstream.size
+    and every k, to in links { downstream[start + k] == new_number(ranks, to) }
+}
+
+spec fn Stage.is_gathered(self, areas: [Int], k: Int) -> Bool {
+  0 <= k < @histories.size
+    and k + 1 < @kept_before.size
+    and every at in 0..@histories[k].kept.size * 64 {
+      place = @kept_before[k] + marks.rank(@histories[k].kept, at)
+      not marks.has(@histories[k].kept, at)
+        or (0 <= place < min(@kept_before[k + 1], areas.size)
+          and @totals.get((k << @bits) + at) == areas[place])
+    }
+}
+
+spec fn is_alike(one: History, other: History) -> Bool {
+  one.splices == other.splices and one.kept == other.kept and one.outcome == other.outcome
+}
+
+spec fn Stage.is_numbered(self) -> Bool {
+  are_parts(@histories, @bits, @whole.next, @totals, @given)
+    and are_running_totals(@kept_before, @histories)
+}
+
+// It has handed on this smaller network, and needs only its totals.
+pub spec fn Stage.awaits(self, rest: Network) -> Bool {
+  opaque
+
+  claim not result or (drainage.has_all_links(rest.downstream) and rest.size() <= @given.size())
+
+  @is_numbered()
+    and reduction.is_renumbered(rest, @whole.next, @totals)
+    and drainage.has_all_links(rest.downstream)
+    and rest.size() <= @given.size()
+}
+
+proof fn its_number(stage: Stage, at: Int) {
+  require stage.is_numbered(), 0 <= at < stage.whole.next.size
+
+  spec k = at >> stage.bits
+  spec offset = at - (k << stage.bits)
+  claim 0 <= k < stage.histories.size and 0 <= offset < stage.histories[k].outcome.next.size
+  claim stage.histories[k].outcome.next[offset] == stage.whole.next[at]
+    and marks.has(stage.histories[k].kept, offset) == (stage.whole.next[at] != gone)
+  claim number(stage.whole.next, at)
+    == stage.kept_before[k] + marks.rank(stage.histories[k].kept, offset)
+  claim marks.rank(stage.histories[k].kept, offset)
+    == number(stage.histories[k].outcome.next, offset)
+  claim offset / 64 < stage.histories[k].kept.size
+
+  Stage { bits, histories, totals, given, kept_before, .. } = stage
+  next = stage.whole.next
+  share = at >> bits
+  its_share(bits, at, next.size)
+  it_has_marks(histories[share], share, bits, next, totals, given)
+  kept_before_counts(histories, kept_before, bits, next, totals, given, share)
+  numbers_in_a_part(
+    next,
+    share << bits,
+    end_of(bits, share, next.size),
+    histories[share].kept,
+    at - (share << bits),
+  )
+}
+
+proof fn ranks_give_numbers(stage: Stage, ranks: [Ranked], at: u32) {
+  require stage.is_numbered(), at < stage.whole.next.size
+  require every k, history in stage.histories {
+    are_ranks(ranks, k << (stage.bits - 6), history.kept, stage.kept_before[k])
+  }
+
+  claim new_number(ranks, at) == number(stage.whole.next, at)
+
+  its_number(stage, at)
+  k = Int(at) >> stage.bits
+  offset = at - (k << stage.bits)
+  prove at / 64 == (k << (stage.bits - 6)) + offset / 64 and at % 64 == offset % 64 by {
+    cases stage.bits
+  }
+
+  prove are_ranks(ranks, k << (stage.bits - 6), stage.histories[k].kept, stage.kept_before[k])
+  marks.rank_in_a_word(stage.histories[k].kept, offset / 64, offset % 64)
+}
+
+proof fn running_totals_rise(kept_before: [Int], histories: [History], from: Int, to: Int) {
+  require are_running_totals(kept_before, histories), 0 <= from <= to <= histories.size
+  decreases to
+  claim kept_before[from] <= kept_before[to]
+
+  if from < to { running_totals_rise(kept_before, histories, from, to - 1) }
+}
+
+proof fn it_has_shares(stage: Stage) {
+  require stage.is_contracted()
+  claim stage.has_shares()
+
+  the_shares_are_parts(stage)
+  prove every j in 0..stage.kept_before.size {
+    every i in 0..j { stage.kept_before[i] <= stage.kept_before[j] }
+  } by {
+    running_totals_rise(stage.kept_before, stage.histories, i, j)
+  }
+
+  prove every k, history in stage.histories { history.kept.size <= 1 << (stage.bits - 6) } by {
+    it_has_marks(
+      history,
+      k,
+      stage.bits,
+      all_links(stage.histories, stage.bits, stage.totals.size),
+      stage.totals,
+      stage.given,
+    )
+    prove (1 << stage.bits) == 64 * (1 << (stage.bits - 6)) by { cases stage.bits }
+  }
+}
+
+proof fn it_is_handed_on(
+  was: Stage,
+  stage: Stage,
+  ranks: [Ranked],
+  downstream: [u32],
+  areas: [Int],
+) {
+  require was.is_contracted(),
+    stage.whole.next == all_links(was.histories, was.bits, was.totals.size)
+  require stage.bits == was.bits,
+    stage.totals == was.totals,
+    stage.kept_before == was.kept_before,
+    stage.given == was.given
+  require stage.histories.size == was.histories.size,
+    every k, history in stage.histories { is_alike(history, was.histories[k]) }
+  require downstream.size == areas.size == was.kept_before[was.histories.size]
+  require every k, history in was.histories {
+    are_ranks(ranks, k << (was.bits - 6), history.kept, was.kept_before[k])
+  }
+
+  require every k, history in was.histories {
+    are_renumbered(downstream, was.kept_before[k], history.onward, ranks)
+  }
+
+  require every k in 0..stage.histories.size { stage.is_gathered(areas, k) }
+  claim stage.awaits(Network { downstream, areas })
+
+  Stage { bits, histories, totals, given, kept_before, .. } = stage
+  next = stage.whole.next
+  rest = Network { downstream, areas }
+  the_shares_are_parts(was)
+  prove stage.is_numbered()
+  it_is_reduced(histories, bits, next, totals, given)
+  kept_before_counts(histories, kept_before, bits, next, totals, given, histories.size)
+  prove histories.size << bits >= next.size by { cases bits }
+  prove every at, to in next { to == gone or areas.get(number(next, at)) == totals[at] } by {
+    its_number(stage, at)
+    prove stage.is_gathered(areas, at >> bits)
+  }
+
+  prove every at, to in next {
+    to == gone
+      or (downstream.get(number(next, at)) is some(link)
+        and link == if to == sea { sea } else { number(next, to) })
+  } by {
+    its_number(stage, at)
+    k = at >> bits
+    offset = at - (k << bits)
+    history = was.histories[k]
+    prove history.has_onward() and are_renumbered(downstream, kept_before[k], history.onward, ranks)
+    prove history.onward[number(history.outcome.next, offset)] == to
+    if to != sea { ranks_give_numbers(stage, ranks, u32(to)) }
+  }
+
+  reduction.the_rest_has_all_links(given, rest, next, totals)
+  unfold stage.awaits(rest)
+}
+
+// The replay.
+
+spec fn is_replayable(
+  history: History,
+  kept_totals: [Int],
+  held: [Int],
+  given: Network,
+  first: Int,
+) -> Bool {
+  opaque
+
+  claim not result or (0 <= first and first + held.size <= given.size())
+
+  0 <= first
+    and first + held.size <= given.size()
+    and are_live(history.kept, history.outcome.next)
+    and interior.can_replay(
+      given.totals()[first..first + held.size],
+      history.outcome.next,
+      held,
+      history.splices,
+    )
+    and every at in 0..held.size {
+      not marks.has(history.kept, at)
+        or kept_totals.get(marks.rank(history.kept, at)) == given.totals()[first + at]
+    }
+}
+
+spec fn Stage.can_replay(self, kept_totals: [Int], k: Int) -> Bool {
+  first = k << @bits
+  0 <= k < min(@histories.size, @kept_before.size)
+    and 0 <= @kept_before[k] <= kept_totals.size
+    and 0 <= first < @totals.size
+    and is_replayable(
+      @histories[k],
+      kept_totals[@kept_before[k]..],
+      @totals[first..end_of(@bits, k, @totals.size)],
+      @given,
+      first,
+    )
+}
+
+proof fn it_can_be_replayed(stage: Stage, rest: Network, kept_totals: [Int]) {
+  require stage.awaits(rest), rest.has_totals(kept_totals)
+  claim is_sound(stage.given.downstream) and stage.totals.size == stage.given.size()
+  claim stage.histories.size << stage.bits >= stage.totals.size
+  claim every k in 0..stage.histories.size { stage.can_replay(kept_totals, k) }
+
+  Stage { bits, histories, totals, given, kept_before, .. } = stage
+  next = stage.whole.next
+  unfold stage.awaits(rest)
+  it_is_reduced(histories, bits, next, totals, given)
+  reduction.the_rest_will_do(given, rest, next, totals)
+  prove histories.size << bits >= next.size by { cases bits }
+  prove every k, history in histories { stage.can_replay(kept_totals, k) } by {
+    (first, end) = (k << bits, end_of(bits, k, next.size))
+    prove is_part(history, k, bits, next, totals, given)
+    unfold is_outcome(history.outcome, history.kept, history.splices, given, first)
+    kept_before_counts(histories, kept_before, bits, next, totals, given, k)
+    reduction.numbers_rise(next, first, next.size)
+    own = kept_totals[kept_before[k]..]
+    prove every at in 0..end - first {
+      not marks.has(history.kept, at)
+        or own.get(marks.rank(history.kept, at)) == given.totals()[first + at]
+    } by {
+      numbers_in_a_part(next, first, end, history.kept, at)
+      prove next[first + at] != gone
+    }
+
+    unfold is_replayable(history, own, totals[first..end], given, first)
+  }
+}
