@@ -59,12 +59,12 @@ pub fn contract(bits: ShareBits, downstream: [u32], areas: [Int], round: Int) ->
 pub fn contract_remainder(bits: ShareBits, take rest: Remainder, round: Int) -> Stage
     fails Setback {
   require rest.downstream.size == rest.areas.size <= sea
+  claim if succeeds { result.size() == old rest.areas.size }
   claim if succeeds {
-    result.given == Network { downstream: rest.downstream, areas: rest.areas }
-      and result.is_contracted()
+    result.given == (old rest).network() and result.is_contracted()
   }
 
-  given: ProofOnly<Network> = proof_only(Network { downstream: rest.downstream, areas: rest.areas })
+  given: ProofOnly<Network> = proof_only(rest.network())
   contract_into(take rest.areas, bits, rest.downstream, none, round, given)
 }
 
@@ -79,6 +79,7 @@ fn contract_into(
 ) -> Stage fails Setback {
   require downstream.size == totals.size <= sea
   proved require given.downstream == downstream, given.areas == (areas else totals)
+  claim if succeeds { result.size() == downstream.size }
   claim if succeeds { result.given == given and result.is_contracted() }
 
   inlets = census.inlets(bits, downstream)
@@ -576,9 +577,7 @@ data Ranked { kept: u64, first: u32 }
 // The kept reaches stay in order, so that neighbours still have nearby numbers.
 pub fn Stage.remainder(edit self) -> Remainder {
   claim result.downstream.size == result.areas.size and @given == old @given
-  claim if (old self).is_contracted() {
-    @awaits(Network { downstream: result.downstream, areas: result.areas })
-  }
+  claim if (old self).is_contracted() { @awaits(result.network()) }
 
   spec was = self
   proof if @is_contracted() { it_has_shares(self) }

@@ -1,5 +1,7 @@
 // How reaches are numbered, and the hash that the rest of the package draws its chances from.
 
+import ./drainage { Network }
+
 // Stands for the downstream neighbour of a reach that has none. No reach has this number.
 pub const sea: u32 = 0xffff_ffff
 
@@ -19,3 +21,9 @@ pub inline fn minus(a: Int, b: Int) -> Int fails Setback { a.checked_sub(b) else
 
 // What's left after a stage, with its reaches numbered afresh.
 pub data Remainder { downstream: List<u32>, areas: List<Int> }
+
+pub spec fn Remainder.network(self) -> Network {
+  require @downstream.size == @areas.size
+
+  Network { downstream: @downstream, areas: @areas }
+}

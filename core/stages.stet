@@ -3,7 +3,7 @@
 
 import ./census { ShareBits }
 import ./contraction
-import ./drainage { Network }
+import ./drainage { Network, are_true_totals, has_all_links }
 import ./halves
 import ./inner
 import ./mail { Division }
@@ -27,7 +27,8 @@ type Plan = within_shares | along_stretches(Schedule, List<u64>) | by_letters
 
 // Returns none if no stage suits the network.
 pub fn total(tuning: Tuning, downstream: [u32], areas: [Int]) -> Totalled? fails Setback {
-  require downstream.size == areas.size
+  require downstream.size == areas.size <= sea
+  claim if succeeds and result is some(found) { are_true_totals(downstream, areas, found.totals) }
 
   match take plan(tuning, downstream, round: 0) {
     :within_shares => {
@@ -43,6 +44,11 @@ pub fn total(tuning: Tuning, downstream: [u32], areas: [Int]) -> Totalled? fails
 }
 
 fn plan(tuning: Tuning, downstream: [u32], round: Int) -> Plan fails Setback {
+  require downstream.size <= sea
+  claim if succeeds and result is :along_stretches(schedule, singles) {
+    suits(schedule, singles, downstream)
+  }
+
   if downstream.size < tuning.min_reaches { return :by_letters }
 
   bits = tuning.share_bits
@@ -66,9 +72,17 @@ fn plan(tuning: Tuning, downstream: [u32], round: Int) -> Plan fails Setback {
   :along_stretches(schedule, singles)
 }
 
+spec fn suits(schedule: Schedule, singles: [u64], downstream: [u32]) -> Bool {
+  schedule.covers(downstream.size)
+    and has_all_links(downstream)
+    and census.are_singles(singles, downstream)
+}
+
 // There's another stage only if the last removed a quarter of the reaches. That keeps the rounds
 // logarithmic, and the memory linear.
-fn has_shrunk(kept_count: Size, size_before: Size) -> Bool { kept_count * 4 <= size_before * 3 }
+fn has_shrunk(kept_count: Size, size_before: Size) -> Bool {
+  size_before > 0 and kept_count * 4 <= size_before * 3
+}
 
 // A stage that removes too little is dropped, or the letters would need their memory on top of its.
 fn try_stretches(
@@ -77,18 +91,29 @@ fn try_stretches(
   downstream: [u32],
   areas: [Int],
 ) -> stretches.Stage? fails Setback {
+  proved require suits(schedule, singles, downstream), downstream.size == areas.size
+  claim if succeeds and result is some(stage) {
+    stage.is_contracted()
+      and stage.given().downstream == downstream
+      and stage.given().areas == areas
+  }
+
   stage = stretches.contract(schedule, singles, downstream, areas)
   if has_shrunk(stage.kept_count(), areas.size) { stage } else { none }
 }
 
 // Here and below, `round` is how many rounds the earlier stages ran, and the result includes them.
 fn after_inner(tuning: Tuning, take stage: inner.Stage, round: Int) -> Totalled fails Setback {
-  remainder = stage.remainder()
-  handed: ProofOnly<Network> =
-    proof_only(Network { downstream: remainder.downstream, areas: remainder.areas })
+  decreases (stage.size(), 1)
+  proved require stage.is_contracted()
+  claim if succeeds { (old stage).given.has_totals(result.totals) }
 
-  // allow(may-not-terminate): each stage has at most three quarters of the last one's reaches.
-  rest = finish(tuning, remainder, stage.size(), round + stage.rounds())
+  size = stage.size()
+  remainder = stage.remainder()
+  handed: ProofOnly<Network> = proof_only(remainder.network())
+
+  // allow(deep-input): each stage has at most three quarters of the last one's reaches.
+  rest = finish(tuning, remainder, size, round + stage.rounds())
   steps = stage.steps() + rest.steps
   Totalled { totals: stage.replay(rest.totals, handed), rounds: rest.rounds, steps }
 }
@@ -99,13 +124,23 @@ fn after_stretches(
   areas: [Int],
   round: Int,
 ) -> Totalled fails Setback {
-  rest = finish(tuning, stage.remainder(), areas.size, round + 1)
+  decreases (areas.size, 1)
+  proved require stage.is_contracted(), stage.given().areas == areas
+  claim if succeeds { (old stage).given().has_totals(result.totals) }
+
+  remainder = stage.remainder()
+  handed: ProofOnly<Network> = proof_only(remainder.network())
+  rest = finish(tuning, remainder, areas.size, round + 1)
   steps = stage.steps() + rest.steps
-  Totalled { totals: stage.replay(rest.totals, areas), rounds: rest.rounds, steps }
+  Totalled { totals: stage.replay(rest.totals, areas, handed), rounds: rest.rounds, steps }
 }
 
 fn finish(tuning: Tuning, take rest: Remainder, size_before: Size, round: Int) -> Totalled
     fails Setback {
+  decreases (size_before, 0)
+  proved require rest.downstream.size == rest.areas.size <= sea, has_all_links(rest.downstream)
+  claim if succeeds { (old rest).network().has_totals(result.totals) }
+
   goes_on = has_shrunk(rest.areas.size, size_before)
   match take (if goes_on { plan(tuning, rest.downstream, round) } else { Plan.by_letters }) {
     :within_shares => {
@@ -124,6 +159,9 @@ fn finish(tuning: Tuning, take rest: Remainder, size_before: Size, round: Int) -
 }
 
 fn finish_by_letters(take rest: Remainder, round: Int) -> Totalled fails Setback {
+  proved require rest.downstream.size == rest.areas.size, has_all_links(rest.downstream)
+  claim if succeeds { (old rest).network().has_totals(result.totals) }
+
   if not halves.every_sum_fits(rest.areas) { fail Setback {} }
   var totals = take rest.areas
   division = Division.of(u32(totals.size))
