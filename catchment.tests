@@ -86,9 +86,12 @@ fn expect_staged_answer(downstream: [u32], areas: [Int]) {
   expect plain_totals(downstream, areas) == found.totals.map(total => i128(total))
 }
 
-// The stages do the work themselves, and don't just leave it to the letters.
+// The stages do the work themselves, and don't just leave it to the letters. With only four steps,
+// a stage may remove so little that it would be dropped.
 fn expect_no_setback(river: River) {
-  found = stages.total(tiny, river.downstream, river.areas) else panic("no stage suited it")
+  expect_staged_answer(river.downstream, river.areas)
+  tuning = Tuning { ..tiny, drops_poor_stages: false }
+  found = stages.total(tuning, river.downstream, river.areas) else panic("no stage suited it")
   expect plain_totals(river.downstream, river.areas) == found.totals.map(total => i128(total))
 }
 
@@ -224,7 +227,16 @@ test "the stages total streams numbered at random" (extra: u8, stretch: u8, seed
 
 // Runs of reaches are in order, and the runs are shuffled, so one kind of stage follows another.
 test "the stages total a river that's only partly in order" (run_size: u8, seed: u32) {
-  run = 1 + Int(run_size) % 8
+  expect_no_setback(shuffled_runs(1 + Int(run_size) % 8, seed))
+}
+
+test "a river in runs of three is totalled, though its first stage removes little" {
+  river = shuffled_runs(3, seed: 64)
+  expect stages.total(tiny, river.downstream, river.areas) is none
+  expect_no_setback(river)
+}
+
+fn shuffled_runs(run: Int, seed: u32) -> River {
   runs = samples.river(:unbranched, u32(600 / run)).shuffled(seed).downstream
   downstream = List.filled_by(runs.size * run, reach => {
     next_run = runs[reach / run]
@@ -237,10 +249,7 @@ test "the stages total a river that's only partly in order" (run_size: u8, seed:
     }
   })
 
-  expect_no_setback(River {
-    downstream,
-    areas: List.filled_by(downstream.size, reach => reach - 99),
-  })
+  River { downstream, areas: List.filled_by(downstream.size, reach => reach - 99) }
 }
 
 // Notes for 400 reaches have 54 bits for an area, so some of these reaches have to stay.

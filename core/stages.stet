@@ -17,6 +17,7 @@ pub data Tuning {
   share_bits: ShareBits = 16,
   step_bits: StepBits = 6,
   min_reaches: Size where it > 0 = 1024,  // A smaller network isn't worth a stage.
+  drops_poor_stages: Bool = true,
 }
 
 // A round may have many steps, so `steps` says at most how many had to be taken one after another.
@@ -36,7 +37,7 @@ pub fn total(tuning: Tuning, downstream: [u32], areas: [Int]) -> Totalled? fails
       after_inner(tuning, stage, round: 0)
     }
     :along_stretches(schedule, singles) => {
-      stage = try try_stretches(schedule, singles, downstream, areas)
+      stage = try try_stretches(tuning, schedule, singles, downstream, areas)
       after_stretches(tuning, stage, areas, round: 0)
     }
     :by_letters => none
@@ -86,6 +87,7 @@ fn has_shrunk(kept_count: Size, size_before: Size) -> Bool {
 
 // A stage that removes too little is dropped, or the letters would need their memory on top of its.
 fn try_stretches(
+  tuning: Tuning,
   schedule: Schedule,
   singles: [u64],
   downstream: [u32],
@@ -99,7 +101,8 @@ fn try_stretches(
   }
 
   stage = stretches.contract(schedule, singles, downstream, areas)
-  if has_shrunk(stage.kept_count(), areas.size) { stage } else { none }
+  if tuning.drops_poor_stages and not has_shrunk(stage.kept_count(), areas.size) { return none }
+  stage
 }
 
 // Here and below, `round` is how many rounds the earlier stages ran, and the result includes them.
@@ -148,7 +151,7 @@ fn finish(tuning: Tuning, take rest: Remainder, size_before: Size, round: Int) -
       after_inner(tuning, stage, round)
     }
     :along_stretches(schedule, singles) => {
-      stage = try_stretches(schedule, singles, rest.downstream, rest.areas)
+      stage = try_stretches(tuning, schedule, singles, rest.downstream, rest.areas)
         else return finish_by_letters(rest, round)
 
       rest.downstream = []  // The replay doesn't need the links, and later stages need the room.
