@@ -7,7 +7,7 @@ pub module
 
 import parallel
 import ./core/contraction { Loop }
-import ./core/drainage { has_all_links, is_missing, is_sound, true_total, true_totals }
+import ./core/drainage { are_true_totals, has_all_links, is_missing, is_sound, true_total }
 import ./core/halves
 import ./core/mail { Division }
 import ./core/reach
@@ -44,17 +44,34 @@ Refusal is Shown {
 // `sea`, and its own patch of land is `areas[r]`. The result, or the refusal, depends only on those
 // lists.
 pub fn measure(downstream: [u32], areas: [Int]) -> Catchments fails Refusal {
+  // Each total is the sum of every patch whose water passes through that reach.
+  claim if succeeds { are_true_totals(downstream, areas, result.totals) }
+
+  // No land is lost or counted twice on its way to the sea.
+  claim if succeeds {
+    drainage.inflow(downstream, result.totals, sea) == areas.sum()
+  }
+
+  // A network with a loop or a missing reach is refused.
+  claim if any at, next in downstream {
+    is_missing(downstream, next) or drainage.is_on_loop(downstream, at)
+  } {
+    fails
+  }
+
   // Every refusal is true.
   claim if fails Refusal(refusal) { is_true(refusal, downstream, areas) }
 
   // A sound network is never refused, as long as its totals fit.
   claim if is_measurable(downstream, areas) { succeeds }
 
+  // Tests check this on their own calls too, in case the definitions above have a slip.
   tested claim if succeeds { drainage.adds_up(downstream, areas, result.totals) }
 
   if downstream.size != areas.size { fail :sizes_differ(downstream.size, areas.size) }
   if u32.of(downstream.size) is none { fail :too_many_reaches(downstream.size) }
   proof if is_sound(downstream) {
+    drainage.all_land_gets_to_the_sea(downstream, areas)
     prove every at in 0..areas.size {
       not is_missing(downstream, downstream[at]) and not drainage.is_on_loop(downstream, at)
     } by {
@@ -68,6 +85,7 @@ pub fn measure(downstream: [u32], areas: [Int]) -> Catchments fails Refusal {
 // The stages give up on a network that has to be refused, or whose sums need more than 64 bits.
 fn measure_in_stages(tuning: Tuning, downstream: [u32], areas: [Int]) -> Catchments fails Refusal {
   require downstream.size == areas.size <= sea
+  claim if succeeds { are_true_totals(downstream, areas, result.totals) }
   claim if fails Refusal(refusal) { is_true(refusal, downstream, areas) }
 
   match take (stages.total(tuning, downstream, areas) catch _ { none }) {
@@ -80,9 +98,7 @@ fn measure_in_shares(division: Division, downstream: [u32], areas: [Int]) -> Cat
     fails Refusal {
   require downstream.size == areas.size == division.reach_count
   claim if fails Refusal(refusal) { is_true(refusal, downstream, areas) }
-  claim if succeeds {
-    is_sound(downstream) and result.totals == true_totals(downstream, areas)
-  }
+  claim if succeeds { are_true_totals(downstream, areas, result.totals) }
 
   if parallel.find_where(downstream, next => next != sea and next >= downstream.size)
       is some(from) {
@@ -105,7 +121,7 @@ fn contracted(division: Division, downstream: [u32], take areas: List<Int>) -> C
   require downstream.size == areas.size == division.reach_count
   claim if has_all_links(downstream) {
     if succeeds {
-      is_sound(downstream) and result.totals == true_totals(downstream, areas)
+      are_true_totals(downstream, areas, result.totals)
     } else {
       fails :has_loop(through) and drainage.is_on_loop(downstream, through)
     }

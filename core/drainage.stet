@@ -139,3 +139,29 @@ pub proof fn a_sound_network_has_no_fault(downstream: [u32], at: Int) {
   flows_on(downstream, downstream[at], sea)
   if is_on_loop(downstream, at) { a_loop_has_no_way_out(downstream, at, sea) }
 }
+
+// The rivers' mouths have all of the land between them.
+pub proof fn all_land_gets_to_the_sea(downstream: [u32], areas: [Int]) {
+  require is_sound(downstream), areas.size == downstream.size
+  claim inflow(downstream, true_totals(downstream, areas), sea) == areas.sum()
+
+  all = range_list(0, areas.size)
+  totals = true_totals(downstream, areas)
+  true_totals_balance(downstream, areas)
+  prove every from in 0..areas.size {
+    all.sum(at => flow(downstream, totals, from, at))
+      == totals[from] - flow(downstream, totals, from, sea)
+  } by {
+    a_sound_network_has_no_fault(downstream, from)
+    sum_of_one(0, areas.size, downstream[from], at => flow(downstream, totals, from, at))
+  }
+
+  sum_by_rows_or_columns(
+    all,
+    all,
+    (from, at) => flow(downstream, totals, from, at),
+    from => (totals.get(from) else 0) - flow(downstream, totals, from, sea),
+    at => (totals.get(at) else 0) - (areas.get(at) else 0),
+  )
+  the_totals_cancel(downstream, areas, totals, areas.size)
+}

@@ -371,3 +371,15 @@ pub proof fn same_inflow_between(
 
   if end > first { same_inflow_between(one, other, values, at, first, end - 1) }
 }
+
+proof fn the_totals_cancel(downstream: [u32], areas: [Int], totals: [Int], end: Int) {
+  require 0 <= end <= areas.size
+  decreases end
+  claim range_list(0, end)
+        .sum(from => (totals.get(from) else 0) - flow(downstream, totals, from, sea))
+      + inflow_between(downstream, totals, sea, 0, end)
+    == range_list(0, end).sum(at => (totals.get(at) else 0) - (areas.get(at) else 0))
+      + areas[..end].sum()
+
+  if end > 0 { the_totals_cancel(downstream, areas, totals, end - 1) }
+}
