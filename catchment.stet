@@ -68,6 +68,9 @@ pub fn measure(downstream: [u32], areas: [Int]) -> Catchments fails Refusal {
   // Tests check this on their own calls too, in case the definitions above have a slip.
   tested claim if succeeds { drainage.adds_up(downstream, areas, result.totals) }
 
+  // The proofs are about calls that return. Some indexes and sums are checked only as it runs.
+  tested claim never panics
+
   if downstream.size != areas.size { fail :sizes_differ(downstream.size, areas.size) }
   if u32.of(downstream.size) is none { fail :too_many_reaches(downstream.size) }
   proof if is_sound(downstream) {
