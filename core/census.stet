@@ -42,13 +42,6 @@ pub fn inlets(bits: ShareBits, downstream: [u32]) -> List<u64> fails Setback {
     is_reported(outboxes[from / batch_size], bits, downstream.size, from, to)
   } by {
     in_its_batch(from, batch_size, downstream.size)
-    unfold reports_batch(
-      outboxes[from / batch_size],
-      bits,
-      downstream,
-      from / batch_size,
-      batch_size,
-    )
   }
 
   var found = List<u64>.filled(downstream.size.ceil_div(64), 0)
@@ -64,8 +57,6 @@ pub fn inlets(bits: ShareBits, downstream: [u32]) -> List<u64> fails Setback {
         or not start * 64 <= to < (start + own.size) * 64
         or not crosses(bits, from, to)
         or marks.has(own, to - start * 64)
-    } by {
-      prove is_reported(outboxes[from / batch_size], bits, downstream.size, from, to)
     }
   })
 
@@ -81,7 +72,6 @@ fn post_crossings(bits: ShareBits, downstream: [u32], k: Int, batch_size: Size) 
   proof batches_have_whole_shares(bits, k, batch_size)
   links = crossings(bits, u32(k * batch_size), batch)
   outbox = post(bits, downstream.size, links)
-  proof unfold reports_batch(outbox, bits, downstream, k, batch_size)
   outbox
 }
 
@@ -91,21 +81,8 @@ fn mark_letters(outboxes: [Outbox], share: Int, edit own: [u64]) {
   }
 
   for sender in 0..outboxes.size {
-    invariant every outbox in outboxes[..sender] {
-      every at in outbox.letters_for(share) { marks.has(own, at) }
-    }
-
-    spec before = own
     letters = open(outboxes, sender, share)
-    for k, at in letters {
-      invariant every other in 0..own.size * 64 {
-        not marks.has(before, other) or marks.has(own, other)
-      }
-
-      invariant every other in letters[..k] { marks.has(own, other) }
-
-      marks.add(edit own, at)
-    }
+    for at in letters { marks.add(edit own, at) }
   }
 }
 
@@ -137,9 +114,6 @@ pub fn singles(bits: ShareBits, downstream: [u32]) -> List<u64> fails Setback {
 
     proof a_share_of_words(bits, start)
     count_letters(outboxes, start >> (bits - 6), edit own)
-    prove every at in start * 64..(start + own.size) * 64 {
-      marks.has(own, at - start * 64) == (arrived(outboxes, at >> bits, offset_of(bits, at)) == 1)
-    }
   })
 
   found
@@ -150,7 +124,6 @@ fn post_batch(bits: ShareBits, downstream: [u32], k: Int, batch_size: Size) -> O
   claim if succeeds { is_batch(result, bits, downstream, k, batch_size) }
 
   outbox = post(bits, downstream.size, downstream.chunk_up_to(k, batch_size))
-  proof unfold is_batch(outbox, bits, downstream, k, batch_size)
   outbox
 }
 
@@ -162,14 +135,8 @@ simd fn count_letters(outboxes: [Outbox], share: Int, edit singles: [u64]) {
   // Each letter shifts in a bit, so that any number of them fits in a byte.
   var tallies = List<u8>.filled(singles.size * 64, 0)
   for sender in 0..outboxes.size {
-    invariant tallies.size == singles.size * 64
-    invariant every at, tally in tallies {
-      stands_for(tally, arrived(outboxes[..sender], share, at))
-    }
-
     letters = open(outboxes, sender, share)
     for k, letter in letters {
-      invariant tallies.size == singles.size * 64
       invariant every at, tally in tallies {
         stands_for(
           tally,
@@ -177,7 +144,6 @@ simd fn count_letters(outboxes: [Outbox], share: Int, edit singles: [u64]) {
         )
       }
 
-      proof one_more_letter(tallies.get(letter) else 0)
       tallies[letter] = (tallies[letter] <<% 1) | 1
     }
   }

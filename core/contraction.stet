@@ -32,9 +32,7 @@ pub fn accumulate(division: Division, downstream: [u32], edit areas: [Int]) -> I
   rounds = contract(division, edit shares, edit areas, edit ledger)
 
   // A tree always has a leaf, so whatever is left is on a loop.
-  for k, share in shares {
-    invariant every j in 0..k { shares[j].live_count() == 0 }
-
+  for share in shares {
     if share.first_live() is some(reach) {
       proof if is_ready {
         ledgers.only_loops_are_left(ledger, reach)
@@ -62,7 +60,6 @@ fn linked_shares(division: Division, downstream: [u32], ledger: ProofOnly<Ledger
   greetings = parallel.map(shares, share => share.greet(ledger))
   prove if is_ready { all_greet(greetings, division, ledger) }
   shares.parallel_each((k, edit share) => {
-    invariant are_numbered(division, shares) and every one in shares { one.round_count() == 0 }
     invariant if is_ready {
       every j, one in shares {
         if j < k { one.has_links(ledger) and one.remembers(ledger) } else { one.is_new(downstream) }
@@ -111,9 +108,6 @@ fn contract(
 
   loop {
     decreases shares.sum(share => share.live_count())
-    invariant are_numbered(division, shares), every share in shares { share.round_count() == round }
-    invariant rakes.size == inflows.size == detours.size == shares.size
-    invariant ledger.downstream == (old ledger).downstream and ledger.areas == (old ledger).areas
     invariant if is_ready {
       ledger.is_true()
         and ledger.round == round
@@ -141,9 +135,7 @@ fn contract(
     }
 
     proof fewer_are_live(before, shares)
-    spec chosen = shares
     receive_and_rake(division, edit shares, edit areas, inflows, detours, edit rakes, ledger)
-    proof sum_of_live(chosen, shares)
     ledger = proof_only(ledger.spliced())
     round += 1
   }
@@ -225,7 +217,6 @@ fn receive_and_rake(
 
   next: ProofOnly<Ledger> = proof_only(spliced)
   share_size = division.share_size()
-  proof mail.the_shares_cover_it(division)
   parallel.each_index(shares.size, k => {
     invariant every j, share in shares {
       if j < k {
@@ -270,14 +261,10 @@ fn replay(
   claim if is_ready { areas == ledger.totals() }
 
   share_size = division.share_size()
-  proof mail.the_shares_cover_it(division)
   for round in reverse 0..rounds {
     invariant if is_ready { ledger.is_replayed(areas, round) }
 
     upstream_totals = parallel.map(shares, share => share.look_upstream(areas, round, ledger))
-    prove if is_ready {
-      every k, share in shares { share.are_upstream(upstream_totals[k], round, ledger) }
-    }
 
     parallel.each_index(shares.size, k => {
       invariant if is_ready {
@@ -286,7 +273,6 @@ fn replay(
         }
       }
 
-      proof mail.where_a_share_is(division, k)
       shares[k].replay(edit areas.chunk_up_to(k, share_size), round, upstream_totals[k], ledger)
     })
   }

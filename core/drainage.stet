@@ -106,7 +106,6 @@ pub fn adds_up(downstream: [u32], areas: [Int], totals: [Int]) -> Bool {
   if not (downstream.size == totals.size == areas.size) { return false }
   var sums = areas.map(area => i128(area))
   for from, to in downstream {
-    invariant sums.size == areas.size
     invariant every at in 0..sums.size {
       sums[at] == areas[at] + inflow_between(downstream, totals, at, 0, from)
     }
@@ -135,8 +134,6 @@ pub proof fn a_sound_network_has_no_fault(downstream: [u32], at: Int) {
   require is_sound(downstream), 0 <= at < downstream.size
   claim not is_missing(downstream, downstream[at]) and not is_on_loop(downstream, at)
 
-  flows_on(downstream, at, sea)
-  flows_on(downstream, downstream[at], sea)
   if is_on_loop(downstream, at) { a_loop_has_no_way_out(downstream, at, sea) }
 }
 

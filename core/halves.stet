@@ -97,8 +97,5 @@ pub proof fn totals_join_up(downstream: [u32], areas: [Int], highs: [Int], lows:
       == true_total(downstream, areas, at)
   } by {
     sums_join_up(downstream, areas, highs, lows, at, areas.size)
-    unfold true_total(downstream, highs, at)
-    unfold true_total(downstream, lows, at)
-    unfold true_total(downstream, areas, at)
   }
 }

@@ -87,11 +87,9 @@ fn contract_into(
   per_batch = batch_size >> bits
   var histories = List.filled(downstream.size.ceil_div(1 << bits), History {})
   var is_set_back = List.filled(downstream.size.ceil_div(batch_size), false)
-  spec before = totals
   parallel.each_index(is_set_back.size, k => {
     invariant totals.size == downstream.size
       and histories.size == downstream.size.ceil_div(1 << bits)
-    invariant every at in k * batch_size..totals.size { at < 0 or totals[at] == before[at] }
     invariant if not is_set_back[..k].has(true) {
       are_contracted(histories, min(k * per_batch, histories.size), bits, 0, totals, given)
     }
@@ -222,10 +220,6 @@ simd fn Share.link(edit self, first: u32, downstream: [u32]) {
 
   size = u32(downstream.size)
   for at, to in downstream {
-    invariant if first + size <= sea {
-      every done in 0..at { @next[done] == offset_within(first, downstream, done) }
-    }
-
     // A reach before the share wraps around to a large offset.
     offset = to -% first
     @next[at] = u16(if offset < size { offset } else { u32(at) })
@@ -239,8 +233,6 @@ fn Share.count(edit self, areas: [Int]) {
 
   @counts[..areas.size].fill(0)
   for at in 0..areas.size {
-    invariant every to in 0..areas.size { @counts[to] == @next[..at].count(next => next == to) }
-
     areas.prefetch(at)
     @counts[@next[at]] += 1
   }
@@ -275,7 +267,6 @@ simd fn Share.contract(
 
   // An inlet gets two more tributaries, so that it never looks like a leaf or a link in a chain.
   for at in marks.offsets(inlets) {
-    invariant _rest.marks == inlets
     invariant every to in 0..held.size {
       @counts[to]
         == count_of(course, to) + if truth.is_inlet[to] and to < _rest.done { 2 } else { 0 }
@@ -294,9 +285,6 @@ simd fn Share.contract(
   var picked = List<u64>.filled(live.size, 0), spliced = 0, rounds = 0
   loop {
     decreases splices.size - spliced
-    invariant 0 <= spliced <= splices.size
-      and live.size == links.size == picked.size == held.size.ceil_div(64)
-    invariant truth.is_kept(course, held, splices[..spliced]) and has_course(@next, course)
     invariant knows_tributaries(@counts, @tributaries, truth, course) and are_live(live, course)
     invariant every at in 0..links.size * 64 {
       marks.has(links, at) == (marks.has(live, at) and @counts.get(at) == u32(1))
@@ -349,13 +337,10 @@ simd fn Share.rake(
   var count = 0
   bare = marks.of(@counts[..held.size], left => left == 0)
   for at in marks.offsets(bare) {
-    invariant _rest.marks == bare and 0 <= count <= leaves.size
     invariant are_waiting(leaves[..count], @counts, course, min(_rest.done, held.size))
 
-    spec before = leaves[..count]
     leaves[count] = at
     count += 1
-    prove leaves[..count] == before + [at]
   }
 
   for _ in 0..max_rakes {
@@ -370,7 +355,6 @@ simd fn Share.rake(
       at = leaves[k]
       to = @next[at]
       spec (done, later, counts, areas) = (leaves[..bared], leaves[k + 1..count], @counts, held)
-      prove leaves[..bared] + leaves[k..count] == done + [at] + later
       held[to] = plus(held[to], held[at])
       @counts[to] -= 1
       leaves[bared] = to
@@ -396,7 +380,6 @@ simd fn Share.rake(
 
   // The leaves that are left are kept, as if they were inlets.
   spec counts = @counts
-  proof unfold is_raking(truth, course, held, @next, @counts, leaves[..count])
   for k, at in leaves[..count] {
     invariant every other in 0..held.size {
       @counts[other] == if leaves[..k].any(leaf => leaf == other) { 2 } else { counts[other] }
@@ -404,8 +387,6 @@ simd fn Share.rake(
 
     @counts[at] = 2
   }
-
-  proof only_live_reaches_are_counted(truth, course)
 }
 
 simd fn Share.name_tributaries(edit self, live: [u64], course: ProofOnly<List<Int>>) {
@@ -415,7 +396,6 @@ simd fn Share.name_tributaries(edit self, live: [u64], course: ProofOnly<List<In
   }
 
   for at in marks.offsets(live) {
-    invariant _rest.marks == live
     invariant every from, to in course {
       to == gone
         or from >= _rest.done
@@ -477,8 +457,6 @@ simd fn Share.splice(
 
   var end = start
   for at in marks.offsets(picked) {
-    invariant _rest.marks == picked and start <= end <= splices.size
-    invariant truth.is_kept(course, held, splices[..end]) and has_course(@next, course)
     invariant knows_tributaries(@counts, @tributaries, truth, course)
     invariant are_apart(picked, @counts, course, _rest.done)
       and have_left(picked, old course, course, _rest.done)
@@ -494,7 +472,6 @@ simd fn Share.splice(
     held[to] = plus(held[to], held[at])
     splices[end] = splice
     end += 1
-    prove splices[..end] == recorded + [splice] and held == interior.passed_on(areas, at, to)
     proof one_splice(truth, course, areas, recorded, splice, @counts, named, @tributaries)
     course = proof_only(interior.bypassed(course, splice))
   }
@@ -527,7 +504,6 @@ simd fn Share.onward(
   var onward = List<u32>.filled(marks.count(live), 0), count = 0
   were_live = copy live
   spec var done = 0
-  proof reduction.numbers_stay(next, 0, 0)
   for at in marks.offsets(were_live) {
     invariant _rest.marks == were_live and _rest.done == done and 0 <= done <= course.size
     invariant count == number(next, done)
@@ -584,12 +560,7 @@ pub fn Stage.remainder(edit self) -> Remainder {
   ranks = @ranks()
   downstream = @kept_links(ranks)
   @whole = proof_only(Outcome { next: all_links(@histories, @bits, @totals.size), held: @totals })
-  for k in 0..@histories.size {
-    invariant @histories.size == was.histories.size
-    invariant every j, history in @histories { is_alike(history, was.histories[j]) }
-
-    @histories[k].onward = []
-  }
+  for k in 0..@histories.size { @histories[k].onward = [] }
 
   areas = @kept_areas()
   proof if was.is_contracted() { it_is_handed_on(was, self, ranks, downstream, areas) }
@@ -606,13 +577,6 @@ fn Stage.ranks(self) -> List<Ranked> {
   var ranks = parallel.filled_by(@totals.size.ceil_div(64), _ => Ranked { kept: 0, first: 0 })
   words = 1 << (@bits - 6)
   parallel.each_index(@histories.size, share => {
-    invariant if @has_shares() {
-      every k in 0..share {
-        are_ranks(ranks, k << (@bits - 6), @histories[k].kept, @kept_before[k])
-      }
-    }
-
-    proof words_of_shares(@bits, share)
     rank(@histories[share].kept, u32(@kept_before[share]), edit ranks.chunk_up_to(share, words))
   })
 
@@ -666,12 +630,6 @@ simd fn renumber(ranks: [Ranked], links: [u32], edit renumbered: [u32]) {
   claim if is_ready { are_renumbered(renumbered, 0, links, ranks) }
 
   for k, to in links {
-    invariant if is_ready {
-      every j, new in renumbered {
-        new == if j < k { new_number(ranks, links[j]) } else { sea }
-      }
-    }
-
     if to == sea { continue }
     word = ranks[to >> 6]
     renumbered[k] = word.first + u32((word.kept & ((u64(1) << (to & 63)) - 1)).count_ones())
@@ -730,15 +688,9 @@ pub fn Stage.replay(take self, kept_totals: [Int], rest: ProofOnly<Network>) -> 
   Stage { bits, totals, histories, kept_before, given, .. } = take self
   var all = totals, is_set_back = List.filled(histories.size, false)
   parallel.each_index(histories.size, k => {
-    invariant all.size == stage.totals.size
     invariant every at in k << bits..all.size { at < 0 or all[at] == stage.totals[at] }
     invariant if is_ready and not is_set_back[..k].has(true) {
       every at in 0..min(k << bits, all.size) { all[at] == given.totals()[at] }
-    }
-
-    prove if is_ready { stage.can_replay(kept_totals, k) }
-    prove k * (1 << bits) == k << bits and (k + 1) << bits == (k << bits) + (1 << bits) by {
-      cases bits
     }
 
     edit own = all.chunk_up_to(k, 1 << bits)
@@ -765,8 +717,6 @@ simd fn replay_share(
   claim if succeeds and is_ready {
     every at, total in totals { total == given.totals()[_first + at] }
   }
-
-  proof unfold is_replayable(history, kept_totals, totals, given, _first)
 
   // Reading the whole share in order is faster than missing the cache for most of it.
   if history.splices.size * 16 > totals.size {

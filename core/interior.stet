@@ -86,14 +86,6 @@ pub spec fn passed_on(held: [Int], at: Int, to: Int) -> [Int] {
   held.with_item_at(to, held[to] + held[at])
 }
 
-proof fn stays_stuck(truth: Truth, course: [Int], at: Int) {
-  require course.size == truth.size(),
-    0 <= at < course.size,
-    course[at] != gone,
-    not truth.drains[at]
-  claim truth.keeps_loops(course)
-}
-
 // A rake keeps the land and the loops.
 pub proof fn a_rake_keeps_it(truth: Truth, course: [Int], held: [Int], at: Int) {
   require truth.is_kept(course, held, []), 0 <= at < course.size
@@ -107,31 +99,7 @@ pub proof fn a_rake_keeps_it(truth: Truth, course: [Int], held: [Int], at: Int) 
     drainage.inflow_after_a_change(course, filled(course.size, 1), at, gone, other)
   }
 
-  now = passed_on(held, at, course[at])
-  unfold truth.is_kept(course, held, [])
   ledgers.a_leaf_has_no_tributary(course, truth.totals, at)
-  prove truth.is_linked(after)
-  prove every other, to in course {
-    if to != gone and not truth.drains[other] { truth.keeps_loops(after) }
-  } by {
-    stays_stuck(truth, after, if other == at { course[at] } else { other })
-  }
-
-  if truth.is_exact() {
-    unfold truth.is_exact()
-    prove held[at] == truth.totals[at]
-    prove every other, to in after {
-      to == gone
-        or truth.totals[other]
-          == now[other] + truth.unseen[other] + inflow(after, truth.totals, other)
-    } by {
-      drainage.inflow_after_a_change(course, truth.totals, at, gone, other)
-    }
-
-    prove can_replay(truth.totals, after, now, [])
-  }
-
-  unfold truth.is_kept(after, now, [])
 }
 
 pub spec fn bypassed(course: [Int], splice: Splice) -> [Int] {
@@ -154,7 +122,6 @@ proof fn inflow_after_a_splice(course: [Int], values: [Int], splice: Splice, at:
     == inflow(course, values, at)
       + if at == course[splice.at] { values[splice.tributary] - values[splice.at] } else { 0 }
 
-  drainage.inflow_after_a_change(course, values, splice.tributary, course[splice.at], at)
   drainage.inflow_after_a_change(
     course.with_item_at(splice.tributary, course[splice.at]),
     values,
@@ -184,14 +151,6 @@ proof fn it_can_be_replayed(
     passed_on(held, splice.at, to),
     splices + [splice],
   )
-
-  all = splices + [splice]
-  prove all[splices.size].at == splice.at
-  prove every at in 0..course.size {
-    if splices.any(one => one.at == at) { all.any(one => one.at == at) }
-  }
-
-  prove all.any(one => one.at == splice.at)
 }
 
 // So does a splice.
@@ -217,32 +176,12 @@ pub proof fn a_splice_keeps_it(
   }
 
   at = splice.at
-  now = passed_on(held, at, course[at])
-  unfold truth.is_kept(course, held, splices)
   ledgers.an_only_tributary(course, splice.tributary, at)
   ledgers.one_tributary(course, truth.totals, at)
-  prove truth.is_linked(after)
-  prove every other, to in course {
-    if to != gone and not truth.drains[other] { truth.keeps_loops(after) }
-  } by {
-    stays_stuck(truth, after, if other == at { course[at] } else { other })
-  }
 
   if truth.is_exact() {
-    unfold truth.is_exact()
-    prove truth.totals[at] == held[at] + truth.totals[splice.tributary]
-    prove every other, to in after {
-      to == gone
-        or truth.totals[other]
-          == now[other] + truth.unseen[other] + inflow(after, truth.totals, other)
-    } by {
-      if other != at { inflow_after_a_splice(course, truth.totals, splice, other) }
-    }
-
     it_can_be_replayed(truth.totals, course, held, splices, splice)
   }
-
-  unfold truth.is_kept(after, now, splices + [splice])
 }
 
 // The inflow from inside a share is the same, whether links have offsets or the network's numbers.

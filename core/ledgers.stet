@@ -243,9 +243,7 @@ pub proof fn it_starts_true(downstream: [u32], areas: [Int]) {
   require downstream.size == areas.size <= sea, drainage.has_all_links(downstream)
   claim Ledger.new(downstream, areas).is_true()
 
-  prove every next in downstream { flows_to(downstream, next, next) } by {
-    drainage.flows_on(downstream, next, next)
-  }
+  prove every next in downstream { flows_to(downstream, next, next) }
 
   if is_sound(downstream) { drainage.true_totals_balance(downstream, areas) }
 }
@@ -256,11 +254,8 @@ pub proof fn true_neighbours_never_go_together(ledger: Ledger, at: Int) {
   require ledger.is_picked(at)
   claim not ledger.is_picked(ledger.next[at])
 
-  if ledger.is_picked(ledger.next[at]) {
-    an_only_tributary(ledger.next, at, ledger.next[at])
-    unfold ledger.is_picked(at)
-    unfold ledger.is_picked(ledger.next[at])
-  }
+  // If both were picked, each would be the other's neighbour in the rule, and outrank it.
+  if ledger.is_picked(ledger.next[at]) { an_only_tributary(ledger.next, at, ledger.next[at]) }
 }
 
 pub proof fn a_splice_keeps_it_true(ledger: Ledger) {
@@ -268,7 +263,6 @@ pub proof fn a_splice_keeps_it_true(ledger: Ledger) {
   claim ledger.spliced().is_true()
 
   a_splice_keeps_links(ledger)
-  a_splice_keeps_order(ledger)
   a_splice_keeps_land(ledger)
   a_splice_keeps_loops(ledger)
 }
@@ -277,7 +271,6 @@ pub proof fn a_rake_keeps_it_true(ledger: Ledger) {
   require ledger.is_true()
   claim ledger.raked().is_true()
 
-  a_rake_keeps_links(ledger)
   a_rake_keeps_land(ledger)
   a_rake_keeps_loops(ledger)
 }

@@ -27,8 +27,6 @@ pub spec fn is_leg(given: Network, spliced: [Bool], from: Int, to: Int, area: In
 pub proof fn a_link_is_a_leg(given: Network, spliced: [Bool], from: Int) {
   require is_reach(given.downstream, from)
   claim is_leg(given, spliced, from, given.downstream[from], given.areas[from])
-
-  it_is_a_leg(given, spliced, from, given.downstream[from], given.areas[from], Count { passed: 0 })
 }
 
 pub proof fn legs_join(
@@ -45,7 +43,6 @@ pub proof fn legs_join(
     is_leg(given, spliced, by, to, more)
   claim is_leg(given, spliced, from, to, area + more)
 
-  unfold is_leg(given, spliced, from, by, area)
   prove every count: Count {
     if leads(given, spliced, from, by, area, count.passed) {
       is_leg(given, spliced, from, to, area + more)
@@ -67,12 +64,10 @@ pub proof fn a_leg_lasts(
     every at, is_spliced in spliced { not is_spliced or is_in(later, at) }
   claim is_leg(given, later, from, to, area)
 
-  unfold is_leg(given, spliced, from, to, area)
   prove every count: Count {
     if leads(given, spliced, from, to, area, count.passed) { is_leg(given, later, from, to, area) }
   } by {
     still_leads(given, spliced, later, from, to, area, count.passed)
-    it_is_a_leg(given, later, from, to, area, count)
   }
 }
 
@@ -122,7 +117,6 @@ pub proof fn a_leg_follows_the_water(
   require is_leg(given, spliced, from, to, area)
   claim to >= 0 and given.drains(from) == given.drains(to)
 
-  unfold is_leg(given, spliced, from, to, area)
   prove every count: Count {
     if leads(given, spliced, from, to, area, count.passed) {
       to >= 0 and given.drains(from) == given.drains(to)
@@ -157,7 +151,6 @@ pub proof fn the_kept_reaches_drain(
   require is_remainder(given, spliced, origins, rest), is_sound(rest.downstream)
   claim every at in origins { given.drains(at) }
 
-  drainage.flows_on(given.downstream, sea, sea)
   prove every j, to in rest.downstream {
     given.drains(origins[j]) == given.drains(origins.get(to) else sea)
   } by {
@@ -182,7 +175,6 @@ pub proof fn the_remainder_keeps_the_land(
     is_remainder(given, spliced, origins, rest)
   claim every j, at in origins { rest.totals()[j] - rest.areas[j] == inflow_of(given, at) }
 
-  unfold is_settled(given, spliced, origins, rest)
   totals = kept_totals(given, origins, rest)
   prove every k in 0..origins.size {
     totals[k] == rest.areas[k] + inflow(rest.downstream, totals, k)

@@ -121,28 +121,12 @@ pub inline fn post<S: Plain, T: Letter + Plain>(
   prove every share in 0..starts.size {
     count_before(division, sent, share + 1)
       == count_before(division, sent, share) + addressed_to(division, sent, share).size
-  } by {
-    counts_add_up(division, sent, share, 0)
   }
 
-  proof counts_add_up(division, sent, 0, 0)
-  for share in 1..starts.size {
-    invariant starts.size == division.share_count() + 1
-    invariant every j, count in starts {
-      count
-        == if j < share {
-          count_before(division, sent, j + 1)
-        } else {
-          addressed_to(division, sent, j).size
-        }
-    }
-
-    starts[share] += starts[share - 1]
-  }
+  for share in 1..starts.size { starts[share] += starts[share - 1] }
 
   var letters = List.filled(sources.size, write(sources[0]))
   for k, source in reverse sources {
-    invariant letters.size == sources.size and starts.size == division.share_count() + 1
     invariant every share, start in starts {
       is_filled_from(division, sent, k, letters, share, start)
     }

@@ -37,13 +37,7 @@ pub inline fn remove_all(edit marks: [u64], others: [u64]) {
     has(marks, at) == (has(old marks, at) and not has(others, at))
   }
 
-  for k, word in others {
-    invariant every j, now in marks {
-      now == if j < k { old marks[j] & ~others[j] } else { old marks[j] }
-    }
-
-    marks[k] &= ~word
-  }
+  for k, word in others { marks[k] &= ~word }
 }
 
 pub simd fn count(marks: [u64]) -> Int { marks.sum(word => word.count_ones()) }
@@ -109,17 +103,11 @@ pub inline fn of<T: Plain>(items: [T], passes: pure fn(T) -> Bool) -> List<u64> 
   var marks = List<u64>.filled(items.size.ceil_div(64), 0)
   whole = items.size / 64
   for k in 0..whole {
-    invariant marks.size == items.size.ceil_div(64)
-    invariant every at in 0..marks.size * 64 {
-      has(marks, at) == (at < k * 64 and passes(items[at]))
-    }
-
     row = items.chunk(k, 64)
     marks[k] = masks.bitmask_x64(lane => passes(row[lane]))
   }
 
   for at in whole * 64..items.size {
-    invariant marks.size == items.size.ceil_div(64)
     invariant every other in 0..marks.size * 64 {
       has(marks, other) == (other < at and passes(items[other]))
     }
@@ -135,7 +123,6 @@ pub proof fn rank_rises(marks: [u64], from: Int, to: Int) {
   decreases to
   claim rank(marks, from) + Int(from < to and has(marks, from)) <= rank(marks, to)
 
-  unfold rank(marks, to)
   if from < to { rank_rises(marks, from, to - 1) }
 }
 
@@ -145,8 +132,6 @@ pub proof fn rank_stays(marks: [u64], from: Int, to: Int) {
   claim rank(marks, to) == rank(marks, from),
     rank(marks, to + 1) == rank(marks, to) + Int(has(marks, to))
 
-  unfold rank(marks, to)
-  unfold rank(marks, to + 1)
   if from < to { rank_stays(marks, from, to - 1) }
 }
 
@@ -169,6 +154,5 @@ pub proof fn rank_in_a_word(marks: [u64], k: Int, bit: Int) {
   if bit > 0 {
     rank_in_a_word(marks, k, bit - 1)
     one_more_bit(marks[k], bit - 1)
-    unfold rank(marks, k * 64 + bit)
   }
 }

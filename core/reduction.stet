@@ -47,7 +47,6 @@ pub proof fn numbers_rise(next: [Int], from: Int, to: Int) {
   decreases to
   claim number(next, from) + Int(from < to and next[from] != gone) <= number(next, to)
 
-  unfold number(next, to)
   if from < to { numbers_rise(next, from, to - 1) }
 }
 
@@ -58,8 +57,6 @@ pub proof fn numbers_stay(next: [Int], from: Int, to: Int) {
   claim to == next.size or number(next, to + 1) == number(next, to) + Int(next[to] != gone)
   claim number(next, 0) == 0
 
-  unfold number(next, to)
-  unfold number(next, to + 1)
   if from < to { numbers_stay(next, from, to - 1) }
 }
 
@@ -81,7 +78,6 @@ proof fn numbers_pair_off(next: [Int], end: Int) {
   decreases end
   claim are_origins(origins(next, end), next, end)
 
-  unfold number(next, end)
   if end > 0 { numbers_pair_off(next, end - 1) }
 }
 
@@ -110,13 +106,8 @@ proof fn same_inflow(
   claim inflow_between(rest.downstream, kept_totals, number(next, at), 0, number(next, end))
     == inflow_between(next, totals, at, 0, end)
 
-  unfold number(next, end)
   if end > 0 {
     same_inflow(rest, next, held, olds, totals, kept_totals, at, end - 1)
-    if next[end - 1] != gone {
-      prove flow(rest.downstream, kept_totals, number(next, end - 1), number(next, at))
-        == flow(next, totals, end - 1, at)
-    }
   }
 }
 
@@ -125,10 +116,6 @@ pub proof fn the_rest_has_all_links(given: Network, rest: Network, next: [Int], 
   claim has_all_links(rest.downstream) and rest.size() <= given.size()
 
   numbers_pair_off(next, next.size)
-  olds = origins(next, next.size)
-  prove every k, link in rest.downstream { link == sea or link < rest.size() } by {
-    prove next[olds[k]] != gone
-  }
 }
 
 proof fn a_loop_survives(given: Network, rest: Network, next: [Int], held: [Int]) {
@@ -137,19 +124,9 @@ proof fn a_loop_survives(given: Network, rest: Network, next: [Int], held: [Int]
 
   numbers_pair_off(next, next.size)
   olds = origins(next, next.size)
-  drainage.flows_on(given.downstream, sea, sea)
-  prove every k, link in rest.downstream {
-    not given.drains(olds.get(link) else sea) or given.drains(olds[k])
-  } by {
-    prove next[olds[k]] != gone
-  }
 
   prove every k in 0..olds.size { given.drains(olds[k]) } by {
     drainage.holds_upstream(rest.downstream, j => given.drains(olds.get(j) else sea), k)
-  }
-
-  prove every at, to in next { to == gone or given.drains(at) } by {
-    prove to == gone or olds[number(next, at)] == at
   }
 }
 
@@ -168,7 +145,6 @@ pub proof fn the_rest_will_do(given: Network, rest: Network, next: [Int], held: 
   prove every k in 0..olds.size {
     kept_totals[k] == rest.areas[k] + inflow(rest.downstream, kept_totals, k)
   } by {
-    prove next[olds[k]] != gone
     same_inflow(rest, next, held, olds, given.totals(), kept_totals, olds[k], next.size)
   }
 

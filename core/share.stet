@@ -62,7 +62,6 @@ pub fn Share.new(division: Division, index: Int, downstream: [u32]) -> Share {
     and result.is_new(downstream)
     and result.round_count() == 0
 
-  proof mail.where_a_share_is(division, index)
   own = downstream.chunk_up_to(index, division.share_size())
   Share {
     division,
@@ -127,16 +126,7 @@ inline fn add_tributaries(edit links: [Links], first: u32, greetings: [Greeting]
     )
   }
 
-  for k, greeting in greetings {
-    invariant every at, now in links {
-      is_greeted(
-        now,
-        old links[at],
-        total_for(greetings[..k], first + at, _ => 1),
-        total_for(greetings[..k], first + at, letter => letter.from),
-      )
-    }
-
+  for greeting in greetings {
     edit own = links[greeting.to - first]
     own.tributary_count += 1
     own.tributaries +%= greeting.from
@@ -163,7 +153,6 @@ pub fn Share.choose(edit self, round: u32, ledger: ProofOnly<Ledger>) {
   for k, at in @live {
     spec done = @live.get(k) else @links.size
 
-    invariant staying.size + leaves.size + splices.size == k
     invariant if is_ready { are_staying(staying, @first, done, after) }
     invariant if is_ready { are_leaves(leaves, @first, done, after) }
     invariant if is_ready { are_spliced(splices, @first, done, after, round) }
@@ -267,7 +256,6 @@ pub fn Share.receive_splices(
   proof mail.where_a_share_is(@division, @index)
   proof mail.the_shares_cover_it(@division)
   for sender in 0..detours.size {
-    invariant @links.size == before.size
     invariant if is_ready {
       every at, links in @links {
         is_detoured(links, before[at], @first + at, @division.first_of(sender), ledger)
@@ -286,11 +274,7 @@ pub fn Share.receive_splices(
 inline fn redirect(edit links: [Links], first: u32, detours: [Detour]) {
   claim every at, now in links { is_redirected(now, old links[at], first + at, detours) }
 
-  for k, detour in detours {
-    invariant every at, now in links { is_redirected(now, old links[at], first + at, detours[..k]) }
-
-    links[detour.to - first].downstream = detour.downstream
-  }
+  for detour in detours { links[detour.to - first].downstream = detour.downstream }
 }
 
 // A leaf already holds its total, and keeps it.
@@ -447,14 +431,6 @@ pub fn Share.replay(
     }
 
     if splices.get(k + lookahead) is some(later) { areas.prefetch(later.at) }
-    proof if is_ready {
-      none_between(
-        offsets_of(splices),
-        areas.size,
-        at => ledger.spliced_in.get(@first + at) == Int(round),
-        k,
-      )
-    }
 
     areas[splice.at] += upstream_totals[k]
   }

@@ -34,10 +34,7 @@ data Format { target_bits: Int where 1 <= it <= 32, kept_base: u32 }
 inline fn Format.sea(self) -> u32 { u32.max_value() >> (32 - @target_bits) }
 
 inline fn Format.target(self, note: Int) -> u32 {
-  claim result == @target_in(note) by {
-    unfold @target_in(note)
-    cases @target_bits
-  }
+  claim result == @target_in(note)
 
   u32(note & @sea())
 }
@@ -101,7 +98,6 @@ pub fn contract(schedule: Schedule, singles: [u64], downstream: [u32], areas: [I
       kept_before.push(kept_before[first_block + group] + block.size)
     }
 
-    prove stayed[..stayed.size] == stayed
     proof a_step_is_numbered(record, kept, stayed, kept_before, spliced[start..])
     number_blocks(schedule, format, stayed, kept_before[first_block..], edit notes[start..])
     proof a_step_is_taken(record, before, spliced, notes, kept, numbered, stayed, kept_before)
@@ -133,30 +129,17 @@ fn splice_blocks(
   var stayed = List.filled(schedule.groups, List<Kept>())
   var is_set_back = List.filled(schedule.groups, false)
   parallel.each_index(schedule.groups, group => {
-    invariant stayed.size == schedule.groups
     invariant if not is_set_back[..group].has(true) {
       every done in 0..group { record.has_block(done, stayed[done], notes) }
     }
 
     (first, end) = schedule.block(step, group)
     proof a_block_is_whole(schedule, step, group)
-    prove every done in 0..group {
-      schedule.group_start(done) + schedule.block_size() <= schedule.group_start(group)
-    } by {
-      multiples_rise(done, group, schedule.block_size())
-    }
 
-    spec before = notes
     edit own = notes.chunk(group, block_size)
     stayed[group] = splice(input, earlier, first, edit own[..end - first], record) catch _ {
       is_set_back[group] = true
       List<Kept>()
-    }
-
-    proof if not is_set_back[..group].has(true) {
-      prove every done in 0..group { record.has_block(done, stayed[done], notes) } by {
-        prove record.notes_of(done, notes) == record.notes_of(done, before)
-      }
     }
   })
 
@@ -187,24 +170,7 @@ fn number_blocks(
 
   block_size = schedule.block_size()
   parallel.each_index(stayed.size, group => {
-    invariant every done in 0..group {
-      is_numbered(
-        stayed[done],
-        format.kept_base + kept_before[done],
-        schedule.group_start(done),
-        schedule.block_size(),
-        old notes,
-        notes,
-      )
-    }
-
     invariant every at, note in notes { at < schedule.group_start(group) or note == old notes[at] }
-
-    prove every done in 0..group {
-      schedule.group_start(done) + schedule.block_size() <= schedule.group_start(group)
-    } by {
-      multiples_rise(done, group, schedule.block_size())
-    }
 
     number_block(
       stayed[group],
@@ -219,13 +185,7 @@ inline fn number_block(block: [Kept], first_target: Int, edit notes: [Int]) {
     is_numbered(block, first_target, 0, notes.size, old notes, notes)
   }
 
-  for k, reach in block {
-    invariant if are_in_order(block, notes.size) {
-      is_numbered(block[..k], first_target, 0, notes.size, old notes, notes)
-    }
-
-    notes[reach.offset] = first_target + k
-  }
+  for k, reach in block { notes[reach.offset] = first_target + k }
 }
 
 pub fn Stage.kept_count(self) -> Size { @kept_before[@kept_before.size - 1] }
@@ -345,8 +305,6 @@ simd fn flowing_onto(marked: [u64], block: Block) -> List<u64> {
     for line in 0..8 { block.areas.prefetch(start + line * 8) }
     edit own = flags[start..min(start + 64, flags.size)]
     for k, next in block.downstream[start..start + own.size] {
-      invariant are_onto(own, block.downstream[start..start + own.size], marked)
-
       if next != sea { own[k] = u8((marked[next >> 6] >> (next & 63)) & 1) }
     }
   }
@@ -376,7 +334,6 @@ simd fn follow(
   var moving = List<u16>.filled(targets.size, 0), count = 0
   behind = marks.of(targets, target => target < written)
   for k in marks.offsets(behind) {
-    invariant _rest.marks == behind and moving.size == targets.size and 0 <= count <= moving.size
     invariant every at, target in targets {
       at >= _rest.done or target >= written or is_listed(moving, 0, count, at)
     }
@@ -384,14 +341,12 @@ simd fn follow(
     notes.prefetch(targets[k])
     moving[count] = k
     count += 1
-    prove moving[count - 1] == k
   }
 
   // Each move is to a later step, so there are at most as many as there are steps.
   spec var floor = 0
   while count > 0 {
     decreases written - floor
-    invariant floor <= written and moving.size == targets.size and 0 <= count <= moving.size
     invariant record.all_point(from, targets, areas)
     invariant every at, target in targets {
       target >= written or (target >= floor and is_listed(moving, 0, count, at))
@@ -402,7 +357,6 @@ simd fn follow(
       invariant 0 <= still_moving <= i
         and moving.size == targets.size
         and (i == 0 or floor < written)
-      invariant record.all_point(from, targets, areas)
       invariant every at, target in targets {
         target >= written
           or (target > floor and is_listed(moving, 0, still_moving, at))
@@ -417,7 +371,6 @@ simd fn follow(
       targets[k] = target
       notes.prefetch(min(target, written))
       moving[still_moving] = k
-      prove moving[still_moving] == k
       still_moving += Int(target < written)
     }
 
@@ -476,7 +429,6 @@ fn Stage.ends(self, block: Int) -> Ends fails Setback {
   from: ProofOnly<List<Int>> =
     proof_only(@record.origins[@kept_before[block]..@kept_before[block + 1]])
   follow(@format, @notes[..@format.kept_base], edit targets, edit areas, from, @record)
-  proof unfold @record.are_ends(Ends { targets, areas }, @kept_before, block)
   Ends { targets, areas }
 }
 
@@ -484,8 +436,6 @@ inline fn link(format: Format, targets: [u32], edit downstream: [u32]) {
   claim are_linked(format, targets, downstream, 0)
 
   for k, end in targets {
-    invariant are_linked(format, targets[..k], downstream, 0)
-
     downstream[k] = if end == format.sea() { sea } else { end - format.kept_base }
   }
 }
@@ -510,7 +460,6 @@ pub fn Stage.replay(
   proof if is_ready { the_replay_starts(record, written, inflows) }
 
   for step in reverse 0..schedule.step_count() {
-    invariant inflows.size == written.size
     invariant if is_ready { record.is_replayed(step, written, inflows) }
 
     step_end = (step + 1) * schedule.step_size()
@@ -534,7 +483,6 @@ fn subtract_from(totals: [Int], edit areas: [Int]) fails Setback {
 
   var is_set_back = List.filled(areas.size.ceil_div(chunk_size), false)
   parallel.each_index(is_set_back.size, k => {
-    invariant every at, area in areas { at < k * chunk_size or area == old areas[at] }
     invariant if not is_set_back[..k].has(true) {
       every at, area in areas { at >= k * chunk_size or area == totals[at] - old areas[at] }
     }
@@ -557,13 +505,7 @@ fn subtract_each(totals: [Int], edit areas: [Int]) fails Setback {
     every k, left in areas { left == totals[k] - old areas[k] }
   }
 
-  for k, total in totals {
-    invariant every at, area in areas {
-      area == if at < k { totals[at] - old areas[at] } else { old areas[at] }
-    }
-
-    areas[k] = minus(total, areas[k])
-  }
+  for k, total in totals { areas[k] = minus(total, areas[k]) }
 }
 
 // `notes` ends with this step's, and `later` has the inflows that come after those.
@@ -608,13 +550,6 @@ fn replay_blocks(
     }
 
     (first, end) = schedule.block(step, group)
-    prove every done in 0..group {
-      schedule.group_start(done) + schedule.end_in(step, done) - schedule.first_in(step, done)
-        <= schedule.group_start(group)
-    } by {
-      multiples_rise(done, group, schedule.block_size())
-      a_block_is_whole(schedule, step, done)
-    }
 
     edit own = notes.chunk(group, block_size)
     is_set_back[group] = {
@@ -639,7 +574,6 @@ fn add_own_areas(schedule: Schedule, inflows: [Int], areas: [Int]) -> List<Int> 
   var totals = List.filled(areas.size, 0)
   var is_set_back = List.filled(areas.size.ceil_div(block_size), false)
   parallel.each_index(is_set_back.size, k => {
-    invariant totals.size == areas.size
     invariant if not is_set_back[..k].has(true) {
       every at, total in totals {
         at >= k * block_size or inflows.get(schedule.place_of(at)) == total - areas[at]
@@ -668,11 +602,7 @@ fn add_each(inflows: [Int], areas: [Int], edit totals: [Int]) fails Setback {
     every k, total in totals { total == inflows[k] + areas[k] }
   }
 
-  for k, area in areas {
-    invariant every at in 0..k { totals[at] == inflows[at] + areas[at] }
-
-    totals[k] = plus(inflows[k], area)
-  }
+  for k, area in areas { totals[k] = plus(inflows[k], area) }
 }
 
 const lookahead = 64

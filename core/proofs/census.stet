@@ -45,8 +45,6 @@ spec fn stands_for(tally: u8, count: Int) -> Bool {
   if count <= 1 { tally == count } else { tally > 1 and tally % 4 == 3 }
 }
 
-proof fn one_more_letter(tally: u8) { claim (tally <<% 1) | 1 == (2 * tally + 1) % 256 }
-
 // Shares and batches.
 
 proof fn in_its_batch(at: Int, batch_size: Int, size: Int) {
@@ -58,22 +56,20 @@ proof fn in_its_batch(at: Int, batch_size: Int, size: Int) {
 
 pub proof fn batches_have_whole_shares(bits: ShareBits, k: Int, batch_size: Int) {
   require batch_size % (1 << bits) == 0
-  claim (k * batch_size) % (1 << bits) == 0 by { cases bits }
+  claim (k * batch_size) % (1 << bits) == 0
 }
 
 pub proof fn one_share(bits: ShareBits, first: Int, share: Int) {
   require first >= 0, first % (1 << bits) == 0, share >= 0
 
   spec low = first + (share << bits)
-  claim every at in low..low + (1 << bits) { at >> bits == low >> bits } by { cases bits }
+  claim every at in low..low + (1 << bits) { at >> bits == low >> bits }
 }
 
 proof fn a_share_of_words(bits: ShareBits, start: Int) {
   require start >= 0, start % (1 << (bits - 6)) == 0
   claim every at in start * 64..(start + (1 << (bits - 6))) * 64 {
     at >> bits == start >> (bits - 6) and offset_of(bits, at) == at - start * 64
-  } by {
-    cases bits
   }
 }
 
@@ -154,10 +150,8 @@ proof fn every_link_is_posted(
   }
 
   prove every from, to in downstream { to == sea or to < downstream.size } by {
-    in_its_batch(from, batch_size, downstream.size)
     k = from / batch_size
     unfold is_batch(outboxes[k], bits, downstream, k, batch_size)
-    prove batch_of(downstream, k, batch_size)[from - k * batch_size] == to
   }
 }
 
@@ -222,10 +216,6 @@ proof fn stack_count(
 
   if count > 0 {
     stack_count(bits, share_count, links, keys, offsets, count - 1, at)
-    prove (keys[count - 1] == at >> bits and offsets[count - 1] == offset_of(bits, at))
-        == (links[count - 1] == at) by {
-      cases bits
-    }
   }
 }
 
@@ -250,18 +240,8 @@ proof fn it_is_posted(
     outbox.count_for(at >> bits, offset_of(bits, at)) == links.count(to => to == at)
   } by {
     share = at >> bits
-    prove share < share_count by { cases bits }
-    prove is_filled_from(
-      keys,
-      offsets,
-      links.size,
-      outbox.letters,
-      share + 1,
-      outbox.starts[share + 1],
-    )
     stack_size(keys, offsets, links.size, share + 1)
     keys_add_up(keys, share + 1, 0)
-    prove outbox.letters_for(share) == stack(keys, offsets, links.size, share)
     stack_count(bits, share_count, links, keys, offsets, links.size, at)
   }
 }

@@ -56,14 +56,6 @@ spec fn has_same_counts(now: Share, was: Share) -> Bool {
   now.round_count() == was.round_count() and now.live_count() == was.live_count()
 }
 
-proof fn sum_of_live(was: [Share], now: [Share]) {
-  require was.size == now.size, every k, share in now { share.live_count() <= was[k].live_count() }
-  decreases now.size
-  claim 0 <= now.sum(share => share.live_count()) <= was.sum(share => share.live_count())
-
-  if now.size > 0 { sum_of_live(was[..now.size - 1], now[..now.size - 1]) }
-}
-
 proof fn fewer_are_live(was: [Share], now: [Share]) {
   require was.size == now.size, every k, share in now { share.live_count() <= was[k].live_count() }
   require any k, share in now { share.live_count() < was[k].live_count() }
@@ -71,7 +63,6 @@ proof fn fewer_are_live(was: [Share], now: [Share]) {
   claim now.sum(share => share.live_count()) < was.sum(share => share.live_count())
 
   last = now.size - 1
-  sum_of_live(was[..last], now[..last])
   if now[last].live_count() == was[last].live_count() { fewer_are_live(was[..last], now[..last]) }
 }
 
@@ -85,7 +76,6 @@ proof fn it_has_stopped(division: Division, shares: [Share], ledger: Ledger, rou
   spec after = ledger.spliced()
   claim after.has_stopped(round) and after.held == ledger.held
 
-  mail.the_shares_cover_it(division)
   prove every at in 0..ledger.size() { not ledger.is_picked(at) and not after.leaves[at] } by {
     nothing_is_chosen(shares[division.owner(at)], division, ledger, round, at)
   }
@@ -102,12 +92,9 @@ proof fn it_is_finished(division: Division, shares: [Share], ledger: Ledger) {
   require every share in shares { share.remembers(ledger) and share.live_count() == 0 }
   claim is_sound(ledger.downstream) and ledger.is_finished()
 
-  mail.the_shares_cover_it(division)
   prove every at in 0..ledger.size() { not ledger.is_live(at) } by {
     nothing_is_live(shares[division.owner(at)], division, ledger, at)
   }
 
-  prove every at in 0..ledger.size() { drainage.inflow(ledger.next, ledger.totals(), at) == 0 } by {
-    ledgers.no_tributary(ledger.next, ledger.totals(), at)
-  }
+  prove every at in 0..ledger.size() { drainage.inflow(ledger.next, ledger.totals(), at) == 0 }
 }

@@ -4,8 +4,6 @@ part of drainage
 
 proof fn flows_after(downstream: [u32], from: Int, count: Count) {
   claim flows_to(downstream, from, after(downstream, from, count.links))
-
-  unfold flows_to(downstream, from, after(downstream, from, count.links))
 }
 
 // Water is where it starts, and then wherever its downstream neighbour's water goes.
@@ -43,7 +41,6 @@ proof fn one_course_for(downstream: [u32], from: Int, links: Int, other: Int) {
   }
 
   flows_on(downstream, from, other)
-  flows_after(downstream, from, Count { links })
   if links > 0 and is_reach(downstream, from) {
     one_course_for(downstream, downstream[from], links - 1, other)
   }
@@ -58,7 +55,6 @@ pub proof fn one_course(downstream: [u32], from: Int, one: Int, other: Int) {
       or flows_to(downstream, other, one))
   claim holds
 
-  unfold flows_to(downstream, from, one)
   prove every count: Count {
     if after(downstream, from, count.links) == one { holds }
   } by {
@@ -74,8 +70,6 @@ proof fn a_loop_goes_on_for(downstream: [u32], at: Int, links: Int) {
   if links > 0 {
     next = downstream[at]
     flows_on(downstream, next, at)
-    flows_on(downstream, next, next)
-    flows_on(downstream, at, next)
     if next != at { one_course(downstream, downstream[next], at, next) }
     a_loop_goes_on_for(downstream, next, links - 1)
   }
@@ -85,7 +79,6 @@ pub proof fn a_loop_has_no_way_out(downstream: [u32], at: Int, to: Int) {
   require is_on_loop(downstream, at), flows_to(downstream, at, to)
   claim is_on_loop(downstream, to)
 
-  unfold flows_to(downstream, at, to)
   prove every count: Count { is_on_loop(downstream, after(downstream, at, count.links)) } by {
     a_loop_goes_on_for(downstream, at, count.links)
   }
@@ -120,15 +113,7 @@ pub proof fn basins_shrink_upstream(downstream: [u32], from: Int, at: Int) {
   claim basin_size(downstream, from) < basin_size(downstream, at)
 
   flows_on(downstream, from, at)
-  flows_on(downstream, at, at)
-  flows_on(downstream, at, from)
   if flows_to(downstream, downstream[at], from) { one_course(downstream, downstream[at], from, at) }
-  prove not flows_to(downstream, at, from)
-  prove every k in 0..downstream.size {
-    if flows_to(downstream, k, from) { flows_to(downstream, k, at) }
-  } by {
-    one_course(downstream, k, from, at)
-  }
 
   fewer_pass(
     downstream.size,
@@ -136,8 +121,6 @@ pub proof fn basins_shrink_upstream(downstream: [u32], from: Int, at: Int) {
     k => flows_to(downstream, k, from),
     k => flows_to(downstream, k, at),
   )
-  unfold basin_size(downstream, from)
-  unfold basin_size(downstream, at)
 }
 
 proof fn balanced_totals_agree(downstream: [u32], areas: [Int], one: [Int], other: [Int], at: Int) {
@@ -154,8 +137,6 @@ proof fn balanced_totals_agree(downstream: [u32], areas: [Int], one: [Int], othe
     basins_shrink_upstream(downstream, from, at)
     balanced_totals_agree(downstream, areas, one, other, from)
   }
-
-  prove inflow(downstream, one, at) == inflow(downstream, other, at)
 }
 
 pub proof fn sum_of_one(first: Int, end: Int, at: Int, f: fn(Int) -> Int) {
@@ -178,13 +159,10 @@ proof fn enters_once_within(downstream: [u32], source: Int, at: Int, links: Int,
       .sum(from => if enters_by(downstream, source, from, at) { area } else { 0 })
     == if source != at and flows_to(downstream, source, at) { area } else { 0 }
 
-  flows_on(downstream, source, at)
   prove every from in 0..downstream.size {
     flows_to(downstream, source, from)
       == (source == from
         or (is_reach(downstream, source) and flows_to(downstream, downstream[source], from)))
-  } by {
-    flows_on(downstream, source, from)
   }
 
   if is_reach(downstream, source) {
@@ -198,12 +176,6 @@ proof fn enters_once_within(downstream: [u32], source: Int, at: Int, links: Int,
       from => if enters_by(downstream, source, from, at) { area } else { 0 },
       from => if enters_by(downstream, next, from, at) { area } else { 0 },
     )
-  } else {
-    sum_of_one(0, downstream.size, -1, from => if enters_by(downstream, source, from, at) {
-      area
-    } else {
-      0
-    })
   }
 }
 
@@ -216,7 +188,6 @@ proof fn enters_once(downstream: [u32], source: Int, at: Int, area: Int) {
   claim holds
 
   prove flows_to(downstream, source, sea)
-  unfold flows_to(downstream, source, sea)
   prove every count: Count {
     if after(downstream, source, count.links) == sea { holds }
   } by {
@@ -241,8 +212,6 @@ proof fn true_total_balances(downstream: [u32], areas: [Int], at: Int) {
   prove every from in 0..areas.size {
     flow(downstream, totals, from, at)
       == all.sum(source => if enters_by(downstream, source, from, at) { areas[source] } else { 0 })
-  } by {
-    unfold true_total(downstream, areas, from)
   }
 
   sum_by_rows_or_columns(
@@ -271,7 +240,6 @@ proof fn true_total_balances(downstream: [u32], areas: [Int], at: Int) {
       0
     },
   )
-  unfold true_total(downstream, areas, at)
 }
 
 pub proof fn true_totals_balance(downstream: [u32], areas: [Int]) {
@@ -303,7 +271,6 @@ pub proof fn holds_upstream(downstream: [u32], holds: fn(Int) -> Bool, at: Int) 
   require flows_to(downstream, at, sea)
   claim holds(at)
 
-  unfold flows_to(downstream, at, sea)
   prove every count: Count {
     if after(downstream, at, count.links) == sea { holds(at) }
   } by {
@@ -335,16 +302,6 @@ pub proof fn inflow_in_parts(next: [Int], values: [Int], at: Int, first: Int, en
 
   inflows_join(next, values, at, first, end)
   inflows_join(next, values, at, end, next.size)
-  inflow_of_a_part(next, values, at, first, end, end - first)
-}
-
-proof fn inflow_of_a_part(next: [Int], values: [Int], at: Int, first: Int, end: Int, count: Int) {
-  require 0 <= first <= first + count <= end <= next.size, values.size == next.size
-  decreases count
-  claim inflow_between(next[first..end], values[first..end], at, 0, count)
-    == inflow_between(next, values, at, first, first + count)
-
-  if count > 0 { inflow_of_a_part(next, values, at, first, end, count - 1) }
 }
 
 pub proof fn inflows_join(next: [Int], values: [Int], to: Int, middle: Int, end: Int) {

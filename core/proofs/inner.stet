@@ -83,17 +83,6 @@ spec fn is_raking(
     and are_waiting(leaves, counts, course, course.size)
 }
 
-proof fn counts_are_never_negative(course: [Int], at: Int) {
-  claim count_of(course, at) >= 0
-
-  sum_bounds(
-    range_list(0, course.size),
-    from => drainage.flow(course, ledgers.filled(course.size, 1), from, at),
-    0,
-    1,
-  )
-}
-
 proof fn one_rake(
   truth: Truth,
   course: [Int],
@@ -121,31 +110,7 @@ proof fn one_rake(
 
   leaves = done + [at] + later
   unfold is_raking(truth, course, held, next, counts, leaves)
-  prove leaves[done.size] == at
-  counts_are_never_negative(course, at)
   interior.a_rake_keeps_it(truth, course, held, at)
-  after = course.with_item_at(at, gone)
-  prove counts[to] > 0 and course[to] != gone and to != at
-  prove every k, leaf in done { leaf == leaves[k] and leaf != at and leaf != to }
-  prove every k, leaf in later {
-    leaf == leaves[done.size + 1 + k] and leaf != at and leaf != to
-  }
-
-  prove every leaf in leaves { leaf == at or new_leaves.has(leaf) }
-  prove are_waiting(new_leaves, new_counts, after, after.size)
-  unfold is_raking(truth, after, new_held, next, new_counts, new_leaves)
-}
-
-proof fn only_live_reaches_are_counted(truth: Truth, course: [Int]) {
-  require truth.is_linked(course)
-  claim every at, to in course {
-    count_of(course, at) >= 0 and (to != gone or count_of(course, at) == 0)
-  } by {
-    counts_are_never_negative(course, at)
-    if to == gone {
-      ledgers.no_tributary(course, ledgers.filled(course.size, 1), at)
-    }
-  }
 }
 
 // Splices.
@@ -192,8 +157,6 @@ proof fn true_neighbours_never_go_together(
     if marks.has(picked, at) and marks.has(picked, to) { false }
   } by {
     ledgers.an_only_tributary(course, at, to)
-    prove tributaries[to] == at
-    choice.neighbours_within_never_go_together(salt, tributaries[at], u16(at), next[at], next[to])
   }
 }
 
@@ -297,14 +260,9 @@ proof fn it_starts_kept(
     ledgers.counts_links(course, at, course.size)
   }
 
-  prove course == next
   prove every at, to in course { truth.drains[at] == truth.drains[to] } by {
     drainage.flows_on(given.downstream, first + at, sea)
   }
-
-  prove truth.is_linked(course)
-  prove truth.keeps_loops(course)
-  unfold truth.is_kept(course, held, [])
 }
 
 spec fn last_link(first: Int, downstream: [u32], counts: [u32], course: [Int], at: Int) -> Int {
@@ -517,8 +475,7 @@ proof fn its_land_is_kept(
     what_is_unseen(given, first, inlets, areas, at)
   }
 
-  prove truth.is_exact() by { unfold truth.is_exact() }
-  unfold truth.is_kept(course, held, splices)
+  prove truth.is_exact()
   prove every at, to in next {
     to == gone
       or truth.totals[at]
@@ -568,20 +525,11 @@ proof fn it_ends_well(
   claim is_outcome(history.outcome, history.kept, history.splices, given, first)
 
   nothing_flows_to_the_last_leaves(given, first, downstream, truth, counts, course)
-  prove every at, is_inlet in truth.is_inlet { not is_inlet or next[at] != gone }
-  prove every from, to in given.downstream {
-    first <= from < end
-      or not first <= to < end
-      or (truth.is_inlet[to - first] and next[to - first] != gone)
-  }
 
   prove keeps_links(given, first, next)
   prove keeps_loops(given, first, next) by {
     unfold truth.is_kept(course, history.outcome.held, history.splices)
     drainage.flows_on(given.downstream, sea, sea)
-    prove every at, to in downstream { to != sea or truth.drains[at] } by {
-      drainage.flows_on(given.downstream, first + at, sea)
-    }
   }
 
   if is_sound(given.downstream) {
@@ -590,8 +538,6 @@ proof fn it_ends_well(
       history.splices,
     )
   }
-
-  unfold is_outcome(history.outcome, history.kept, history.splices, given, first)
 }
 
 // Shares and batches.
@@ -651,39 +597,21 @@ proof fn a_batch_of_shares(bits: ShareBits, batch_size: Int, per_batch: Int, k: 
     and count > 0
   claim min(size.ceil_div(1 << bits) - k * per_batch, per_batch) == count.ceil_div(1 << bits)
 
-  prove batch_size == per_batch << bits by { cases bits }
-  prove (k * per_batch) << bits == k * batch_size by { cases bits }
-  prove k * batch_size < size
-  census.batches_have_whole_shares(bits, k, batch_size)
-  shares_in_a_batch(bits, k * per_batch, per_batch, size)
-}
-
-proof fn shares_in_a_batch(bits: ShareBits, before: Int, per_batch: Int, size: Int) {
-  require before >= 0, per_batch > 0, before << bits < size
-  claim min(size.ceil_div(1 << bits) - before, per_batch)
-      == min(size - (before << bits), per_batch << bits).ceil_div(1 << bits) by {
-    cases bits
-  }
+  prove batch_size == per_batch << bits
 }
 
 proof fn all_batches(bits: ShareBits, batch_size: Int, per_batch: Int, size: Int) {
   require batch_size > 0, batch_size % (1 << bits) == 0, per_batch == batch_size >> bits, size >= 0
   claim size.ceil_div(batch_size) * per_batch >= size.ceil_div(1 << bits)
 
-  count = size.ceil_div(batch_size)
   prove batch_size == per_batch << bits by { cases bits }
-  prove (count * per_batch) << bits == count * batch_size by { cases bits }
-  prove count * batch_size >= size
-  prove count * per_batch >= size.ceil_div(1 << bits) by { cases bits }
 }
 
 proof fn a_share_in_a_batch(bits: ShareBits, first: Int, k: Int, size: Int, reach_count: Int) {
   require first >= 0, first % (1 << bits) == 0, k >= 0
-  claim (first + (k << bits)) % (1 << bits) == 0 by { cases bits }
+  claim (first + (k << bits)) % (1 << bits) == 0
   claim if k < size.ceil_div(1 << bits) {
     k << bits < size and (size % (1 << bits) != 0 or (k + 1) << bits <= size)
-  } by {
-    cases bits
   }
 }
 
@@ -696,9 +624,6 @@ proof fn its_inlets(inlets: [u64], bits: ShareBits, downstream: [u32], first: In
   spec own = inlets[first / 64..end.ceil_div(64)]
   claim every from, to in downstream {
     first <= from < end or not first <= to < end or marks.has(own, to - first)
-  } by {
-    prove first % 64 == 0 by { cases bits }
-    prove census.crosses(bits, from, to) by { cases bits }
   }
 }
 
@@ -718,13 +643,6 @@ proof fn one_more_share(
   require is_share(histories[k], k, bits, first, totals, given), histories[k].has_onward()
   require totals.size == so_far.size, every at in 0..k << bits { totals[at] == so_far[at] }
   claim are_contracted(histories, k + 1, bits, first, totals, given)
-
-  unfold are_contracted(was, k, bits, first, so_far, given)
-  prove every j in 0..k { is_share(histories[j], j, bits, first, totals, given) } by {
-    prove (j << bits) + (1 << bits) <= k << bits by { cases bits }
-  }
-
-  unfold are_contracted(histories, k + 1, bits, first, totals, given)
 }
 
 proof fn batches_join(
@@ -753,25 +671,6 @@ proof fn batches_join(
   require are_contracted(histories[done..end], end - done, bits, first, batch, given)
 
   claim are_contracted(histories, end, bits, 0, totals, given)
-
-  unfold are_contracted(was, done, bits, 0, so_far, given)
-  unfold are_contracted(histories[done..end], end - done, bits, first, batch, given)
-  prove every j in 0..done { is_share(histories[j], j, bits, 0, totals, given) } by {
-    prove (j << bits) + (1 << bits) <= first by { cases bits }
-  }
-
-  prove every j in done..end {
-    is_share(histories[j], j, bits, 0, totals, given) and histories[j].has_onward()
-  } by {
-    prove j << bits == first + ((j - done) << bits)
-        and (j << bits) + (1 << bits) <= end << bits by {
-      cases bits
-    }
-
-    prove is_share(histories[done..end][j - done], j - done, bits, first, batch, given)
-  }
-
-  unfold are_contracted(histories, end, bits, 0, totals, given)
 }
 
 // The whole network, once every share has finished.
@@ -795,9 +694,7 @@ proof fn its_share(bits: ShareBits, at: Int, size: Int) {
   require 0 <= at < size
 
   spec k = at >> bits
-  claim 0 <= k < size.ceil_div(1 << bits) and k << bits <= at < end_of(bits, k, size) by {
-    cases bits
-  }
+  claim 0 <= k < size.ceil_div(1 << bits) and k << bits <= at < end_of(bits, k, size)
 }
 
 // Share k has its own part of `next` and `held`.
@@ -837,16 +734,6 @@ proof fn the_shares_are_parts(stage: Stage) {
   spec next = all_links(stage.histories, stage.bits, stage.totals.size)
   claim are_parts(stage.histories, stage.bits, next, stage.totals, stage.given)
   claim every history in stage.histories { history.has_onward() }
-
-  bits = stage.bits
-  unfold are_contracted(stage.histories, stage.histories.size, bits, 0, stage.totals, stage.given)
-  prove every k, history in stage.histories {
-    is_part(history, k, bits, next, stage.totals, stage.given)
-  } by {
-    prove is_share(history, k, bits, 0, stage.totals, stage.given)
-    prove every at in k << bits..end_of(bits, k, next.size) { at >> bits == k } by { cases bits }
-    prove every at, to in history.outcome.next { to == next[(k << bits) + at] }
-  }
 }
 
 // What `keeps_links` says of one reach, and of whatever it flows into.
@@ -866,31 +753,13 @@ proof fn a_link_is_kept(
       and given.drains(at) == given.drains(to))
   claim every other in 0..next.size {
     other >> bits == at >> bits or (to == other) == (was == other)
-  } by {
-    its_share(bits, other, next.size)
-    prove not (at >> bits) << bits <= other < end_of(bits, at >> bits, next.size) by { cases bits }
   }
 
   its_share(bits, at, next.size)
   k = at >> bits
-  history = histories[k]
-  prove is_part(history, k, bits, next, held, given)
-  unfold is_outcome(history.outcome, history.kept, history.splices, given, k << bits)
-  prove history.outcome.next[at - (k << bits)] == to
   drainage.flows_on(given.downstream, at, sea)
   if was != sea and not k << bits <= was < end_of(bits, k, next.size) {
     its_share(bits, was, next.size)
-    j = was >> bits
-    prove not j << bits <= at < end_of(bits, j, next.size) by { cases bits }
-    prove is_part(histories[j], j, bits, next, held, given)
-    unfold is_outcome(
-      histories[j].outcome,
-      histories[j].kept,
-      histories[j].splices,
-      given,
-      j << bits,
-    )
-    prove histories[j].outcome.next[was - (j << bits)] != gone
   }
 }
 
@@ -908,18 +777,15 @@ proof fn its_total_is_kept(
     is_sound(given.downstream)
   claim given.totals()[at] == held[at] + inflow(next, given.totals(), at)
 
-  its_share(bits, at, next.size)
   k = at >> bits
   (first, end) = (k << bits, end_of(bits, k, next.size))
   history = histories[k]
   prove is_part(history, k, bits, next, held, given)
-  unfold is_outcome(history.outcome, history.kept, history.splices, given, first)
-  prove history.outcome.next[at - first] != gone
   prove every from in 0..next.size {
     first <= from < end or (next[from] == at) == (given.downstream[from] == at)
   } by {
     a_link_is_kept(histories, bits, next, held, given, from)
-    prove from >> bits != k by { cases bits }
+    prove from >> bits != k
   }
 
   drainage.inflow_in_parts(next, given.totals(), at, first, end)
@@ -953,23 +819,7 @@ proof fn it_is_reduced(
       its_total_is_kept(histories, bits, next, held, given, at)
     }
   } else if every at, to in next { to == gone or given.drains(at) } {
-    prove every at in 0..next.size { given.drains(at) } by {
-      its_share(bits, at, next.size)
-      k = at >> bits
-      prove is_part(histories[k], k, bits, next, held, given)
-      unfold is_outcome(
-        histories[k].outcome,
-        histories[k].kept,
-        histories[k].splices,
-        given,
-        k << bits,
-      )
-      prove every offset, to in histories[k].outcome.next {
-        to == gone or given.drains((k << bits) + offset)
-      }
-
-      prove given.drains((k << bits) + (at - (k << bits)))
-    }
+    prove every at in 0..next.size { given.drains(at) } by { its_share(bits, at, next.size) }
   }
 }
 
@@ -981,9 +831,6 @@ proof fn numbers_in_a_part(next: [Int], first: Int, end: Int, kept: [u64], at: I
   claim number(next, first + at) == number(next, first) + number(next[first..end], at)
   claim marks.rank(kept, at) == number(next[first..end], at)
 
-  unfold number(next, first + at)
-  unfold number(next[first..end], at)
-  unfold marks.rank(kept, at)
   if at > 0 { numbers_in_a_part(next, first, end, kept, at - 1) }
 }
 
@@ -997,8 +844,6 @@ proof fn it_has_marks(
 ) {
   require is_part(history, k, bits, next, held, given)
   claim are_live(history.kept, history.outcome.next)
-
-  unfold is_outcome(history.outcome, history.kept, history.splices, given, k << bits)
 }
 
 proof fn kept_before_counts(
@@ -1018,10 +863,6 @@ proof fn kept_before_counts(
 
   if k > 0 {
     kept_before_counts(histories, kept_before, bits, next, held, given, k - 1)
-    (first, end) = ((k - 1) << bits, end_of(bits, k - 1, next.size))
-    prove end == min(k << bits, next.size) by { cases bits }
-    it_has_marks(histories[k - 1], k - 1, bits, next, held, given)
-    numbers_in_a_part(next, first, end, histories[k - 1].kept, end - first)
   }
 }
 
@@ -1037,13 +878,6 @@ spec fn Stage.has_shares(self) -> Bool {
   @are_in_order() and every k, history in @histories {
     history.kept.size <= 1 << (@bits - 6)
       and history.onward.size == @kept_before[k + 1] - @kept_before[k]
-  }
-}
-
-proof fn words_of_shares(bits: ShareBits, share: Int) {
-  claim share * (1 << (bits - 6)) == share << (bits - 6) by { cases bits }
-  claim every k in 0..share { (k << (bits - 6)) + (1 << (bits - 6)) <= share << (bits - 6) } by {
-    cases bits
   }
 }
 
@@ -1115,8 +949,6 @@ proof fn its_number(stage: Stage, at: Int) {
   Stage { bits, histories, totals, given, kept_before, .. } = stage
   next = stage.whole.next
   share = at >> bits
-  its_share(bits, at, next.size)
-  it_has_marks(histories[share], share, bits, next, totals, given)
   kept_before_counts(histories, kept_before, bits, next, totals, given, share)
   numbers_in_a_part(
     next,
@@ -1138,32 +970,13 @@ proof fn ranks_give_numbers(stage: Stage, ranks: [Ranked], at: u32) {
   its_number(stage, at)
   k = Int(at) >> stage.bits
   offset = at - (k << stage.bits)
-  prove at / 64 == (k << (stage.bits - 6)) + offset / 64 and at % 64 == offset % 64 by {
-    cases stage.bits
-  }
 
-  prove are_ranks(ranks, k << (stage.bits - 6), stage.histories[k].kept, stage.kept_before[k])
   marks.rank_in_a_word(stage.histories[k].kept, offset / 64, offset % 64)
-}
-
-proof fn running_totals_rise(kept_before: [Int], histories: [History], from: Int, to: Int) {
-  require are_running_totals(kept_before, histories), 0 <= from <= to <= histories.size
-  decreases to
-  claim kept_before[from] <= kept_before[to]
-
-  if from < to { running_totals_rise(kept_before, histories, from, to - 1) }
 }
 
 proof fn it_has_shares(stage: Stage) {
   require stage.is_contracted()
   claim stage.has_shares()
-
-  the_shares_are_parts(stage)
-  prove every j in 0..stage.kept_before.size {
-    every i in 0..j { stage.kept_before[i] <= stage.kept_before[j] }
-  } by {
-    running_totals_rise(stage.kept_before, stage.histories, i, j)
-  }
 
   prove every k, history in stage.histories { history.kept.size <= 1 << (stage.bits - 6) } by {
     it_has_marks(
@@ -1174,7 +987,6 @@ proof fn it_has_shares(stage: Stage) {
       stage.totals,
       stage.given,
     )
-    prove (1 << stage.bits) == 64 * (1 << (stage.bits - 6)) by { cases stage.bits }
   }
 }
 
@@ -1209,13 +1021,10 @@ proof fn it_is_handed_on(
   next = stage.whole.next
   rest = Network { downstream, areas }
   the_shares_are_parts(was)
-  prove stage.is_numbered()
   it_is_reduced(histories, bits, next, totals, given)
   kept_before_counts(histories, kept_before, bits, next, totals, given, histories.size)
-  prove histories.size << bits >= next.size by { cases bits }
   prove every at, to in next { to == gone or areas.get(number(next, at)) == totals[at] } by {
     its_number(stage, at)
-    prove stage.is_gathered(areas, at >> bits)
   }
 
   prove every at, to in next {
@@ -1225,15 +1034,12 @@ proof fn it_is_handed_on(
   } by {
     its_number(stage, at)
     k = at >> bits
-    offset = at - (k << bits)
     history = was.histories[k]
     prove history.has_onward() and are_renumbered(downstream, kept_before[k], history.onward, ranks)
-    prove history.onward[number(history.outcome.next, offset)] == to
     if to != sea { ranks_give_numbers(stage, ranks, u32(to)) }
   }
 
   reduction.the_rest_has_all_links(given, rest, next, totals)
-  unfold stage.awaits(rest)
 }
 
 // The replay.
@@ -1286,25 +1092,18 @@ proof fn it_can_be_replayed(stage: Stage, rest: Network, kept_totals: [Int]) {
 
   Stage { bits, histories, totals, given, kept_before, .. } = stage
   next = stage.whole.next
-  unfold stage.awaits(rest)
   it_is_reduced(histories, bits, next, totals, given)
   reduction.the_rest_will_do(given, rest, next, totals)
-  prove histories.size << bits >= next.size by { cases bits }
   prove every k, history in histories { stage.can_replay(kept_totals, k) } by {
     (first, end) = (k << bits, end_of(bits, k, next.size))
     prove is_part(history, k, bits, next, totals, given)
-    unfold is_outcome(history.outcome, history.kept, history.splices, given, first)
     kept_before_counts(histories, kept_before, bits, next, totals, given, k)
-    reduction.numbers_rise(next, first, next.size)
     own = kept_totals[kept_before[k]..]
     prove every at in 0..end - first {
       not marks.has(history.kept, at)
         or own.get(marks.rank(history.kept, at)) == given.totals()[first + at]
     } by {
       numbers_in_a_part(next, first, end, history.kept, at)
-      prove next[first + at] != gone
     }
-
-    unfold is_replayable(history, own, totals[first..end], given, first)
   }
 }

@@ -5,8 +5,6 @@ part of ledgers
 pub proof fn no_tributary(next: [Int], values: [Int], at: Int) {
   require every to in next { to != at }
   claim inflow(next, values, at) == 0
-
-  drainage.sum_of_one(0, next.size, -1, from => flow(next, values, from, at))
 }
 
 proof fn counts_tributaries(next: [Int], at: Int, end: Int, one: Int, other: Int) {
@@ -33,8 +31,6 @@ pub proof fn an_only_tributary(next: [Int], from: Int, at: Int) {
   prove every other in 0..next.size { other == from or next[other] != at } by {
     counts_tributaries(next, at, next.size, from, other)
   }
-
-  drainage.sum_of_one(0, next.size, from, other => flow(next, range_list(0, next.size), other, at))
 }
 
 pub proof fn one_tributary(next: [Int], values: [Int], at: Int) {
@@ -46,17 +42,12 @@ pub proof fn one_tributary(next: [Int], values: [Int], at: Int) {
   from = next.find_where(to => to == at) else -1
   if from == -1 { no_tributary(next, filled(next.size, 1), at) }
   an_only_tributary(next, from, at)
-  drainage.sum_of_one(0, next.size, from, other => flow(next, values, other, at))
 }
 
 pub proof fn a_leaf_has_no_tributary(next: [Int], values: [Int], at: Int) {
   require count_of(next, at) == 0
   claim every to in next { to != at }
   claim inflow(next, values, at) == 0
-
-  prove every from in 0..next.size { next[from] != at } by { a_tributary_counts(next, from) }
-
-  no_tributary(next, values, at)
 }
 
 // How much a splice takes from an inflow: its own value, less that of the tributary that it hands
@@ -164,12 +155,6 @@ pub proof fn same_inflow(next: [Int], one: [Int], other: [Int], at: Int) {
   require one.size == other.size == next.size
   require every from in 0..next.size { next[from] != at or one[from] == other[from] }
   claim inflow(next, one, at) == inflow(next, other, at)
-
-  sum_same(
-    range_list(0, next.size),
-    from => flow(next, one, from, at),
-    from => flow(next, other, from, at),
-  )
 }
 
 pub proof fn a_splice_keeps_counts(ledger: Ledger, at: Int) {
@@ -226,21 +211,6 @@ pub proof fn the_tributary_stays(ledger: Ledger, at: Int) {
   claim ledger.is_live(above) and ledger.next[above] == at and not ledger.is_picked(above)
 
   one_tributary(ledger.next, ledger.held, at)
-  if ledger.is_picked(above) { true_neighbours_never_go_together(ledger, above) }
-}
-
-proof fn a_splice_keeps_order(ledger: Ledger) {
-  require ledger.is_in_order(), ledger.round >= 0
-  claim ledger.spliced().is_in_order()
-
-  prove every at in 0..ledger.size() {
-    if ledger.is_picked(at) {
-      ledger.is_live(tributary_of(ledger.next, at))
-        and not ledger.is_picked(tributary_of(ledger.next, at))
-    }
-  } by {
-    the_tributary_stays(ledger, at)
-  }
 }
 
 proof fn a_splice_accounts_for(ledger: Ledger, at: Int) {
@@ -278,17 +248,10 @@ proof fn drains_with_its_neighbour(ledger: Ledger, at: Int) {
 
   drainage.flows_on(ledger.downstream, at, ledger.next[at])
   drainage.one_course(ledger.downstream, at, ledger.next[at], sea)
-  drainage.flows_on(ledger.downstream, sea, ledger.next[at])
-  drainage.flows_on(ledger.downstream, sea, sea)
 }
 
 spec fn Ledger.is_stuck(self, at: Int) -> Bool {
   @is_live(at) and not flows_to(@downstream, at, sea)
-}
-
-proof fn stays_stuck(ledger: Ledger, at: Int) {
-  require ledger.is_stuck(at)
-  claim ledger.keeps_loops()
 }
 
 proof fn a_splice_keeps_loops(ledger: Ledger) {
@@ -301,19 +264,7 @@ proof fn a_splice_keeps_loops(ledger: Ledger) {
     if ledger.is_picked(at) {
       the_tributary_stays(ledger, at)
       drains_with_its_neighbour(ledger, tributary_of(ledger.next, at))
-      stays_stuck(ledger.spliced(), tributary_of(ledger.next, at))
-    } else {
-      stays_stuck(ledger.spliced(), at)
     }
-  }
-}
-
-proof fn a_rake_keeps_links(ledger: Ledger) {
-  require ledger.is_linked()
-  claim ledger.raked().is_linked()
-
-  prove every at in 0..ledger.size() { count_of(ledger.next, ledger.next[at]) >= 1 } by {
-    a_tributary_counts(ledger.next, at)
   }
 }
 
@@ -343,9 +294,7 @@ proof fn a_rake_keeps_loops(ledger: Ledger) {
     if ledger.is_stuck(at) { ledger.raked().keeps_loops() }
   } by {
     drains_with_its_neighbour(ledger, at)
-    drainage.flows_on(ledger.downstream, sea, sea)
     a_tributary_counts(ledger.next, at)
-    stays_stuck(ledger.raked(), ledger.next[at])
   }
 }
 

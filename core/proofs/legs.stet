@@ -5,8 +5,6 @@ part of legs
 proof fn it_is_a_leg(given: Network, spliced: [Bool], from: Int, to: Int, area: Int, count: Count) {
   require leads(given, spliced, from, to, area, count.passed)
   claim is_leg(given, spliced, from, to, area)
-
-  unfold is_leg(given, spliced, from, to, area)
 }
 
 proof fn one_reach_earlier(given: Network, spliced: [Bool], from: Int, to: Int, area: Int) {
@@ -165,15 +163,11 @@ proof fn explained_after(
 
   next = given.downstream[from]
   unfold is_in_a_stretch(given, from)
-  unfold is_in_a_stretch(given, next)
   if passed > 0 {
     explained_after(given, spliced, next, to, area - given.areas[from], passed - 1)
     a_sole_tributary(given, from)
     basins_shrink(given, from)
-    prove head(given, spliced, next) == head(given, spliced, from)
-  } else if is_in(spliced, from) {
-    a_sole_tributary(given, from)
-  }
+  } else if is_in(spliced, from) {}
 }
 
 proof fn a_leg_is_explained(given: Network, spliced: [Bool], from: Int, to: Int, area: Int) {
@@ -182,7 +176,6 @@ proof fn a_leg_is_explained(given: Network, spliced: [Bool], from: Int, to: Int,
     is_leg(given, spliced, from, to, area)
   claim is_explained(given, spliced, from, to, area)
 
-  unfold is_leg(given, spliced, from, to, area)
   prove every count: Count {
     if leads(given, spliced, from, to, area, count.passed) {
       is_explained(given, spliced, from, to, area)
@@ -214,29 +207,6 @@ pub spec fn kept_totals(given: Network, origins: [Int], rest: Network) -> [Int] 
   range_list(0, origins.size).map(j => rest.areas[j] + inflow_of(given, origins[j]))
 }
 
-proof fn one_reach_later(given: Network, spliced: [Bool], from: Int, to: Int, area: Int) {
-  require is_leg(given, spliced, from, to, area), not is_in(spliced, to)
-  claim is_reach(given.downstream, from)
-
-  spec next = given.downstream[from]
-  claim if is_in(spliced, next) {
-    is_leg(given, spliced, next, to, area - given.areas[from])
-  } else {
-    to == next and area == given.areas[from]
-  }
-
-  unfold is_leg(given, spliced, from, to, area)
-  prove every count: Count {
-    if count.passed > 0 and leads(given, spliced, from, to, area, count.passed) {
-      is_leg(given, spliced, next, to, area - given.areas[from])
-    }
-  } by {
-    it_is_a_leg(given, spliced, next, to, area - given.areas[from], Count {
-      passed: count.passed - 1,
-    })
-  }
-}
-
 // The area that's left of a leg when it gets to `at`.
 spec fn area_from(given: Network, spliced: [Bool], at: Int, whole: Int) -> Int {
   decreases basin_size(given.downstream, at)
@@ -265,13 +235,9 @@ proof fn its_head_is_kept(given: Network, spliced: [Bool], at: Int, to: Int, are
 
   if spliced[at] {
     above = tributary_of(given.downstream, at)
-    unfold is_in_a_stretch(given, at)
     ledgers.one_tributary(given.downstream, given.areas, at)
     basins_shrink(given, above)
     its_head_is_kept(given, spliced, above, to, area)
-    if is_leg(given, spliced, first, to, area) {
-      one_reach_later(given, spliced, above, to, area_from(given, spliced, above, area))
-    }
   }
 }
 
@@ -324,9 +290,7 @@ proof fn a_leg_ends_in_a_tributary(
     and bringer(given, spliced, origins, last) == j
   claim kept_totals(given, origins, rest)[j] == given.totals()[last]
 
-  unfold is_settled(given, spliced, origins, rest)
   (from, to) = (origins[j], origins[k])
-  one_reach_later(given, spliced, from, to, rest.areas[j])
   a_leg_is_explained(given, spliced, from, to, rest.areas[j])
   drainage.true_totals_balance(given.downstream, given.areas)
   if is_in(spliced, given.downstream[from]) {
@@ -334,9 +298,6 @@ proof fn a_leg_ends_in_a_tributary(
   }
 
   prove head(given, spliced, last) == from
-  found = bringer(given, spliced, origins, last)
-  prove found >= j or origins[..j][found] != from
-  prove found <= j or origins[..found][j] != from
 }
 
 proof fn a_tributary_ends_a_leg(
@@ -357,20 +318,12 @@ proof fn a_tributary_ends_a_leg(
     and rest.downstream[j] == k
     and last_on_leg(given, spliced, origins[j], origins[k]) == at
 
-  unfold is_settled(given, spliced, origins, rest)
   its_head_is_kept(given, spliced, at, sea, 0)
-  prove j != -1
   link = rest.downstream[j]
   to = origins.get(link) else sea
   its_head_is_kept(given, spliced, at, to, rest.areas[j])
-  one_reach_later(given, spliced, at, to, area_from(given, spliced, at, rest.areas[j]))
-  prove to == origins[k] and link < origins.size
-  prove link >= k or origins[..k][link] != to
-  prove link <= k or origins[..link][k] != to
   a_leg_ends_in_a_tributary(given, spliced, origins, rest, j, k)
   last = last_on_leg(given, spliced, origins[j], to)
-  unfold is_in_a_stretch(given, at)
-  unfold is_in_a_stretch(given, last)
   if spliced[at] or spliced[last] { ledgers.an_only_tributary(given.downstream, at, to) }
 }
 

@@ -42,11 +42,6 @@ spec fn is_filled_from<T: Letter + Plain>(
     and identical(letters[start..end], addressed_to(division, sent[first..], share))
 }
 
-proof fn in_range(size: Int, share: Int, at: Int) {
-  require size > 0, at >= 0
-  claim (at / size < share) == (at < share * size)
-}
-
 pub proof fn where_a_share_is(division: Division, share: Int) {
   require 0 <= share < division.share_count()
 
@@ -54,34 +49,11 @@ pub proof fn where_a_share_is(division: Division, share: Int) {
   claim first == share * division.share_size()
   claim first < end == min(first + division.share_size(), division.reach_count)
   claim every at in 0..division.reach_count { (division.owner(at) == share) == (first <= at < end) }
-
-  unfold division.first_of(share)
-  unfold division.first_of(share + 1)
-  in_range(division.share_size(), share + 1, division.reach_count + division.share_size() - 1)
-  prove every at in 0..division.reach_count {
-    (division.owner(at) == share) == (first <= at < end)
-  } by {
-    unfold division.owner(at)
-    in_range(division.share_size(), share, at)
-    in_range(division.share_size(), share + 1, at)
-  }
 }
 
 pub proof fn the_shares_cover_it(division: Division) {
   claim division.first_of(0) == 0, division.first_of(division.share_count()) == division.reach_count
   claim every at in 0..division.reach_count { division.owner(at) < division.share_count() }
-
-  unfold division.first_of(0)
-  unfold division.first_of(division.share_count())
-  in_range(
-    division.share_size(),
-    division.share_count() + 1,
-    division.reach_count + division.share_size() - 1,
-  )
-  prove every at in 0..division.reach_count { division.owner(at) < division.share_count() } by {
-    unfold division.owner(at)
-    in_range(division.share_size(), division.share_count(), at)
-  }
 }
 
 pub proof fn a_share_gets_all_of_its_letters<T: Letter + Plain>(
@@ -140,12 +112,8 @@ pub proof fn letters_add_up<T: Letter + Plain>(
   decreases end - first
   claim total_for(letters, to, value) == drainage.inflow_between(next, values, to, first, end)
 
-  if first == end {
-    prove offsets.size == 0 or offsets[0] < 0
-  } else if next[end - 1] >= 0 {
+  if first == end {} else if next[end - 1] >= 0 {
     last = offsets.size - 1
-    prove offsets.has(end - 1 - first)
-    prove offsets[last] == end - 1 - first
     letters_add_up(letters[..last], offsets[..last], first, end - 1, next, values, value, to)
   } else {
     letters_add_up(letters, offsets, first, end - 1, next, values, value, to)
@@ -186,11 +154,9 @@ pub proof fn it_all_arrives<T: Letter + Plain>(
   claim arriving(outboxes, to, value)
     == drainage.inflow_between(next, values, to, 0, division.first_of(outboxes.size))
 
-  the_shares_cover_it(division)
   if outboxes.size > 0 {
     last = outboxes.size - 1
     where_a_share_is(division, last)
     it_all_arrives(division, outboxes[..last], next, values, value, to)
-    drainage.inflows_join(next, values, to, division.first_of(last), division.first_of(last + 1))
   }
 }

@@ -12,15 +12,13 @@ proof fn swapping_undoes_itself(schedule: Schedule, position: Int, group: Int) {
 
   spec other = schedule.swapped(position, group)
   claim 0 <= other < schedule.step_count() and schedule.swapped(other, group) == position
-
-  exclusive_or(u32(position), schedule.shuffle(u32.wrap(group)), schedule.step_bits)
 }
 
 proof fn exclusive_or(a: u32, b: u32, bits: StepBits) {
   require b < 1 << bits
   claim (a ^ b) ^ b == a
-  claim a >= 1 << bits or a ^ b < 1 << bits by { cases bits }
-  claim (a ^ b) & ((u32(1) << bits) - 1) == u32(a % (1 << bits)) ^ b by { cases bits }
+  claim a >= 1 << bits or a ^ b < 1 << bits
+  claim (a ^ b) & ((u32(1) << bits) - 1) == u32(a % (1 << bits)) ^ b
 }
 
 pub spec fn Schedule.group_of(self, reach: Int) -> Int {
@@ -68,15 +66,11 @@ proof fn place_in_bits(schedule: Schedule, reach: u32) {
   spec offset = reach & ((u32(1) << schedule.block_bits) - 1)
   claim index >= 1 << 32 or schedule.place_of(reach) == (index << schedule.block_bits) | offset
 
-  unfold schedule.place_of(reach)
   unfold schedule.step_of(reach)
   unfold schedule.group_of(reach)
   exclusive_or(block, schedule.shuffle(group), schedule.step_bits)
-  prove schedule.step_of(reach) == step
-  prove offset == Int(reach).floor_mod(schedule.block_size()) by { cases schedule.block_bits }
-  prove schedule.place_of(reach) == (index << schedule.block_bits) + offset by {
-    cases schedule.block_bits
-  }
+  prove offset == Int(reach).floor_mod(schedule.block_size())
+  prove schedule.place_of(reach) == (index << schedule.block_bits) + offset
 
   if index < 1 << 32 { or_adds(index, offset, schedule.block_bits) }
 }
@@ -91,23 +85,18 @@ proof fn block_in_bits(schedule: Schedule, step: Int, group: Int) {
     == min(first + schedule.block_size(), Int(schedule.reach_count))
 
   swapping_undoes_itself(schedule, step, group)
-  prove step ^ Int(schedule.shuffle(u32(group))) == schedule.swapped(step, group)
   or_adds(group, schedule.swapped(step, group), schedule.step_bits)
-  unfold schedule.first_in(step, group)
-  unfold schedule.end_in(step, group)
 }
 
 proof fn digits(high: Int, low: Int, bits: Int) {
   require 0 <= bits <= 16, 0 <= low < 1 << bits
   claim ((high << bits) + low) >> bits == high
-      and ((high << bits) + low).floor_mod(1 << bits) == low by {
-    cases bits
-  }
+    and ((high << bits) + low).floor_mod(1 << bits) == low
 }
 
 proof fn made_of_digits(number: Int, bits: Int) {
   require 0 <= bits <= 16
-  claim number == (number >> bits << bits) + number.floor_mod(1 << bits) by { cases bits }
+  claim number == (number >> bits << bits) + number.floor_mod(1 << bits)
 }
 
 // A block has just the reaches that have its step and its group.
@@ -129,15 +118,9 @@ pub proof fn a_block_is_whole(schedule: Schedule, step: Int, group: Int) {
       schedule.block_bits,
     )
     digits(group, schedule.swapped(step, group), schedule.step_bits)
-    unfold schedule.place_of(reach)
-    unfold schedule.step_of(reach)
-    unfold schedule.group_of(reach)
   }
 
   swapping_undoes_itself(schedule, step, group)
-  unfold schedule.first_in(step, group)
-  unfold schedule.end_in(step, group)
-  prove schedule.start_of(step, group) % 64 == 0 by { cases schedule.block_bits }
 }
 
 pub proof fn a_reach_has_a_block(schedule: Schedule, reach: Int) {
@@ -151,14 +134,9 @@ pub proof fn a_reach_has_a_block(schedule: Schedule, reach: Int) {
     == min(schedule.first_in(step, group) + schedule.block_size(), Int(schedule.reach_count))
 
   block = reach >> schedule.block_bits
-  unfold schedule.step_of(reach)
-  unfold schedule.group_of(reach)
   swapping_undoes_itself(schedule, block.floor_mod(schedule.step_count()), group)
   made_of_digits(reach, schedule.block_bits)
   made_of_digits(block, schedule.step_bits)
-  prove group < schedule.groups by { cases schedule.block_bits, schedule.step_bits }
-  unfold schedule.first_in(step, group)
-  unfold schedule.end_in(step, group)
 }
 
 pub proof fn multiples_rise(low: Int, high: Int, size: Int) {
@@ -167,13 +145,9 @@ pub proof fn multiples_rise(low: Int, high: Int, size: Int) {
 }
 
 pub proof fn steps_have_room(schedule: Schedule) {
-  claim schedule.step_size() == schedule.group_start(schedule.groups) by {
-    cases schedule.block_bits
-  }
+  claim schedule.step_size() == schedule.group_start(schedule.groups)
 
-  claim schedule.place_count() == schedule.step_start(schedule.step_count()) by {
-    cases schedule.step_bits
-  }
+  claim schedule.place_count() == schedule.step_start(schedule.step_count())
 }
 
 // Places come in the order of their steps, and then of their groups.
@@ -197,7 +171,6 @@ pub proof fn places_are_in_order(schedule: Schedule, reach: Int, step: Int, grou
   multiples_rise(own_group, group, schedule.block_size())
   multiples_rise(group, own_group, schedule.block_size())
   multiples_rise(own_step, schedule.step_count(), schedule.step_size())
-  multiples_rise(own_step, step, schedule.step_size())
   multiples_rise(step, own_step, schedule.step_size())
 }
 
@@ -220,9 +193,7 @@ pub proof fn no_place_is_shared(schedule: Schedule, reach: Int) {
   (step, group) = (schedule.step_of(reach), schedule.group_of(reach))
   places_are_in_order(schedule, reach, step, group)
   places_are_in_order(schedule, other, step, group)
-  places_are_in_order(schedule, reach, step, group + 1)
   places_are_in_order(schedule, other, step, group + 1)
   a_reach_has_a_block(schedule, reach)
   a_reach_has_a_block(schedule, other)
-  a_block_is_whole(schedule, step, group)
 }

@@ -98,7 +98,6 @@ proof fn sees_true_neighbours(ledger: Ledger, links: Links, round: u32, at: u32)
   claim links.tributary_count != 1 or links.tributaries == tributary_of(ledger.next, at)
 
   if links.tributary_count == 1 { ledgers.one_tributary(ledger.next, ledger.held, at) }
-  unfold ledger.is_picked(at)
 }
 
 pub proof fn nothing_is_chosen(
@@ -118,18 +117,13 @@ pub proof fn nothing_is_chosen(
 
   mail.where_a_share_is(division, share.index)
   offset = at - share.first
-  prove are_spliced([], share.first, share.links.size, ledger.spliced(), round)
   prove ledger.spliced().spliced_in.get(share.first + offset) != Int(round)
-  prove ledger.spliced().leaves.get(share.first + offset) != true
 }
 
 pub proof fn nothing_is_live(share: Share, division: Division, ledger: Ledger, at: Int) {
   require 0 <= at < ledger.size(), share.is_number(division, division.owner(at))
   require share.remembers(ledger), share.live_count() == 0
   claim not ledger.is_live(at) or ledger.leaves[at]
-
-  mail.where_a_share_is(division, share.index)
-  prove not share.live.has(at - share.first)
 }
 
 pub proof fn a_rake_changes_no_list(share: Share, ledger: Ledger) {
@@ -190,16 +184,6 @@ proof fn greetings_are_sent(share: Share, outbox: Outbox<Greeting>, ledger: Ledg
       first,
       end,
       ledger.next,
-      filled(ledger.size(), 1),
-      _ => 1,
-      to,
-    )
-    mail.letters_add_up(
-      outbox.sent,
-      share.live,
-      first,
-      end,
-      ledger.next,
       range_list(0, ledger.size()),
       letter => letter.from,
       to,
@@ -216,8 +200,6 @@ proof fn greetings_are_opened(division: Division, index: Int, sent: [Greeting]) 
       and total_for(opened, to, letter => letter.from) == total_for(sent, to, letter => letter.from)
   } by {
     mail.where_a_share_is(division, index)
-    mail.a_share_gets_all_of_its_letters(division, sent, to, _ => 1)
-    mail.a_share_gets_all_of_its_letters(division, sent, to, letter => letter.from)
   }
 }
 
@@ -227,7 +209,6 @@ proof fn greetings_arrive(division: Division, outboxes: [Outbox<Greeting>], ledg
     arriving(outboxes, to, _ => 1) == count_of(ledger.next, to)
       and arriving(outboxes, to, letter => letter.from) == tributary_of(ledger.next, to)
   } by {
-    mail.the_shares_cover_it(division)
     mail.it_all_arrives(division, outboxes, ledger.next, filled(ledger.size(), 1), _ => 1, to)
     mail.it_all_arrives(
       division,
@@ -332,9 +313,7 @@ proof fn inflows_are_opened(division: Division, index: Int, sent: [Inflow]) {
     Sums.of(mail.addressed_to(division, sent, index), to) == Sums.of(sent, to)
   } by {
     mail.where_a_share_is(division, index)
-    mail.a_share_gets_all_of_its_letters(division, sent, to, _ => 1)
     mail.a_share_gets_all_of_its_letters(division, sent, to, letter => letter.tributary_change)
-    mail.a_share_gets_all_of_its_letters(division, sent, to, letter => letter.area)
   }
 }
 
@@ -390,7 +369,6 @@ pub proof fn nothing_to_rake(
   require 0 <= sender < division.share_count(), ledger.size() == division.reach_count
   claim brings_rakes(outbox, division, sender, ledger)
 
-  mail.where_a_share_is(division, sender)
   inflows_are_sent(
     outbox,
     division,
@@ -400,7 +378,6 @@ pub proof fn nothing_to_rake(
     range_list(0, ledger.size()),
     ledger.held,
   )
-  unfold brings_rakes(outbox, division, sender, ledger)
 }
 
 proof fn rakes_are_sent(share: Share, leaves: [u32], outbox: Outbox<Inflow>, ledger: Ledger) {
@@ -425,7 +402,6 @@ proof fn rakes_are_sent(share: Share, leaves: [u32], outbox: Outbox<Inflow>, led
     range_list(0, ledger.size()),
     ledger.held,
   )
-  unfold brings_rakes(outbox, share.division, share.index, ledger)
 }
 
 proof fn rakes_arrive(division: Division, outboxes: [Outbox<Inflow>], ledger: Ledger) {
@@ -439,12 +415,6 @@ proof fn rakes_arrive(division: Division, outboxes: [Outbox<Inflow>], ledger: Le
       area: after.held[to] - ledger.held[to],
     }
   } by {
-    prove every k, outbox in outboxes {
-      brings(outbox, division, k, ledger.raking(), range_list(0, ledger.size()), ledger.held)
-    } by {
-      unfold brings_rakes(outbox, division, k, ledger)
-    }
-
     inflows_arrive(
       division,
       outboxes,
@@ -558,12 +528,6 @@ proof fn these_are_picked(share: Share, splices: [Splice], ledger: Ledger) {
   require ledger.is_in_order(), ledger.round >= 0, share.has_links(ledger)
   require are_spliced(splices, share.first, share.links.size, ledger.spliced(), ledger.round)
   claim are_picked(share, splices, ledger)
-
-  prove every at in 0..ledger.size() {
-    (ledger.spliced().spliced_in[at] == ledger.round) == ledger.is_picked(at)
-  }
-
-  prove every k, splice in splices { offsets_of(splices)[k] == splice.at }
 }
 
 proof fn splices_are_sent(share: Share, splices: [Splice], outbox: Outbox<Inflow>, ledger: Ledger) {
@@ -579,10 +543,6 @@ proof fn splices_are_sent(share: Share, splices: [Splice], outbox: Outbox<Inflow
 
   claim brings_splices(outbox, share.division, share.index, ledger)
 
-  prove every at in 0..share.links.size {
-    (ledger.splicing()[share.first + at] >= 0) == ledger.is_picked(share.first + at)
-  }
-
   inflows_are_sent(
     outbox,
     share.division,
@@ -592,7 +552,6 @@ proof fn splices_are_sent(share: Share, splices: [Splice], outbox: Outbox<Inflow
     changes_of(ledger),
     ledger.held,
   )
-  unfold brings_splices(outbox, share.division, share.index, ledger)
 }
 
 proof fn detours_are_sent(share: Share, splices: [Splice], outbox: Outbox<Detour>, ledger: Ledger) {
@@ -619,11 +578,7 @@ proof fn detours_are_sent(share: Share, splices: [Splice], outbox: Outbox<Detour
   } by {
     ledgers.an_only_tributary(ledger.next, at, next)
     prove offsets_of(splices).has(next - share.first)
-    k = offsets_of(splices).find_where(offset => offset == next - share.first) else 0
-    prove outbox.sent[k].to == at
   }
-
-  unfold redirects(outbox, share.division, share.index, ledger)
 }
 
 proof fn splices_arrive(
@@ -643,12 +598,6 @@ proof fn splices_arrive(
           and (tributary_of(ledger.next, to) - sums.change - tributary_of(after.next, to)) % modulus
             == 0))
   } by {
-    prove every k, outbox in inflows {
-      brings(outbox, division, k, ledger.splicing(), changes_of(ledger), ledger.held)
-    } by {
-      unfold brings_splices(outbox, division, k, ledger)
-    }
-
     inflows_arrive(division, inflows, ledger.splicing(), changes_of(ledger), ledger.held, to)
     if not ledger.is_picked(to) { ledgers.a_splice_keeps_counts(ledger, to) }
     ledgers.inflow_after_splices(ledger, range_list(0, ledger.size()), to)
@@ -696,5 +645,4 @@ proof fn detours_are_opened(
 
   unfold redirects(outbox, division, sender, ledger)
   mail.where_a_share_is(division, index)
-  filter_is(outbox.sent, letter => division.owner(letter.address()) == index)
 }

@@ -98,13 +98,6 @@ spec fn Record.has_earlier(self, notes: [Int]) -> Bool {
 proof fn it_starts_well(record: Record, notes: [Int]) {
   require record.steps == 0, record.origins.is_empty(), record.schedule.covers(record.given.size())
   claim record.has_notes(notes) and record.has_kept([], [0])
-
-  prove every at in 0..record.given.size() { record.schedule.step_of(at) >= 0 } by {
-    a_reach_has_a_block(record.schedule, at)
-  }
-
-  unfold record.has_notes(notes)
-  unfold record.has_kept([], [0])
 }
 
 proof fn only_earlier_notes_matter(record: Record, notes: [Int], others: [Int]) {
@@ -117,15 +110,12 @@ proof fn only_earlier_notes_matter(record: Record, notes: [Int], others: [Int]) 
 
   claim record.has_notes(others)
 
-  unfold record.has_notes(notes)
   prove every at in 0..record.given.size() {
     record.schedule.step_of(at) >= record.steps
       or notes.get(record.schedule.place_of(at)) == others.get(record.schedule.place_of(at))
   } by {
     places_are_in_order(record.schedule, at, record.steps, 0)
   }
-
-  unfold record.has_notes(others)
 }
 
 // Notes.
@@ -160,9 +150,7 @@ proof fn a_note_reads_back(format: Format, area: Int, target: u32) {
 
 proof fn a_target_is_a_note(format: Format, target: Int) {
   require 0 <= target <= format.sea()
-  claim format.target_in(target) == target and format.area_in(target) == 0 by {
-    cases format.target_bits
-  }
+  claim format.target_in(target) == target and format.area_in(target) == 0
 }
 
 proof fn a_link_points(record: Record, at: Int) {
@@ -177,8 +165,6 @@ proof fn a_link_points(record: Record, at: Int) {
     places_are_in_order(record.schedule, next, 0, 0)
     no_place_is_shared(record.schedule, next)
   }
-
-  unfold record.points(at, target, record.given.areas[at])
 }
 
 proof fn a_target_has_an_owner(record: Record, from: Int, target: Int, area: Int) {
@@ -187,7 +173,6 @@ proof fn a_target_has_an_owner(record: Record, from: Int, target: Int, area: Int
   claim is_leg(record.given, record.spliced(), from, record.owner(target), area)
   claim record.given.drains(from) == record.given.drains(record.owner(target))
 
-  unfold record.points(from, target, area)
   legs.a_leg_follows_the_water(record.given, record.spliced(), from, record.owner(target), area)
 }
 
@@ -201,18 +186,15 @@ proof fn one_move(record: Record, notes: [Int], from: Int, target: u32, area: In
 
   Record { given, schedule, format, .. } = record
   steps_have_room(schedule)
-  multiples_rise(record.steps, schedule.step_count(), schedule.step_size())
   prove target < format.kept_base
   a_target_has_an_owner(record, from, target, area)
   by = record.owner(target)
   places_are_in_order(schedule, by, record.steps, 0)
   places_are_in_order(schedule, by, schedule.step_of(by), 0)
-  unfold record.has_notes(notes)
   unfold record.is_note(by, note)
   if record.origins.has(by) {
     a_target_is_a_note(format, note)
   } else {
-    a_target_has_an_owner(record, by, format.target_in(note), format.area_in(note))
     legs.legs_join(
       given,
       record.spliced(),
@@ -223,8 +205,6 @@ proof fn one_move(record: Record, notes: [Int], from: Int, target: u32, area: In
       format.area_in(note),
     )
   }
-
-  unfold record.points(from, format.target_in(note), area + format.area_in(note))
 }
 
 spec fn is_listed(moving: [u16], start: Int, end: Int, at: Int) -> Bool {
@@ -275,8 +255,6 @@ proof fn it_is_spliced(record: Record, singles: [u64], at: Int, target: u32, are
     and record.is_spliced_by(at, format.note(area, target))
 
   ledgers.counts_links(given.downstream, at, given.size())
-  ledgers.counts_links(given.downstream, given.downstream[at], given.size())
-  unfold is_in_a_stretch(given, at)
   a_target_has_an_owner(record, at, target, area)
   a_note_reads_back(format, area, target)
 }
@@ -325,20 +303,10 @@ spec fn are_running_totals(kept_before: [Int], kept: [List<Kept>]) -> Bool {
     and every k, block in kept { kept_before[k + 1] == kept_before[k] + block.size }
 }
 
-proof fn it_rises(kept_before: [Int], kept: [List<Kept>], from: Int, to: Int) {
-  require are_running_totals(kept_before, kept), 0 <= from <= to <= kept.size
-  decreases to
-  claim kept_before[from] <= kept_before[to]
-
-  if from < to { it_rises(kept_before, kept, from, to - 1) }
-}
-
 proof fn kept_before_rises(kept_before: [Int], kept: [List<Kept>]) {
   require are_running_totals(kept_before, kept)
   claim every j in 0..kept_before.size {
     every i in 0..j { kept_before[i] <= kept_before[j] }
-  } by {
-    it_rises(kept_before, kept, i, j)
   }
 }
 
@@ -425,8 +393,6 @@ proof fn a_step_is_numbered(
     kept_before[kept.size] == record.origins.size
   claim record.are_starts(stayed, kept_before[kept.size..])
   claim every block in stayed { are_in_order(block, record.schedule.block_size()) }
-
-  prove every k, block in stayed { (kept + stayed)[kept.size + k] == block }
 }
 
 // A step has been taken: `spliced` has its notes before the kept reaches were numbered, and `notes`
@@ -495,28 +461,8 @@ proof fn it_still_points(record: Record, next: Record, from: Int, target: Int, a
   claim next.points(from, target, area)
 
   a_target_has_an_owner(record, from, target, area)
-  prove every at, is_spliced in record.spliced() {
-    not is_spliced or legs.is_in(next.spliced(), at)
-  }
 
   legs.a_leg_lasts(record.given, record.spliced(), next.spliced(), from, record.owner(target), area)
-  prove next.owner(target) == record.owner(target)
-  unfold next.points(from, target, area)
-}
-
-proof fn an_old_note_lasts(record: Record, next: Record, at: Int, note: Int) {
-  require record.leads_to(next),
-    record.is_note(at, note),
-    record.schedule.step_of(at) < record.steps
-  claim next.is_note(at, note)
-
-  unfold record.is_note(at, note)
-  prove next.origins.has(at) == record.origins.has(at)
-  if not record.origins.has(at) {
-    it_still_points(record, next, at, record.format.target_in(note), record.format.area_in(note))
-  }
-
-  unfold next.is_note(at, note)
 }
 
 proof fn a_new_note(
@@ -552,16 +498,12 @@ proof fn a_new_note(
   if next.origins.find_where(origin => origin == at) is some(j) {
     a_new_origin(record, next, stayed, starts, spliced, notes, j)
   } else {
-    prove every k, reach in block { reach.offset != offset } by {
-      prove next.origins.get(starts[group] + k) == record.first_in(group) + reach.offset
-    }
+    prove every k, reach in block { reach.offset != offset }
 
     unfold record.is_block(record.first_in(group), block, record.notes_of(group, spliced))
     prove own == record.notes_of(group, spliced)[offset] and record.is_spliced_by(at, own)
     it_still_points(record, next, at, record.format.target_in(own), record.format.area_in(own))
   }
-
-  unfold next.is_note(at, own)
 }
 
 proof fn origins_differ(record: Record, notes: [Int]) {
@@ -573,7 +515,6 @@ proof fn origins_differ(record: Record, notes: [Int]) {
       and every other in record.origins[..j] { other != at }
   }
 
-  unfold record.has_notes(notes)
   pigeonhole_in_range(record.origins, at => at, 0, record.given.size())
 }
 
@@ -598,29 +539,13 @@ proof fn the_kept_still_point(
 
   claim next.has_kept(kept + stayed, kept_before)
 
-  unfold record.has_kept(kept, numbered)
   prove every b, block in kept + stayed { next.is_kept(block, kept_before[b]) } by {
-    it_rises(kept_before, kept + stayed, 0, b)
-    it_rises(kept_before, kept + stayed, b + 1, kept.size + stayed.size)
-    group = b - kept.size
-    if group < 0 {
-      prove record.is_kept(block, kept_before[b])
-    } else {
-      prove block == stayed[group] and record.has_block(group, block, spliced)
-      unfold record.is_block(record.first_in(group), block, record.notes_of(group, spliced))
-      prove every k, reach in block {
-        next.origins.get(starts[group] + k) == record.first_in(group) + reach.offset
-      }
-    }
-
     prove every k, reach in block {
       next.points(next.origins[kept_before[b] + k], reach.target, reach.area)
     } by {
       it_still_points(record, next, next.origins[kept_before[b] + k], reach.target, reach.area)
     }
   }
-
-  unfold next.has_kept(kept + stayed, kept_before)
 }
 
 proof fn a_step_is_taken(
@@ -666,8 +591,6 @@ proof fn a_step_is_taken(
   schedule = record.schedule
   origins_are_listed(record, stayed, starts, stayed.size)
   only_earlier_notes_matter(record, before, notes)
-  unfold record.has_notes(notes)
-  prove record.is_step(next, stayed, starts, spliced[start..], notes[start..])
   prove every j, at in next.origins {
     j < record.origins.size
       or (0 <= at < record.given.size()
@@ -684,12 +607,9 @@ proof fn a_step_is_taken(
   } by {
     if schedule.step_of(at) == record.steps {
       a_new_note(record, next, stayed, starts, spliced[start..], notes[start..], at)
-    } else {
-      an_old_note_lasts(record, next, at, notes[schedule.place_of(at)])
     }
   }
 
-  unfold next.has_notes(notes)
   origins_differ(next, notes)
   the_kept_still_point(record, next, kept, numbered, stayed, kept_before, spliced[start..])
 }
@@ -715,9 +635,7 @@ proof fn a_kept_block(stage: Stage, block: Int) {
   claim stage.record.has_earlier(stage.notes[..stage.format.kept_base])
     and stage.record.is_kept(stage.kept[block], stage.kept_before[block])
 
-  steps_have_room(stage.schedule)
   only_earlier_notes_matter(stage.record, stage.notes, stage.notes[..stage.format.kept_base])
-  unfold stage.record.has_kept(stage.kept, stage.kept_before)
 }
 
 spec fn Record.are_ends(self, ends: Ends, kept_before: [Int], block: Int) -> Bool {
@@ -782,10 +700,7 @@ proof fn it_is_handed_on(
 
   claim stage.awaits(Network { downstream, areas })
 
-  rest = Network { downstream, areas }
-  steps_have_room(stage.schedule)
   only_earlier_notes_matter(record, before, stage.notes)
-  origins_differ(record, stage.notes)
   prove every at in 0..record.given.size() { record.schedule.step_of(at) < record.steps } by {
     a_reach_has_a_block(record.schedule, at)
   }
@@ -802,15 +717,8 @@ proof fn it_is_handed_on(
   } by {
     block = block_of(kept_before, j, ends.size)
     k = j - kept_before[block]
-    unfold record.are_ends(ends[block], kept_before, block)
-    prove are_linked(stage.format, ends[block].targets, downstream, kept_before[block])
-      and are_copied(ends[block].areas, areas, kept_before[block])
-    prove areas[j] == ends[block].areas[k]
-      and record.points(record.origins[j], ends[block].targets[k], areas[j])
     a_target_has_an_owner(record, record.origins[j], ends[block].targets[k], areas[j])
   }
-
-  unfold stage.awaits(rest)
 }
 
 // The replay.
@@ -834,7 +742,6 @@ proof fn a_loop_survives(record: Record, notes: [Int], at: Int) {
 
   Record { schedule, format, .. } = record
   a_reach_has_a_block(schedule, at)
-  unfold record.has_notes(notes)
   note = notes[schedule.place_of(at)]
   unfold record.is_note(at, note)
   if not record.origins.has(at) {
@@ -861,7 +768,6 @@ proof fn it_can_be_replayed(stage: Stage, rest: Network, kept_totals: [Int]) {
       }
   }
 
-  unfold stage.awaits(rest)
   if rest.has_totals(kept_totals) {
     legs.the_kept_reaches_drain(record.given, record.spliced(), record.origins, rest)
     prove every at in 0..record.given.size() {
@@ -900,11 +806,8 @@ proof fn the_replay_starts(record: Record, notes: [Int], inflows: [Int]) {
     record.schedule.step_of(at) < record.steps
       and inflows.get(record.schedule.place_of(at)) == notes.get(record.schedule.place_of(at))
   } by {
-    a_reach_has_a_block(record.schedule, at)
     places_are_in_order(record.schedule, at, 0, 0)
   }
-
-  unfold record.is_replayed(record.steps, notes, inflows)
 }
 
 spec fn Format.replayed(self, note: Int, later: [Int], base: Int) -> Int? {
@@ -987,7 +890,6 @@ proof fn its_blocks_are_replayed(
     places_are_in_order(schedule, at, step, 0)
     a_reach_has_a_block(schedule, at)
     if schedule.step_of(at) == step {
-      a_block_is_whole(schedule, step, schedule.group_of(at))
       prove is_block_replayed(
         schedule,
         format,
@@ -998,8 +900,6 @@ proof fn its_blocks_are_replayed(
         later,
         notes.size,
       )
-      prove format.replayed(was[start..][schedule.place_of(at) - start], later, notes.size)
-        == notes[start..][schedule.place_of(at) - start]
     }
   }
 }
@@ -1017,13 +917,11 @@ proof fn a_note_is_replayed(record: Record, step: Int, notes: [Int], inflows: [I
 
   a_reach_has_a_block(schedule, at)
   unfold record.has_notes(notes)
-  unfold record.is_replayed(step + 1, notes, inflows)
   own = notes[schedule.place_of(at)]
   unfold record.is_note(at, own)
   target = format.target_in(own)
   if record.origins.has(at) {
     a_target_is_a_note(format, own)
-    prove record.origins[own - format.kept_base] == at
   } else {
     a_target_has_an_owner(record, at, target, format.area_in(own))
     legs.a_splice_keeps_the_land(
@@ -1033,11 +931,7 @@ proof fn a_note_is_replayed(record: Record, step: Int, notes: [Int], inflows: [I
       record.owner(target),
       format.area_in(own),
     )
-    if target < format.kept_base {
-      places_are_in_order(schedule, record.owner(target), step, 0)
-    } else {
-      prove record.origins[target - format.kept_base] == record.owner(target)
-    }
+    if target < format.kept_base { places_are_in_order(schedule, record.owner(target), step, 0) }
   }
 }
 
@@ -1053,10 +947,6 @@ proof fn a_step_is_replayed(record: Record, step: Int, notes: [Int], was: [Int],
 
   claim record.is_replayed(step, notes, inflows)
 
-  steps_have_room(schedule)
-  multiples_rise(step, record.steps, schedule.step_size())
-  prove every place in end..was.size { inflows[place] == was[end..][place - end] }
-  unfold record.is_replayed(step + 1, notes, was)
   prove every at in 0..record.given.size() {
     place = schedule.place_of(at)
     if schedule.step_of(at) >= step {
@@ -1065,11 +955,8 @@ proof fn a_step_is_replayed(record: Record, step: Int, notes: [Int], was: [Int],
       inflows.get(place) == notes.get(place)
     }
   } by {
-    places_are_in_order(schedule, at, step, 0)
     if schedule.step_of(at) == step { a_note_is_replayed(record, step, notes, was, at) }
   }
-
-  unfold record.is_replayed(step, notes, inflows)
 }
 
 proof fn places_in_a_row(schedule: Schedule, k: Int) {
@@ -1080,10 +967,6 @@ proof fn places_in_a_row(schedule: Schedule, k: Int) {
 
   claim every at in first..min(first + schedule.block_size(), Int(schedule.reach_count)) {
     schedule.place_of(at) == schedule.place_of(first) + at - first
-  }
-
-  prove first < schedule.reach_count and first.floor_mod(schedule.block_size()) == 0 by {
-    cases schedule.block_bits
   }
 
   a_reach_has_a_block(schedule, first)
@@ -1104,7 +987,5 @@ proof fn the_replay_ends(record: Record, notes: [Int], inflows: [Int], totals: [
 
   unfold record.is_replayed(0, notes, inflows)
   drainage.true_totals_balance(given.downstream, given.areas)
-  prove every at, total in totals { total == given.totals()[at] } by {
-    a_reach_has_a_block(record.schedule, at)
-  }
+  prove every at, total in totals { total == given.totals()[at] }
 }
