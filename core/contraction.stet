@@ -88,6 +88,7 @@ fn contract(
     and areas.size == division.reach_count
     and every share in old shares { share.has_links(old ledger) and share.remembers(old ledger) }
   claim are_numbered(division, shares)
+  claim result <= live_count(old shares)
   claim ledger.downstream == (old ledger).downstream and ledger.areas == (old ledger).areas
   claim if is_ready {
     ledger.is_true()
@@ -107,7 +108,8 @@ fn contract(
   }
 
   loop {
-    decreases shares.sum(share => share.live_count())
+    // Each round removes a reach, so the loop ends.
+    invariant round + live_count(shares) <= live_count(old shares)
     invariant if is_ready {
       ledger.is_true()
         and ledger.round == round

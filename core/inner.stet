@@ -261,6 +261,9 @@ simd fn Share.contract(
     and are_inlets(inlets, first, held.size, given)
   claim if succeeds and is_ready { result.is_of(given, first, held) and result.has_onward() }
 
+  // It has a bounded number of rounds, since each but the last removes part of the share.
+  claim if succeeds { result.rounds <= 2 * worthwhile + 1 }
+
   truth: ProofOnly<Truth> = proof_only(truth_of(given, first, inlets, held))
   var course: ProofOnly<List<Int>> = proof_only(first_course(first, downstream))
   proof it_starts_kept(given, first, downstream, inlets, held, @next[..held.size])
@@ -284,7 +287,9 @@ simd fn Share.contract(
   var splices = List.filled(marks.count(links), Splice { at: 0, tributary: 0 })
   var picked = List<u64>.filled(live.size, 0), spliced = 0, rounds = 0
   loop {
-    decreases splices.size - spliced
+    // Each round but the last fills part of `splices`, so the loop ends.
+    invariant 0 <= rounds <= spliced <= splices.size <= held.size + 63
+    invariant rounds * held.size <= spliced * worthwhile
     invariant knows_tributaries(@counts, @tributaries, truth, course) and are_live(live, course)
     invariant every at in 0..links.size * 64 {
       marks.has(links, at) == (marks.has(live, at) and @counts.get(at) == u32(1))

@@ -40,7 +40,11 @@ pub inline fn remove_all(edit marks: [u64], others: [u64]) {
   for k, word in others { marks[k] &= ~word }
 }
 
-pub simd fn count(marks: [u64]) -> Int { marks.sum(word => word.count_ones()) }
+pub simd fn count(marks: [u64]) -> Int {
+  claim 0 <= result <= marks.size * 64
+
+  marks.sum(word => word.count_ones())
+}
 
 // Goes through the marked offsets in a share or a block, in order.
 pub type Offsets {
@@ -65,6 +69,7 @@ pub inline fn offsets(marks: [u64]) -> Offsets {
 
 pub Offsets is Iterator {
   inline fn next(edit self) -> u16? {
+    claim terminates
     claim @marks == old @marks
     claim if result is some(at) {
       old @done <= at
@@ -86,11 +91,6 @@ pub Offsets is Iterator {
     @done = proof_only(at + 1)
     u16(at)
   }
-}
-
-// Calls `visit` with each marked offset in a share or a block, in order.
-pub inline fn for_each<E>(marks: [u64], visit: fn(u16) fails E) fails E {
-  for at in offsets(marks) { visit(at) }
 }
 
 // Marks the items that pass a test.

@@ -330,6 +330,8 @@ simd fn follow(
     record.all_point(from, targets, areas) and every target in targets { target >= notes.size }
   }
 
+  claim terminates
+
   written = u32(notes.size)
   var moving = List<u16>.filled(targets.size, 0), count = 0
   behind = marks.of(targets, target => target < written)

@@ -56,11 +56,13 @@ spec fn has_same_counts(now: Share, was: Share) -> Bool {
   now.round_count() == was.round_count() and now.live_count() == was.live_count()
 }
 
+spec fn live_count(shares: [Share]) -> Int { shares.sum(share => share.live_count()) }
+
 proof fn fewer_are_live(was: [Share], now: [Share]) {
   require was.size == now.size, every k, share in now { share.live_count() <= was[k].live_count() }
   require any k, share in now { share.live_count() < was[k].live_count() }
   decreases now.size
-  claim now.sum(share => share.live_count()) < was.sum(share => share.live_count())
+  claim 0 <= live_count(now) < live_count(was)
 
   last = now.size - 1
   if now[last].live_count() == was[last].live_count() { fewer_are_live(was[..last], now[..last]) }
