@@ -43,7 +43,7 @@ The rounds run in stages, each of which hands a smaller network to the next (cor
 | The network | Its stage | A round's steps |
 |-|-|-|
 | Most links stay within a share of 65,536 reaches, as in a grid | Each share contracts its own interior, in its core's cache (core/inner.stet). A reach is spliced if its hash beats both of its neighbours'. | One splice. Up to 64 rakes come before the first. |
-| Most reaches have one tributary, and links are scattered | One round removes about 95% of a long stretch (core/stretches.stet). The hash gives each block of reaches a step, and a reach stays if its downstream neighbour has the same one. | 64 splices |
+| Most reaches have one tributary, and links are scattered | One round removes about 95% of a long stretch (core/stretches.stet). The hash gives each block of reaches a step, and a reach stays if its downstream neighbour has the same one. The stage is dropped if it removes less than a quarter, as it does when areas are huge. | 64 splices |
 | Anything else, and whatever the other stages leave | Shares change each other's reaches by letters (core/share.stet). A reach is spliced if its hash beats both of its neighbours'. | One splice, and one rake |
 
 A loop shrinks to one reach that flows into itself, which is how it's found. If a stage meets a loop, a missing reach or a sum that doesn't fit, the whole network is measured again by letters, which work out the refusal or the exact totals.
@@ -51,7 +51,7 @@ A loop shrinks to one reach that flows into itself, which is how it's found. If 
 ## Speed and memory
     stet build bench/load.stet -o tmp/load && tmp/load
 
-That runs the load in TICKET.md. These are the best of three runs on a shared four-core Xeon, whose times vary by a third or more. Memory includes 12 bytes a reach for the input, and 8 for the totals.
+That runs the load that the package was tuned for. These are the best of three runs on a shared four-core Xeon, whose times vary by a third or more. Memory includes 12 bytes a reach for the input, and 8 for the totals.
 
 | Network | Reaches | Seconds | By letters alone | Peak bytes per reach |
 |-|-:|-:|-:|-:|
@@ -75,17 +75,36 @@ That times a sample river. These are seconds, with a sequential pass in brackets
 | lake | 20 million | 0.5* (0.2) | 0.5* (0.2) |
 | unbranched | 300 million | 1.9 (2.8) | 5.0 (60) |
 
-Letters take 47 to 53 bytes per reach. They also do all of the work for a network that's refused, and should for a grid that's more than about 29,000 cells wide, since too many of its links leave their shares. So allow 50 GB for a billion reaches. The largest run so far is a terrain of 400 million, in 4.5 s and 31 bytes per reach. If the areas' magnitudes add up to 2^63 or more, they may be totalled by letters in two halves, which takes twice as long as letters do, and 8 more bytes per reach.
+Letters take 47 to 53 bytes per reach. They also do all of the work for a network that's refused, and should for a grid that's more than about 29,000 cells wide, since too many of its links leave their shares. If the areas' magnitudes add up to 2^63 or more, they may be totalled by letters in two halves, which takes twice as long as letters do, and about 58 bytes per reach. The most that's been measured is 60, on a river whose areas were chosen so that each stage removes little (bench/awkward.stet). So allow 64 GB for a billion reaches. That's from measurements, and a network that's built against the stages could take more. The largest run so far is a terrain of 400 million, in 4.5 s and 31 bytes per reach.
 
 ## What's proved, and what's tested
-**Proved:**
-- The two rules that compare a reach's hash with its neighbours', by letters and within a share, never pick two neighbours in one round, or a reach that flows into itself. That they're given each reach's true neighbours is only tested.
-- An area's two halves make up exactly that area, and joining two totals gives their exact value unless that doesn't fit in 64 bits.
+### Proved
+These hold for every input on which `measure` returns or refuses, through the tuned code itself. The claims are at the top of `measure`, and core/drainage.stet defines their words.
 
-**Only tested:**
-- Totals and refusals match a plain version's, on every network of up to five reaches and on generated ones, with shares of several sizes. That covers each kind of stage, and nothing about the stage for scattered stretches is proved. The refusal of 2^32 reaches isn't tested, since that input takes 48 GiB.
-- A network that goes through stages gets the same refusal as it would by letters alone.
-- The built program matches a sequential pass, with the same rounds or the same refusal, on 1, 2, 3, 4 and 16 threads, for the sample rivers and the ticket's networks (test/threads.sh).
-- The rounds stay logarithmic for the sample shapes, up to twenty million reaches. The hash is fixed, so that's an expectation over networks that weren't built against it.
+- **The totals are right.** Each is the sum of every patch whose water passes through that reach. The rivers' mouths have all of the land between them.
+- **A network with a loop or a missing reach is refused.**
+- **Every refusal is true,** and is the first in the table that applies. It names the first missing link, a reach that's on a loop, or the first total that doesn't fit.
+- **A sound network is never refused,** if it has fewer than 2^32 reaches and its totals fit in 64 bits.
 
-Memory was measured by hand. Indexes and sums that aren't proved are checked at run time.
+They rest on a proof for each kind of stage that its rakes, splices and replay keep the land, that a loop survives it, and that no reach is spliced in the same step as its true downstream neighbour.
+
+| The code | Its model | How the two are tied |
+|-|-|-|
+| By letters: contraction.stet, share.stet | ledgers.stet | proofs/contraction.stet, proofs/share.stet |
+| Within shares: inner.stet | interior.stet, reduction.stet | proofs/inner.stet |
+| Along stretches: stretches.stet | legs.stet | proofs/stretches.stet |
+
+Those are in core/. To read one of its files without the proofs, run `stet doc core/inner.stet --code`. Proving them all afresh takes about two minutes on four cores.
+
+### Where the proofs stop
+- **They don't show that `measure` never panics.** About 150 indexes, sums and conversions are checked at run time. So a slip there would be a panic, and not a wrong answer. Among them are the letters' sums, which fit only because of an earlier check of the areas' magnitudes that isn't proved.
+- **They assume that a parallel loop gives a plain loop's result,** and that Stet's own library keeps its claims. The compiler checks that each pass writes only to its own part.
+- **They say little about how long it takes.** A share's own rounds are proved to number at most 129, each round by letters but the last to remove a reach, and following a stretch's notes to end. `stet check` shows that the recursion between stages ends, and would warn if it didn't. But there's no one claim that `measure` ends.
+- **A stage is allowed to give up,** and leave the whole network to the letters.
+
+### Only tested
+- **It doesn't panic, and matches a plain version,** on every network of up to five reaches and on generated ones, with shares of several sizes (catchment.tests). Missing links, loops and huge areas are also tried with the shares and steps that a caller gets (core/stages.tests). The refusal of 2^32 reaches is proved but never run, since that input takes 48 GiB.
+- **The stages total sound networks by themselves,** without giving up.
+- **Threads change nothing.** The built program matches a sequential pass, with the same rounds or the same refusal, on 1, 2, 3, 4 and 16 threads (test/threads.sh). A network that goes through stages gets the same refusal as it would by letters alone.
+- **The rounds and the steps stay logarithmic.** There are at most 3 rounds and 24 steps for each bit of the size, on 20 kinds of network with up to four million reaches (test/steps.sh), and at most 48 rounds for five sample rivers of twenty million. The hash is fixed, so that's an expectation over networks that weren't built against it.
+- **Memory stays within 36, 56 or 64 bytes per reach,** by the kind of network, plus 32 MB. test/memory.sh reads the peak for 15 networks of five million reaches and one of twenty million. Larger ones were measured by hand.

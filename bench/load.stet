@@ -1,4 +1,5 @@
-// Times the load in TICKET.md, or one of its networks, as an ordinary caller would run it.
+// Times the load that the package was tuned for, or one of its networks, as an ordinary caller
+// would run it.
 //
 // The answers go to standard output, and are the same on every run. Times go to standard error.
 
@@ -7,7 +8,7 @@ import cli
 import ./networks { Network }
 import ./sequential
 
-// Times the load in TICKET.md.
+// Times the load that the package was tuned for.
 data Options {
   only: Network?,             // time just this network
   reaches: u32 = 20_000_000,  // the size of each network, apart from the last

@@ -1,4 +1,4 @@
-// The networks of the load in TICKET.md, with areas from 1 to 1,000,000.
+// The networks of the load that the package was tuned for, with areas from 1 to 1,000,000.
 
 import catchment { sea }
 import parallel

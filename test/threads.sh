@@ -37,7 +37,7 @@ for river in "unbranched" "unbranched --shuffled" "hillside" "bushy --shuffled" 
   [ "${answer%% rounds*}" -le 48 ]
 done
 
-# The ticket's networks, which go through several stages. The last terrain has five million cells.
+# The load's networks, which go through several stages. The last terrain has five million cells.
 alone=$(STET_CORES=1 "$load" --check --reaches 1000003)
 echo "$alone"
 for threads in 2 3 4 16; do
