@@ -6,12 +6,13 @@ import cli
 import unix
 import catchment/samples { River, Shape }
 import ./awkward { Awkward }
+import ./misleading { Misleading }
 import ./networks { Network }
 import ./sequential
 
 // Prints the peak memory for each reach.
 data Options {
-  name: Text,  // a sample's shape, one of the load's networks or an awkward one
+  name: Text,  // a sample's shape, one of the load's networks, or an awkward or misleading one
   reaches: Reaches,
   shuffled: Bool,  // number the reaches at random
   looped: Bool,    // send reach 0 into itself
@@ -24,6 +25,7 @@ Options is cli.Cli { name as "NAME", reaches as "REACHES" }
 fn named(name: Str, size: u32) -> River {
   if Shape.from_name(name) is some(shape) { return samples.river(shape, size) }
   if Network.from_name(name) is some(network) { return networks.river(network, size) }
+  if Misleading.from_name(name) is some(network) { return misleading.river(network, size) }
   awkward.river(Awkward.from_name(name) else panic("no network has that name"), size)
 }
 

@@ -175,15 +175,17 @@ fn finish_by_letters(take rest: Remainder, round: Int) -> Totalled fails Setback
   Totalled { totals, rounds: round + rounds, steps: rounds * contraction.steps_per_round }
 }
 
-const sample_size = 256
+pub const sample_size = 256
+
+pub fn sampled(k: Size, reach_count: Size) -> Int {
+  Int(scramble(u64(k)).mul_high(u64(reach_count)))
+}
 
 // Guesses from a sample whether over a third of the reaches pass a test. It's the same sample on
 // every run, and a wrong guess costs only time.
 inline fn are_common(reach_count: Size, passes: fn(Int) -> Bool) -> Bool {
   var found = 0
-  for k in 0..sample_size {
-    found += Int(passes(Int(scramble(u64(k)).mul_high(u64(reach_count)))))
-  }
+  for k in 0..sample_size { found += Int(passes(sampled(k, reach_count))) }
 
   found * 3 > sample_size
 }

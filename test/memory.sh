@@ -40,3 +40,7 @@ done
 # Each area is 2^38 at this size. This once took 70 bytes a reach.
 reaches=20000000
 at_most 56 heavy
+
+# A stage is chosen that removes next to nothing.
+at_most 56 misleads_first
+at_most 64 misleads_second
