@@ -198,6 +198,7 @@ fn contract_batch(
 }
 
 pub fn Stage.size(self) -> Size { @totals.size }
+pub fn Stage.kept_count(self) -> Size { @kept_before[@histories.size] }
 pub fn Stage.rounds(self) -> Int { @histories.map(history => history.rounds).max() else 0 }
 pub fn Stage.steps(self) -> Int { max_rakes + @rounds() }
 
@@ -557,7 +558,8 @@ data Ranked { kept: u64, first: u32 }
 
 // The kept reaches stay in order, so that neighbours still have nearby numbers.
 pub fn Stage.remainder(edit self) -> Remainder {
-  claim result.downstream.size == result.areas.size and @given == old @given
+  claim result.downstream.size == result.areas.size == (old self).kept_count()
+  claim @given == old @given
   claim if (old self).is_contracted() { @awaits(result.network()) }
 
   spec was = self

@@ -1,6 +1,7 @@
 // Contracts a network in stages. Each runs the rounds that are cheap for the network's numbering,
 // and hands on a smaller network. The last is contracted by letters, which works for any network.
 
+import ./budget
 import ./census { ShareBits }
 import ./contraction
 import ./drainage { Network, are_true_totals, has_all_links }
@@ -31,14 +32,15 @@ pub fn total(tuning: Tuning, downstream: [u32], areas: [Int]) -> Totalled? fails
   require downstream.size == areas.size <= sea
   claim if succeeds and result is some(found) { are_true_totals(downstream, areas, found.totals) }
 
+  room = budget.for_stages(areas.size)
   match take plan(tuning, downstream, round: 0) {
     :within_shares => {
       stage = inner.contract(tuning.share_bits, downstream, areas, round: 0)
-      after_inner(tuning, stage, round: 0)
+      after_inner(tuning, stage, round: 0, room)
     }
     :along_stretches(schedule, singles) => {
       stage = try try_stretches(tuning, schedule, singles, downstream, areas)
-      after_stretches(tuning, stage, areas, round: 0)
+      after_stretches(tuning, stage, areas, round: 0, room)
     }
     :by_letters => none
   }
@@ -106,17 +108,21 @@ fn try_stretches(
 }
 
 // Here and below, `round` is how many rounds the earlier stages ran, and the result includes them.
-fn after_inner(tuning: Tuning, take stage: inner.Stage, round: Int) -> Totalled fails Setback {
+// `room` is how many bytes of the budget they've left.
+fn after_inner(tuning: Tuning, take stage: inner.Stage, round: Int, room: Int) -> Totalled
+    fails Setback {
   decreases (stage.size(), 1)
   proved require stage.is_contracted()
+  proved require can_finish(tuning, stage.kept_count(), room - budget.within_shares(stage.size()))
   claim if succeeds { (old stage).given.has_totals(result.totals) }
 
   size = stage.size()
+  room_left = room - budget.within_shares(size)
   remainder = stage.remainder()
   handed: ProofOnly<Network> = proof_only(remainder.network())
 
   // allow(deep-input): each stage has at most three quarters of the last one's reaches.
-  rest = finish(tuning, remainder, size, round + stage.rounds())
+  rest = finish(tuning, remainder, size, round + stage.rounds(), room_left)
   steps = stage.steps() + rest.steps
   Totalled { totals: stage.replay(rest.totals, handed), rounds: rest.rounds, steps }
 }
@@ -126,36 +132,54 @@ fn after_stretches(
   take stage: stretches.Stage,
   areas: [Int],
   round: Int,
+  room: Int,
 ) -> Totalled fails Setback {
   decreases (areas.size, 1)
   proved require stage.is_contracted(), stage.given().areas == areas
+  proved require can_finish(
+    tuning,
+    stage.kept_count(),
+    room - budget.along_stretches(areas.size, stage.kept_count()),
+  )
   claim if succeeds { (old stage).given().has_totals(result.totals) }
 
+  room_left = room - budget.along_stretches(areas.size, stage.kept_count())
   remainder = stage.remainder()
   handed: ProofOnly<Network> = proof_only(remainder.network())
-  rest = finish(tuning, remainder, areas.size, round + 1)
+  rest = finish(tuning, remainder, areas.size, round + 1, room_left)
   steps = stage.steps() + rest.steps
   Totalled { totals: stage.replay(rest.totals, areas, handed), rounds: rest.rounds, steps }
 }
 
-fn finish(tuning: Tuning, take rest: Remainder, size_before: Size, round: Int) -> Totalled
-    fails Setback {
+// However little the later stages remove, the letters can total these reaches within the budget.
+spec fn can_finish(tuning: Tuning, reach_count: Size, room: Int) -> Bool {
+  budget.by_letters(reach_count) <= room or not tuning.drops_poor_stages
+}
+
+fn finish(
+  tuning: Tuning,
+  take rest: Remainder,
+  size_before: Size,
+  round: Int,
+  room: Int,
+) -> Totalled fails Setback {
   decreases (size_before, 0)
   proved require rest.downstream.size == rest.areas.size <= sea, has_all_links(rest.downstream)
+  proved require can_finish(tuning, rest.areas.size, room)
   claim if succeeds { (old rest).network().has_totals(result.totals) }
 
   goes_on = has_shrunk(rest.areas.size, size_before)
   match take (if goes_on { plan(tuning, rest.downstream, round) } else { Plan.by_letters }) {
     :within_shares => {
       stage = inner.contract_remainder(tuning.share_bits, rest, round)
-      after_inner(tuning, stage, round)
+      after_inner(tuning, stage, round, room)
     }
     :along_stretches(schedule, singles) => {
       stage = try_stretches(tuning, schedule, singles, rest.downstream, rest.areas)
         else return finish_by_letters(rest, round)
 
       rest.downstream = []  // The replay doesn't need the links, and later stages need the room.
-      after_stretches(tuning, stage, rest.areas, round)
+      after_stretches(tuning, stage, rest.areas, round, room - budget.areas(rest.areas.size))
     }
     :by_letters => finish_by_letters(rest, round)
   }

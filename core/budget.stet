@@ -1,0 +1,20 @@
+// How many bytes the stages may take, and how many each does.
+//
+// A stage holds its memory until its replay, so each later one comes on top of it. These sizes are
+// counted by hand from the stages' large lists, and test/memory.sh measures the outcome.
+
+// A reach may take 64 bytes, of which the caller's input has 12.
+pub fn for_stages(reach_count: Size) -> Int { (64 - 12) * reach_count }
+
+pub fn areas(reach_count: Size) -> Int { 8 * reach_count }
+
+// Each reach has its total, and room for a splice.
+pub fn within_shares(reach_count: Size) -> Int { (8 + 4) * reach_count }
+
+// Each reach has a note, and each that's kept has an inflow. The replay needs the areas as well.
+pub fn along_stretches(reach_count: Size, kept_count: Size) -> Int {
+  8 * (reach_count + kept_count)
+}
+
+// This includes the network itself. It's at its most when every reach is raked at once.
+pub fn by_letters(reach_count: Size) -> Int { 45 * reach_count }
