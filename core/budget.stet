@@ -18,3 +18,7 @@ pub fn along_stretches(reach_count: Size, kept_count: Size) -> Int {
 
 // This includes the network itself. It's at its most when every reach is raked at once.
 pub fn by_letters(reach_count: Size) -> Int { 45 * reach_count }
+
+// The most that one more stage and the letters can take. That's when a stage within shares removes
+// nothing, since it works on a remainder in place, and can't be dropped.
+pub fn to_go_on(reach_count: Size) -> Int { within_shares(reach_count) + by_letters(reach_count) }

@@ -36,6 +36,7 @@ pub fn total(tuning: Tuning, downstream: [u32], areas: [Int]) -> Totalled? fails
   match take plan(tuning, downstream, round: 0) {
     :within_shares => {
       stage = inner.contract(tuning.share_bits, downstream, areas, round: 0)
+      if is_dropped(tuning, stage.kept_count(), areas.size) { return none }
       after_inner(tuning, stage, round: 0, room)
     }
     :along_stretches(schedule, singles) => {
@@ -88,6 +89,10 @@ fn has_shrunk(kept_count: Size, size_before: Size) -> Bool {
 }
 
 // A stage that removes too little is dropped, or the letters would need their memory on top of its.
+fn is_dropped(tuning: Tuning, kept_count: Size, size_before: Size) -> Bool {
+  tuning.drops_poor_stages and not has_shrunk(kept_count, size_before)
+}
+
 fn try_stretches(
   tuning: Tuning,
   schedule: Schedule,
@@ -103,7 +108,7 @@ fn try_stretches(
   }
 
   stage = stretches.contract(schedule, singles, downstream, areas)
-  if tuning.drops_poor_stages and not has_shrunk(stage.kept_count(), areas.size) { return none }
+  if is_dropped(tuning, stage.kept_count(), areas.size) { return none }
   stage
 }
 
@@ -168,10 +173,11 @@ fn finish(
   proved require can_finish(tuning, rest.areas.size, room)
   claim if succeeds { (old rest).network().has_totals(result.totals) }
 
-  goes_on = has_shrunk(rest.areas.size, size_before)
+  goes_on = has_shrunk(rest.areas.size, size_before) and budget.to_go_on(rest.areas.size) <= room
   match take (if goes_on { plan(tuning, rest.downstream, round) } else { Plan.by_letters }) {
     :within_shares => {
       stage = inner.contract_remainder(tuning.share_bits, rest, round)
+      proof inner.no_reach_is_added(stage)
       after_inner(tuning, stage, round, room)
     }
     :along_stretches(schedule, singles) => {

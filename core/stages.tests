@@ -133,3 +133,21 @@ test "a stage that would remove too little is left out" {
   river = River { ..network(:scattered, seed: 6), areas: List.filled(size, 1 << 44) }
   expect total(Tuning {}, river.downstream, river.areas) is none
 }
+
+test "so is one that a misleading sample chose" {
+  var lake = samples.river(:lake, 5 << 16)
+  for k in 0..sample_size { lake.downstream[sampled(k, lake.areas.size)] = sea }
+  expect plan(Tuning {}, lake.downstream, round: 0) is :within_shares
+  expect total(Tuning {}, lake.downstream, lake.areas) is none
+}
+
+test "a remainder goes straight to the letters if there's no room for a stage as well" {
+  River { downstream, areas } = samples.river(:unbranched, 2000)
+  rest = Remainder { downstream, areas }
+  by_letters = finish_by_letters(rest, round: 0)
+  enough = budget.to_go_on(2000)
+  expect finish(Tuning {}, rest, size_before: 4000, round: 0, room: enough - 1) == by_letters
+
+  staged = finish(Tuning {}, rest, size_before: 4000, round: 0, room: enough)
+  expect staged.totals == by_letters.totals and staged.steps != by_letters.steps
+}

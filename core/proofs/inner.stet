@@ -866,6 +866,16 @@ proof fn kept_before_counts(
   }
 }
 
+pub proof fn no_reach_is_added(stage: Stage) {
+  require stage.is_contracted()
+  claim stage.kept_count() <= stage.size()
+
+  Stage { bits, histories, totals, given, kept_before, .. } = stage
+  next = all_links(histories, bits, totals.size)
+  the_shares_are_parts(stage)
+  kept_before_counts(histories, kept_before, bits, next, totals, given, histories.size)
+}
+
 spec fn Stage.are_in_order(self) -> Bool {
   @kept_before.size == @histories.size + 1
     and @kept_before[0] == 0
