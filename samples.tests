@@ -1,3 +1,6 @@
+import sim
+import tasks
+
 expect river(:unbranched, 4).downstream == [sea, 0, 1, 2]
 expect river(:forked, 7).downstream == [sea, 0, 0, 1, 1, 2, 2]
 expect river(:comb, 7).downstream == [sea, 0, 0, 2, 2, 4, 4]
@@ -31,4 +34,10 @@ test "shuffling changes the numbers and nothing else" {
   sample = river(each(Shape.all), 100)
   expect sample.shuffled() != sample
   expect links(sample.shuffled()) == links(sample)
+}
+
+test "shuffling doesn't quietly drop an area that has no link" {
+  sim.allow_panics(1)
+  uneven = River { downstream: [sea, 0], areas: [1, 2, 4] }
+  expect tasks.isolated(() => uneven.shuffled().areas.sum()) fails _
 }
