@@ -55,6 +55,7 @@ fn downhill(cell: Int, width: Int, sideways: Int) -> Int {
 // Returns the same network with its reaches numbered at random, which scatters neighbours all over
 // memory. Every link has to lead to a reach or to the sea.
 pub fn River.shuffled(self, seed: u32 = 0) -> River {
+  require @downstream.size == @areas.size
   claim result.downstream.size == @downstream.size and result.areas.size == @areas.size
 
   size = @downstream.size
