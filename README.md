@@ -28,7 +28,7 @@ fn main() {
 
     stet build demo/main.stet -o tmp/demo && tmp/demo
 
-`STET_CORES` sets the number of threads. Inside a server's request, Stet runs parallel loops on one.
+`STET_CORES` sets the number of threads, up to the number of cores. Inside a server's request, Stet runs parallel loops on one.
 
 ## How it works
 The river tree is contracted in rounds, in which a reach leaves in one of two ways:
@@ -43,8 +43,10 @@ The rounds run in stages, each of which hands a smaller network to the next (cor
 | The network | Its stage | A round's steps |
 |-|-|-|
 | Most links stay within a share of 65,536 reaches, as in a grid | Each share contracts its own interior, in its core's cache (core/inner.stet). A reach is spliced if its hash beats both of its neighbours'. | One splice. Up to 64 rakes come before the first. |
-| Most reaches have one tributary, and links are scattered | One round removes about 95% of a long stretch (core/stretches.stet). The hash gives each block of reaches a step, and a reach stays if its downstream neighbour has the same one. The stage is dropped if it removes less than a quarter, as it does when areas are huge. | 64 splices |
+| Most reaches have one tributary, and links are scattered | One round removes about 95% of a long stretch (core/stretches.stet). The hash gives each block of reaches a step, and a reach stays if its downstream neighbour has the same one. | 64 splices |
 | Anything else, and whatever the other stages leave | Shares change each other's reaches by letters (core/share.stet). A reach is spliced if its hash beats both of its neighbours'. | One splice, and one rake |
+
+A stage holds its memory until its replay. So one that removes less than a quarter is dropped, or is the last if it worked in place, and another begins only if there's room for it (core/budget.stet).
 
 A loop shrinks to one reach that flows into itself, which is how it's found. If a stage meets a loop, a missing reach or a sum that doesn't fit, the whole network is measured again by letters, which work out the refusal or the exact totals.
 
@@ -75,7 +77,9 @@ That times a sample river. These are seconds, with a sequential pass in brackets
 | lake | 20 million | 0.5* (0.2) | 0.5* (0.2) |
 | unbranched | 300 million | 1.9 (2.8) | 5.0 (60) |
 
-Letters take 47 to 53 bytes per reach. They also do all of the work for a network that's refused, and should for a grid that's more than about 29,000 cells wide, since too many of its links leave their shares. If the areas' magnitudes add up to 2^63 or more, they may be totalled by letters in two halves, which takes twice as long as letters do, and about 58 bytes per reach. The most that's been measured is 60, on a river whose areas were chosen so that each stage removes little (bench/awkward.stet). So allow 64 GB for a billion reaches. That's from measurements, and a network that's built against the stages could take more. The largest run so far is a terrain of 400 million, in 4.5 s and 31 bytes per reach.
+Letters take 47 to 53 bytes per reach. They also do all of the work for a network that's refused, and should for a grid that's more than about 29,000 cells wide, since too many of its links leave their shares. If the areas' magnitudes add up to 2^63 or more, they may be totalled by letters in two halves, which takes twice as long as letters do, and up to 61 bytes per reach. Networks that are built against the stages take up to 59 (bench/awkward.stet, bench/misleading.stet). So allow 64 GB for a billion reaches. The runtime may also keep freed memory for reuse, which raised the highest peak measured from 58 to 63. It gives that back if `STET_MEMORY` is set to what you allow.
+
+A terrain of 400 million took 4.5 s and 31 bytes per reach. The largest run so far is a river of a billion in flow order, in 5.7 s, with all but one of its areas zero so that it fit the machine.
 
 ## What's proved, and what's tested
 ### Proved
@@ -99,12 +103,13 @@ Those are in core/. To read one of its files without the proofs, run `stet doc c
 ### Where the proofs stop
 - **They don't show that `measure` never panics.** About 150 indexes, sums and conversions are checked at run time. So a slip there would be a panic, and not a wrong answer. Among them are the letters' sums, which fit only because of an earlier check of the areas' magnitudes that isn't proved.
 - **They assume that a parallel loop gives a plain loop's result,** and that Stet's own library keeps its claims. The compiler checks that each pass writes only to its own part.
-- **They say little about how long it takes.** A share's own rounds are proved to number at most 129, each round by letters but the last to remove a reach, and following a stretch's notes to end. `stet check` shows that the recursion between stages ends, and would warn if it didn't. But there's no one claim that `measure` ends.
+- **They say little about how long it takes.** A share's own rounds are proved to number at most 129, each round by letters but the last to remove a reach, and following a stretch's notes to end. `stet check` shows that the recursion between stages ends, and would warn if it didn't. But there's no one claim that `measure` ends, since Stet would first need a proof that no parallel loop panics.
+- **They don't measure memory.** It's proved that the letters fit in 64 bytes a reach on top of any stages, if each takes what core/budget.stet says. Those sizes were counted by hand, and leave out what a stage needs only while it runs.
 - **A stage is allowed to give up,** and leave the whole network to the letters.
 
 ### Only tested
 - **It doesn't panic, and matches a plain version,** on every network of up to five reaches and on generated ones, with shares of several sizes (catchment.tests). Missing links, loops and huge areas are also tried with the shares and steps that a caller gets (core/stages.tests). The refusal of 2^32 reaches is proved but never run, since that input takes 48 GiB.
 - **The stages total sound networks by themselves,** without giving up.
-- **Threads change nothing.** The built program matches a sequential pass, with the same rounds or the same refusal, on 1, 2, 3, 4 and 16 threads (test/threads.sh). A network that goes through stages gets the same refusal as it would by letters alone.
-- **The rounds and the steps stay logarithmic.** There are at most 3 rounds and 24 steps for each bit of the size, on 20 kinds of network with up to four million reaches (test/steps.sh), and at most 48 rounds for five sample rivers of twenty million. The hash is fixed, so that's an expectation over networks that weren't built against it.
-- **Memory stays within 36, 56 or 64 bytes per reach,** by the kind of network, plus 32 MB. test/memory.sh reads the peak for 15 networks of five million reaches and one of twenty million. Larger ones were measured by hand.
+- **Threads change nothing.** The built program matches a sequential pass, with the same rounds or the same refusal, on 1, 2, 3 and 4 threads (test/threads.sh). The script asks for 16 too, but has only been run on four cores, where that means four. A network that goes through stages gets the same refusal as it would by letters alone.
+- **The rounds and the steps stay logarithmic.** There are at most 3 rounds and 24 steps for each bit of the size, on 20 kinds of network with up to four million reaches (test/steps.sh), and at most 48 rounds for five sample rivers of twenty million. Those are the code's own counts, which leave out a stage that's dropped or gives up, and the first of two halves. The hash is fixed, so that's an expectation over networks that weren't built against it.
+- **Memory stays within 36, 56 or 64 bytes per reach,** by the kind of network, plus 32 MB. test/memory.sh reads the peak for 15 networks of five million reaches and three of twenty million. Larger ones were measured by hand.

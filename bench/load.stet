@@ -1,5 +1,4 @@
 // Times the load that the package was tuned for, or one of its networks, as a caller would run it.
-// would run it.
 //
 // The answers go to standard output, and are the same on every run. Times go to standard error.
 

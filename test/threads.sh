@@ -10,7 +10,8 @@ load=$folder/load
 stet build bench/main.stet -o "$bench"
 stet build bench/load.stet -o "$load"
 
-# Expects the same output on any number of threads, and that it has the given words.
+# Expects the same output on any number of threads, and that it has the given words. A program gets
+# no more threads than the machine has cores.
 same_on_any_threads() {
   words=$1
   shift

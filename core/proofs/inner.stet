@@ -872,7 +872,7 @@ pub proof fn no_reach_is_added(stage: Stage) {
 
   Stage { bits, histories, totals, given, kept_before, .. } = stage
   next = all_links(histories, bits, totals.size)
-  the_shares_are_parts(stage)
+  the_shares_are_parts(stage)  // So their counts add up to the whole network's.
   kept_before_counts(histories, kept_before, bits, next, totals, given, histories.size)
 }
 
