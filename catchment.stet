@@ -1,4 +1,5 @@
-// Totals the land that drains through every reach of a river network, on all cores.
+// Totals the land that drains through every reach of a river network, and divides it among the
+// network's gauges, on all cores.
 //
 //     catchments = catchment.measure([catchment.sea, 0, 0], [5, 2, 3])
 //     expect catchments.totals == [10, 2, 3]
@@ -9,9 +10,12 @@ import parallel
 import ./core/contraction { Loop }
 import ./core/drainage { are_true_totals, has_all_links, is_missing, is_sound, true_total }
 import ./core/halves
+import ./core/jumping { Assigned }
 import ./core/mail { Division }
+import ./core/outlets { Repeat }
 import ./core/reach
 import ./core/stages { Totalled, Tuning }
+import ./core/tallies
 
 // The downstream neighbour of a reach that has none, such as a river's mouth.
 pub const sea: u32 = reach.sea
@@ -173,4 +177,78 @@ spec fn is_true(refusal: Refusal, downstream: [u32], areas: [Int]) -> Bool {
         and not have_room(downstream, areas, at + 1)
     }
   }
+}
+
+// An outlet is a reach that has a gauge or flows into the sea. Its subcatchment has the reaches
+// whose water meets it before any other outlet.
+pub data Subcatchment {
+  outlet: u32,
+  next: u32,        // The subcatchment that it flows into, or `sea`.
+  reaches: Int,     // How many it has, including the outlet.
+  own_land: Int,    // The sum of those reaches' areas.
+  whole_land: Int,  // The total at its outlet.
+}
+
+pub data Divided {
+  totals: List<Int>,                  // For each reach, as `measure` gives them.
+  subcatchment_of: List<u32>,         // For each reach, its position in `subcatchments`.
+  subcatchments: List<Subcatchment>,  // The gauges' in order, and then the ungauged mouths'.
+  rounds: Int,                        // The contraction's, and those that found the outlets.
+}
+
+// A position is in the list of gauges. Each case names the first one, or the lowest subcatchment.
+pub type GaugeRefusal =
+  | misplaced_gauge(position: Int, reach: u32)  // `reach` doesn't exist, or is `sea`.
+  | repeated_gauge(position: Int, earlier: Int)
+  | own_land_overflows(subcatchment: u32)
+
+GaugeRefusal is Shown {
+  fn text(self) -> Text {
+    match self {
+      :misplaced_gauge(position, at) if at == sea =>
+        "the gauge at position {position} is on the sea, which isn't a reach"
+      :misplaced_gauge(position, at) =>
+        "the gauge at position {position} is on reach {at}, which doesn't exist"
+      :repeated_gauge(position, earlier) =>
+        "the gauge at position {position} is on the same reach as the one at position {earlier}"
+      :own_land_overflows(number) => "subcatchment {number}'s own land doesn't fit in 64 bits"
+    }
+  }
+}
+
+// Measures a network, and divides it into subcatchments. Each gauge is a reach's number, and stands
+// at that reach's lower end. Whatever `measure` refuses comes first. The result, or the refusal,
+// depends only on the three lists.
+pub fn divide(downstream: [u32], areas: [Int], gauges: [u32]) -> Divided
+    fails Refusal | GaugeRefusal {
+  // This may take all of the memory that the reaches are allowed, so nothing else is held yet.
+  Catchments { totals, rounds } = measure(downstream, areas)
+  if parallel.find_where(gauges, at => at >= downstream.size) is some(position) {
+    fail GaugeRefusal.misplaced_gauge(position, gauges[position])
+  }
+
+  division = Division.of(u32(downstream.size))
+  listed = outlets.list(division, downstream, gauges) catch Repeat(repeat) {
+    fail GaugeRefusal.repeated_gauge(repeat.position, repeat.earlier)
+  }
+
+  Assigned { subcatchment_of, rounds: jumps } =
+    jumping.assign(downstream, outlets.positions(division, listed))
+  own = tallies.of(division, Division.of(u32(listed.size)), subcatchment_of, areas)
+  if parallel.find_where(own, tally => Int.of(tally.land) is none) is some(number) {
+    fail GaugeRefusal.own_land_overflows(u32(number))
+  }
+
+  subcatchments = parallel.filled_by(listed.size, number => {
+    outlet = listed[number]
+    Subcatchment {
+      outlet,
+      next: if downstream[outlet] == sea { sea } else { subcatchment_of[downstream[outlet]] },
+      reaches: own[number].reaches,
+      own_land: Int(own[number].land),
+      whole_land: totals[outlet],
+    }
+  })
+
+  Divided { totals, subcatchment_of, subcatchments, rounds: rounds + jumps }
 }
