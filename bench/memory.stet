@@ -4,10 +4,7 @@
 import catchment
 import cli
 import unix
-import catchment/samples { River, Shape }
-import ./awkward { Awkward }
-import ./misleading { Misleading }
-import ./networks { Network }
+import ./named
 import ./sequential
 
 // Prints the peak memory for each reach.
@@ -22,16 +19,9 @@ type Reaches = u32 where it >= 1000
 
 Options is cli.Cli { name as "NAME", reaches as "REACHES" }
 
-fn named(name: Str, size: u32) -> River {
-  if Shape.from_name(name) is some(shape) { return samples.river(shape, size) }
-  if Network.from_name(name) is some(network) { return networks.river(network, size) }
-  if Misleading.from_name(name) is some(network) { return misleading.river(network, size) }
-  awkward.river(Awkward.from_name(name) else panic("no network has that name"), size)
-}
-
 fn main() -> u8 {
   options = cli.read<Options>("memory") catch error { return cli.report(error) }
-  var river = named(options.name, options.reaches)
+  var river = named.river(options.name, options.reaches)
   if options.shuffled { river = river.shuffled() }
   if options.looped { river.downstream[0] = 0 }
 

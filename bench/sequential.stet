@@ -1,6 +1,6 @@
-// The usual way to total a network on one thread, which shares no code with the contraction.
+// The usual way to total and divide a network on one thread, which shares no code with the package.
 
-import catchment { sea }
+import catchment { Subcatchment, sea }
 
 // Starts at each headwater, and carries its total downstream until a reach has to wait for another
 // tributary. The network has to be sound.
@@ -26,3 +26,44 @@ pub fn totals(downstream: [u32], areas: [Int]) -> List<Int> {
 
 expect totals([2, sea, sea, 1, 0], [1, 10, 100, 1000, -5]) == [-4, 1010, 96, 1000, -5]
 expect totals([1, 2, sea, 1], [1, 2, 4, 8]) == [1, 11, 15, 8]
+
+// Follows each reach's water to one whose subcatchment is known, and then again to fill that in.
+// The network and its gauges have to be ones that aren't refused.
+pub fn division(downstream: [u32], areas: [Int], gauges: [u32]) -> (List<u32>, List<Subcatchment>) {
+  var outlets = copy gauges, owners = List.filled(areas.size, sea)
+  for number, at in gauges { owners[at] = u32(number) }
+  for at, next in downstream {
+    if next != sea or owners[at] != sea { continue }
+    owners[at] = u32(outlets.size)
+    outlets.push(u32(at))
+  }
+
+  var counts = List.filled(outlets.size, 0), lands = List<i128>.filled(outlets.size, 0)
+  for source, area in areas {
+    var known = source, at = source
+    while owners[known] == sea { known = downstream[known] }
+    while at != known {
+      owners[at] = owners[known]
+      at = downstream[at]
+    }
+
+    counts[owners[source]] += 1
+    lands[owners[source]] += area
+  }
+
+  sums = totals(downstream, areas)
+  subcatchments = List.filled_by(outlets.size, number => {
+    outlet = outlets[number]
+    Subcatchment {
+      outlet,
+      next: if downstream[outlet] == sea { sea } else { owners[downstream[outlet]] },
+      reaches: counts[number],
+      own_land: Int(lands[number]),
+      whole_land: sums[outlet],
+    }
+  })
+
+  (owners, subcatchments)
+}
+
+expect division([1, 2, sea, 0], [1, 2, 4, 8], [0]).0 == [0, 1, 1, 0]
