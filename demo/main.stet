@@ -1,4 +1,5 @@
-// A program that uses the package. It totals a small named river, and then a large made-up one.
+// A program that uses the package. It totals a small named river and a large made-up one, and
+// divides the small one among its gauges.
 
 import catchment { sea }
 import catchment/samples
@@ -30,6 +31,29 @@ fn print_totals(reaches: [Reach]) {
   }
 }
 
+fn print_subcatchments(reaches: [Reach], gauged: [Text]) {
+  gauges = gauged.map(name => {
+    u32(reaches.find_where(reach => reach.name == name) else fail UnknownName { name })
+  })
+
+  downstream = downstream_numbers(reaches)
+  areas = reaches.map(reach => reach.square_km)
+  found = catchment.divide(downstream, areas, gauges) catch refusal {
+    Console.print("Refused: {refusal}")
+    return
+  }
+
+  names = found.subcatchments.map(one => reaches[one.outlet].name)
+  for number, reach in reaches {
+    Console.print("{reach.name} has its outlet at {names[found.subcatchment_of[number]]}")
+  }
+
+  for number, one in found.subcatchments {
+    next = if one.next == sea { "the sea" } else { names[one.next] }
+    Console.print("{names[number]} sends {one.whole_land} km² to {next}, {one.own_land} of its own")
+  }
+}
+
 fn main() {
   var reaches: List<Reach> = [
     Reach { name: "Estuary", flows_into: none, square_km: 12 },
@@ -43,6 +67,11 @@ fn main() {
   // A slip in the survey sends the water uphill.
   reaches[1].flows_into = "Otter Brook"
   print_totals(reaches)
+
+  // It's put right, and two gauges go in. Then one of them is listed twice.
+  reaches[1].flows_into = "Estuary"
+  print_subcatchments(reaches, ["Otter Brook", "Mill Race"])
+  print_subcatchments(reaches, ["Otter Brook", "Mill Race", "Otter Brook"])
 
   long = samples.river(:unbranched, 10_000)
   found = catchment.measure(long.downstream, long.areas)

@@ -12,3 +12,18 @@ test "the demo totals its river, and refuses it once it has a loop" {
     "Refused: reach 1 flows back into itself",
   ]
 }
+
+test "the demo divides its river, and refuses a gauge that's listed twice" {
+  var stdout = FakeStdout.new()
+  _ = with Console = edit stdout, Log = FakeLog.new() { main() }
+  expect stdout.out.utf8_lossy().lines()[5..13] == [
+    "Estuary has its outlet at Estuary",
+    "Mill Race has its outlet at Mill Race",
+    "Otter Brook has its outlet at Otter Brook",
+    "Heron Beck has its outlet at Mill Race",
+    "Otter Brook sends 45 km² to Mill Race, 45 of its own",
+    "Mill Race sends 83 km² to Estuary, 38 of its own",
+    "Estuary sends 95 km² to the sea, 12 of its own",
+    "Refused: the gauge at position 2 is on the same reach as the one at position 0",
+  ]
+}
