@@ -1,33 +1,71 @@
 // Lists the outlets in the order of their subcatchments, and tells each reach its place in a list.
 
+part proofs/outlets
+
 import parallel
 import ./mail { Division, Letter, Outbox }
+import ./partition { all_exist, are_distinct, are_outlets, is_among }
 import ./reach { sea }
 
 // Two gauges are on one reach. `position` is the first that repeats an earlier one.
 pub data Repeat { position: Int, earlier: Int }
 
-// The gauges come first, and then the ungauged mouths. Each gauge has to be on a reach that exists.
+pub spec fn is_first_repeat(gauges: [u32], position: Int, earlier: Int) -> Bool {
+  0 <= earlier < position < gauges.size
+    and gauges[earlier] == gauges[position]
+    and are_distinct(gauges[..position])
+}
+
+// The gauges come first, and then the ungauged mouths.
 pub fn list(division: Division, downstream: [u32], gauges: [u32]) -> List<u32> fails Repeat {
   require downstream.size == division.reach_count
+  proved require all_exist(downstream.size, gauges)
+  claim if succeeds { are_outlets(downstream, gauges, result) }
+  claim if fails Repeat(repeat) { is_first_repeat(gauges, repeat.position, repeat.earlier) }
 
   gauged = gauge_positions(division, gauges)
   all = parallel.filled_by(downstream.size, at => u32(at))
   mouths = parallel.filter(all, at => downstream[at] == sea and gauged[at] == sea)
-  parallel.filled_by(gauges.size + mouths.size, k => {
+  prove every j in 0..mouths.size {
+    every i in 0..j { mouths[i] < mouths[j] }
+  }
+
+  prove every at in mouths {
+    at < downstream.size and downstream[at] == sea and gauged[at] == sea
+  }
+
+  prove every at, next in downstream {
+    next != sea or gauged[all[at]] != sea or is_among(mouths, at)
+  }
+
+  listed = parallel.filled_by(gauges.size + mouths.size, k => {
     if k < gauges.size { gauges[k] } else { mouths[k - gauges.size] }
   })
+
+  prove listed == gauges + mouths
+  listed
 }
 
 fn gauge_positions(division: Division, gauges: [u32]) -> List<u32> fails Repeat {
+  proved require all_exist(division.reach_count, gauges)
+  claim if succeeds { are_distinct(gauges) and gauges.size <= division.reach_count }
+  claim if succeeds {
+    result.size == division.reach_count and are_positions(gauges, result)
+  }
+
+  claim if fails Repeat(repeat) { is_first_repeat(gauges, repeat.position, repeat.earlier) }
+
   // A longer list has a repeat among these, and their positions fit in 32 bits.
   leading = gauges.first_items(Int(division.reach_count) + 1)
   found = positions(division, leading)
   repeats = parallel.filled_by(leading.size, position => found[leading[position]] != position)
   if parallel.find_where(repeats, is_repeat => is_repeat) is some(position) {
+    prove every k in 0..position { not repeats[k] and found[gauges[k]] == k }
     fail Repeat { position, earlier: found[leading[position]] }
   }
 
+  prove every position, at in leading { not repeats[position] and found[at] == position }
+  proof partition.a_longer_list_has_a_repeat(division.reach_count, leading)
   found
 }
 
@@ -38,32 +76,83 @@ Mention is Letter {
   fn address(self) -> u32 { @to }
 }
 
-// Returns each reach's first position in the list, or `sea` if it has none. The list may only have
-// reaches that exist.
+pub spec fn are_positions(listed: [u32], found: [u32]) -> Bool {
+  (every position, at in listed { at < found.size and found[at] <= position })
+    and every at, position in found {
+      position == sea or (position < listed.size and listed[position] == at)
+    }
+}
+
+// Returns each reach's first position in the list, or `sea` if it has none.
 pub fn positions(division: Division, listed: [u32]) -> List<u32> {
+  proved require all_exist(division.reach_count, listed)
+  claim result.size == division.reach_count and are_positions(listed, result)
+
   share_size = division.share_size()
   outboxes = parallel.filled_by(listed.size.ceil_div(share_size), k => {
     mention(division, listed, k * share_size, min((k + 1) * share_size, listed.size))
   })
 
+  prove every k, outbox in outboxes {
+    outbox.is_sorted(division)
+      and mentions(outbox.sent, listed, k * share_size, min((k + 1) * share_size, listed.size))
+  }
+
+  proof all_are_mentioned(outboxes, listed, share_size)
   var found = parallel.filled_by(division.reach_count, _ => sea)
   parallel.each_index(division.share_count(), k => {
-    receive(outboxes, k, k * share_size, edit found.chunk_up_to(k, share_size))
+    invariant every at, position in found {
+      if at < division.first_of(k) { is_lowest(outboxes, at, position) } else { position == sea }
+    }
+
+    proof mail.where_a_share_is(division, k)
+    receive(division, outboxes, k, edit found.chunk_up_to(k, share_size))
   })
 
+  proof mail.the_shares_cover_it(division)
   found
 }
 
 fn mention(division: Division, listed: [u32], first: Int, end: Int) -> Outbox<Mention> {
+  require 0 <= first <= end <= listed.size
+  claim result.is_sorted(division) and mentions(result.sent, listed, first, end)
+
   own = List.filled_by(end - first, k => u32(first + k))
   mail.post(division, own, position => Mention { to: listed[position], position })
 }
 
-fn receive(outboxes: [Outbox<Mention>], share: Int, first: Int, edit found: [u32]) {
+fn receive(division: Division, outboxes: [Outbox<Mention>], share: Int, edit found: [u32]) {
+  proved require 0 <= share < division.share_count()
+  proved require found.size == division.first_of(share + 1) - division.first_of(share)
+  proved require every outbox in outboxes { outbox.is_sorted(division) }
+  proved require every position in found { position == sea }
+  claim every at, position in found { is_lowest(outboxes, division.first_of(share) + at, position) }
+
+  proof mail.where_a_share_is(division, share)
+  first = share * division.share_size()
   for sender in 0..outboxes.size {
-    for letter in mail.open(outboxes, sender, share) {
-      edit lowest = found[letter.to - first]
-      lowest = min(lowest, letter.position)
+    invariant every at, position in found { is_lowest(outboxes[..sender], first + at, position) }
+
+    spec before = found
+    letters = mail.open(outboxes, sender, share)
+    lower(letters, first, edit found)
+    prove every at, position in found {
+      is_lowest(outboxes[..sender + 1], first + at, position)
+    } by {
+      one_more_sender(division, outboxes, sender, first + at, before[at], position)
     }
+  }
+}
+
+inline fn lower(letters: [Mention], first: Int, edit found: [u32]) {
+  claim every at, position in found { is_lowered(letters, first + at, old found[at], position) }
+
+  for k, letter in letters {
+    invariant every at, position in found {
+      is_lowered(letters[..k], first + at, old found[at], position)
+    }
+
+    edit lowest = found[letter.to - first]
+    lowest = min(lowest, letter.position)
   }
 }
