@@ -13,6 +13,7 @@ import ./core/halves
 import ./core/jumping { Assigned }
 import ./core/mail { Division }
 import ./core/outlets { Repeat }
+import ./core/partition { are_outlets, are_owners, meets_first }
 import ./core/reach
 import ./core/stages { Totalled, Tuning }
 import ./core/tallies
@@ -221,6 +222,20 @@ GaugeRefusal is Shown {
 // depends only on the three lists.
 pub fn divide(downstream: [u32], areas: [Int], gauges: [u32]) -> Divided
     fails Refusal | GaugeRefusal {
+  // The subcatchments are the gauges' in order, and then the ungauged mouths'.
+  claim if succeeds { are_outlets(downstream, gauges, result.outlets()) }
+
+  // Each reach is in the subcatchment of the first outlet that its water meets.
+  claim if succeeds {
+    are_owners(downstream, result.outlets(), result.subcatchment_of)
+  }
+
+  claim if succeeds {
+    every at, number in result.subcatchment_of {
+      meets_first(downstream, result.outlets(), at, number)
+    }
+  }
+
   // This may take all of the memory that the reaches are allowed, so nothing else is held yet.
   Catchments { totals, rounds } = measure(downstream, areas)
   if parallel.find_where(gauges, at => at >= downstream.size) is some(position) {
@@ -232,8 +247,7 @@ pub fn divide(downstream: [u32], areas: [Int], gauges: [u32]) -> Divided
     fail GaugeRefusal.repeated_gauge(repeat.position, repeat.earlier)
   }
 
-  Assigned { subcatchment_of, rounds: jumps } =
-    jumping.assign(downstream, outlets.positions(division, listed))
+  Assigned { subcatchment_of, rounds: jumps } = assigned(division, downstream, listed)
   own = tallies.of(division, Division.of(u32(listed.size)), subcatchment_of, areas)
   if parallel.find_where(own, tally => Int.of(tally.land) is none) is some(number) {
     fail GaugeRefusal.own_land_overflows(u32(number))
@@ -250,5 +264,21 @@ pub fn divide(downstream: [u32], areas: [Int], gauges: [u32]) -> Divided
     }
   })
 
+  prove subcatchments.map(one => one.outlet) == listed
+  proof partition.an_owner_is_met_first(downstream, listed, subcatchment_of)
   Divided { totals, subcatchment_of, subcatchments, rounds: rounds + jumps }
 }
+
+fn assigned(division: Division, downstream: [u32], listed: [u32]) -> Assigned {
+  proved require is_sound(downstream), downstream.size == division.reach_count
+  proved require partition.can_divide(downstream, listed)
+  claim are_owners(downstream, listed, result.subcatchment_of)
+
+  numbers = outlets.positions(division, listed)
+  proof partition.a_longer_list_has_a_repeat(downstream.size, listed)
+  prove every number, outlet in listed { numbers[outlet] == number }
+  prove every at, number in numbers { (number != sea) == partition.is_among(listed, at) }
+  jumping.assign(downstream, numbers)
+}
+
+pub spec fn Divided.outlets(self) -> [u32] { @subcatchments.map(one => one.outlet) }

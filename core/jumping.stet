@@ -4,7 +4,10 @@
 // reach takes over the pointer of the reach that it points at. That doubles how far it points,
 // until it gets to an outlet. No reach leaves and no land moves, so there's no need for a hash.
 
+part proofs/jumping
+
 import parallel
+import ./drainage { basin_size, is_sound }
 import ./reach { sea }
 
 const chunk_size = 16_384
@@ -14,30 +17,58 @@ const lookahead = 48
 
 pub data Assigned { subcatchment_of: List<u32>, rounds: Int }
 
-// `numbers` has each outlet's subcatchment, and `sea` for the other reaches. The network has to be
-// sound, and each of its mouths has to be an outlet.
+// The network is sound, and each of its mouths is an outlet.
+pub spec fn can_assign(downstream: [u32], numbers: [u32]) -> Bool {
+  is_sound(downstream)
+    and numbers.size == downstream.size
+    and every at, next in downstream { next != sea or numbers[at] != sea }
+}
+
+// `numbers` has each outlet's subcatchment, and `sea` for the other reaches.
 pub fn assign(downstream: [u32], numbers: [u32]) -> Assigned {
-  require downstream.size == numbers.size <= sea
+  proved require can_assign(downstream, numbers)
+
+  spec owners = result.subcatchment_of
+  claim owners.size == downstream.size
+  claim every at, number in numbers {
+    owners[at] == if number == sea { owners[downstream[at]] } else { number }
+  }
+
+  claim result.rounds == 0 or (result.rounds > 0 and pow2(result.rounds - 1) < downstream.size)
 
   var pointers = parallel.filled_by(downstream.size, at => {
     if numbers[at] == sea { downstream[at] } else { u32(at) }
   })
 
+  proof the_pointers_start(downstream, numbers, pointers)
   var further = List<u32>.filled(pointers.size, 0), rounds = 0
   while jump(pointers, edit further) {
+    invariant rounds >= 0 and further.size == pointers.size
+    invariant all_point(downstream, numbers, pointers, pow2(rounds))
+    invariant rounds == 0 or pow2(rounds - 1) < downstream.size
+    decreases max(downstream.size - pow2(rounds), 0)
+
+    proof a_round_doubles(downstream, numbers, pointers, further, pow2(rounds))
     swap(edit pointers, edit further)
     rounds += 1
   }
 
+  proof a_round_doubles(downstream, numbers, pointers, further, pow2(rounds))
   Assigned { subcatchment_of: parallel.map(pointers, outlet => numbers[outlet]), rounds }
 }
 
 // Runs one round, and returns whether any pointer moved.
 fn jump(pointers: [u32], edit further: [u32]) -> Bool {
   require further.size == pointers.size
+  claim every at, to in pointers { pointers.get(to) == further[at] }
+  claim result == (further != pointers)
 
   var has_moved = List.filled(pointers.size.ceil_div(chunk_size), false)
   parallel.each_index(has_moved.size, k => {
+    invariant every at, to in pointers { at >= k * chunk_size or pointers.get(to) == further[at] }
+    invariant has_moved[..k].has(true)
+      == (further.first_items(k * chunk_size) != pointers.first_items(k * chunk_size))
+
     own = pointers.chunk_up_to(k, chunk_size)
     has_moved[k] = jump_each(pointers, own, edit further.chunk_up_to(k, chunk_size))
   })
@@ -47,6 +78,8 @@ fn jump(pointers: [u32], edit further: [u32]) -> Bool {
 
 fn jump_each(pointers: [u32], own: [u32], edit further: [u32]) -> Bool {
   require further.size == own.size
+  claim every k, to in own { pointers.get(to) == further[k] }
+  claim result == (further != own)
 
   for k, to in own {
     if own.get(k + lookahead) is some(later) { pointers.prefetch(later) }
