@@ -13,7 +13,7 @@ import ./core/halves
 import ./core/jumping { Assigned }
 import ./core/mail { Division }
 import ./core/outlets { Repeat }
-import ./core/partition { are_outlets, are_owners, meets_first }
+import ./core/partition { all_exist, are_links, are_outlets, are_owners, meets_first }
 import ./core/reach
 import ./core/stages { Totalled, Tuning }
 import ./core/tallies
@@ -222,6 +222,8 @@ GaugeRefusal is Shown {
 // depends only on the three lists.
 pub fn divide(downstream: [u32], areas: [Int], gauges: [u32]) -> Divided
     fails Refusal | GaugeRefusal {
+  claim if succeeds { are_true_totals(downstream, areas, result.totals) }
+
   // The subcatchments are the gauges' in order, and then the ungauged mouths'.
   claim if succeeds { are_outlets(downstream, gauges, result.outlets()) }
 
@@ -235,6 +237,46 @@ pub fn divide(downstream: [u32], areas: [Int], gauges: [u32]) -> Divided
       meets_first(downstream, result.outlets(), at, number)
     }
   }
+
+  // All that's said of a subcatchment is true.
+  claim if succeeds {
+    are_links(downstream, result.outlets(), result.subcatchment_of, result.links())
+  }
+
+  claim if succeeds {
+    every number, one in result.subcatchments {
+      one.reaches == result.subcatchment_of.count(owner => owner == number)
+        and one.own_land == drainage.inflow(result.subcatchment_of, areas, number)
+        and one.whole_land == result.totals[one.outlet]
+    }
+  }
+
+  // The subcatchments make a sound network, in which their own land totals to their whole land.
+  claim if succeeds {
+    are_true_totals(
+      result.links(),
+      result.subcatchments.map(one => one.own_land),
+      result.subcatchments.map(one => one.whole_land),
+    )
+  }
+
+  // Whatever `measure` refuses is refused in the same words.
+  claim if measure(downstream, areas) fails Refusal(refusal) {
+    fails Refusal(same) and same == refusal
+  }
+
+  // Every refusal is true, and is the first that applies.
+  claim if fails Refusal(refusal) { is_true(refusal, downstream, areas) }
+  claim if fails GaugeRefusal(refusal) {
+    is_measurable(downstream, areas) and is_true_of_gauges(refusal, downstream, areas, gauges)
+  }
+
+  // Wherever the gauges stand, they add at most one round for each bit of the network's size.
+  claim if succeeds {
+    jumping.are_few(result.rounds - measure(downstream, areas).rounds, downstream.size)
+  }
+
+  tested claim never panics
 
   // This may take all of the memory that the reaches are allowed, so nothing else is held yet.
   Catchments { totals, rounds } = measure(downstream, areas)
@@ -250,6 +292,9 @@ pub fn divide(downstream: [u32], areas: [Int], gauges: [u32]) -> Divided
   Assigned { subcatchment_of, rounds: jumps } = assigned(division, downstream, listed)
   own = tallies.of(division, Division.of(u32(listed.size)), subcatchment_of, areas)
   if parallel.find_where(own, tally => Int.of(tally.land) is none) is some(number) {
+    prove Layout { outlets: listed, owners: subcatchment_of }.first_overflows(
+      downstream, areas, gauges, number,
+    )
     fail GaugeRefusal.own_land_overflows(u32(number))
   }
 
@@ -266,6 +311,14 @@ pub fn divide(downstream: [u32], areas: [Int], gauges: [u32]) -> Divided
 
   prove subcatchments.map(one => one.outlet) == listed
   proof partition.an_owner_is_met_first(downstream, listed, subcatchment_of)
+  proof partition.subcatchments_keep_the_totals(
+    downstream,
+    areas,
+    listed,
+    subcatchment_of,
+    subcatchments.map(one => one.next),
+    subcatchments.map(one => one.own_land),
+  )
   Divided { totals, subcatchment_of, subcatchments, rounds: rounds + jumps }
 }
 
@@ -273,6 +326,7 @@ fn assigned(division: Division, downstream: [u32], listed: [u32]) -> Assigned {
   proved require is_sound(downstream), downstream.size == division.reach_count
   proved require partition.can_divide(downstream, listed)
   claim are_owners(downstream, listed, result.subcatchment_of)
+  claim jumping.are_few(result.rounds, downstream.size)
 
   numbers = outlets.positions(division, listed)
   proof partition.a_longer_list_has_a_repeat(downstream.size, listed)
@@ -282,3 +336,38 @@ fn assigned(division: Division, downstream: [u32], listed: [u32]) -> Assigned {
 }
 
 pub spec fn Divided.outlets(self) -> [u32] { @subcatchments.map(one => one.outlet) }
+pub spec fn Divided.links(self) -> [u32] { @subcatchments.map(one => one.next) }
+
+spec fn is_true_of_gauges(
+  refusal: GaugeRefusal,
+  downstream: [u32],
+  areas: [Int],
+  gauges: [u32],
+) -> Bool {
+  match refusal {
+    :misplaced_gauge(position, at) =>
+      gauges.get(position) == at and at >= areas.size and all_exist(areas.size, gauges[..position])
+    :repeated_gauge(position, earlier) =>
+      all_exist(areas.size, gauges) and outlets.is_first_repeat(gauges, position, earlier)
+    :own_land_overflows(number) => any layout: Layout {
+      layout.first_overflows(downstream, areas, gauges, number)
+    }
+  }
+}
+
+spec data Layout { outlets: List<u32>, owners: List<u32> }
+
+// This is how the gauges divide the network, and `number` is the first whose own land doesn't fit.
+spec fn Layout.first_overflows(
+  self,
+  downstream: [u32],
+  areas: [Int],
+  gauges: [u32],
+  number: Int,
+) -> Bool {
+  are_outlets(downstream, gauges, @outlets)
+    and are_owners(downstream, @outlets, @owners)
+    and every k in 0..number + 1 {
+      (Int.min_value() <= drainage.inflow(@owners, areas, k) <= Int.max_value()) == (k < number)
+    }
+}

@@ -24,6 +24,11 @@ pub spec fn can_assign(downstream: [u32], numbers: [u32]) -> Bool {
     and every at, next in downstream { next != sea or numbers[at] != sea }
 }
 
+// There's at most one round for each bit of the size.
+pub spec fn are_few(rounds: Int, reach_count: Int) -> Bool {
+  rounds == 0 or (rounds > 0 and pow2(rounds - 1) < reach_count)
+}
+
 // `numbers` has each outlet's subcatchment, and `sea` for the other reaches.
 pub fn assign(downstream: [u32], numbers: [u32]) -> Assigned {
   proved require can_assign(downstream, numbers)
@@ -34,7 +39,7 @@ pub fn assign(downstream: [u32], numbers: [u32]) -> Assigned {
     owners[at] == if number == sea { owners[downstream[at]] } else { number }
   }
 
-  claim result.rounds == 0 or (result.rounds > 0 and pow2(result.rounds - 1) < downstream.size)
+  claim are_few(result.rounds, downstream.size)
 
   var pointers = parallel.filled_by(downstream.size, at => {
     if numbers[at] == sea { downstream[at] } else { u32(at) }
@@ -45,7 +50,7 @@ pub fn assign(downstream: [u32], numbers: [u32]) -> Assigned {
   while jump(pointers, edit further) {
     invariant rounds >= 0 and further.size == pointers.size
     invariant all_point(downstream, numbers, pointers, pow2(rounds))
-    invariant rounds == 0 or pow2(rounds - 1) < downstream.size
+    invariant are_few(rounds, downstream.size)
     decreases max(downstream.size - pow2(rounds), 0)
 
     proof a_round_doubles(downstream, numbers, pointers, further, pow2(rounds))

@@ -1,7 +1,9 @@
 // What the claims about subcatchments mean. None of this is in a built program, and none of it
 // depends on how a network is divided.
 
-import ./drainage { flows_to, is_sound }
+part proofs/partition
+
+import ./drainage { flows_to, inflow, is_sound, true_total }
 import ./reach { sea }
 
 pub spec fn all_exist(reach_count: Int, listed: [u32]) -> Bool {
@@ -50,32 +52,53 @@ pub spec fn meets_first(downstream: [u32], outlets: [u32], at: Int, number: Int)
     }
 }
 
-pub proof fn an_owner_is_met_first(downstream: [u32], outlets: [u32], owners: [u32]) {
-  require is_sound(downstream), are_owners(downstream, outlets, owners)
-  claim every at, number in owners { meets_first(downstream, outlets, at, number) } by {
-    drainage.holds_upstream(downstream, from => is_met_first(downstream, outlets, owners, from), at)
+// Each subcatchment flows into the one that has the reach below its outlet, or into the sea.
+pub spec fn are_links(downstream: [u32], outlets: [u32], owners: [u32], links: [u32]) -> Bool {
+  links.size == outlets.size and every number, outlet in outlets {
+    outlet < downstream.size
+      and if downstream[outlet] == sea {
+        links[number] == sea
+      } else {
+        owners.get(downstream[outlet]) == links[number]
+      }
   }
+}
 
-  prove every from, to in downstream {
-    if is_met_first(downstream, outlets, owners, to) {
-      is_met_first(downstream, outlets, owners, from)
-    }
+pub spec fn is_divided(downstream: [u32], outlets: [u32], owners: [u32], links: [u32]) -> Bool {
+  is_sound(downstream)
+    and can_divide(downstream, outlets)
+    and are_owners(downstream, outlets, owners)
+    and are_links(downstream, outlets, owners, links)
+}
+
+// The subcatchments make a sound network, whose totals are those at their outlets.
+pub proof fn subcatchments_keep_the_totals(
+  downstream: [u32],
+  areas: [Int],
+  outlets: [u32],
+  owners: [u32],
+  links: [u32],
+  lands: [Int],
+) {
+  require is_divided(downstream, outlets, owners, links)
+  require areas.size == downstream.size, lands.size == outlets.size
+  require every number, land in lands { land == inflow(owners, areas, number) }
+  claim is_sound(links)
+  claim every number, outlet in outlets {
+    true_total(links, lands, number) == true_total(downstream, areas, outlet)
   } by {
-    prove every other in outlets {
-      flows_to(downstream, from, other) == (from == other or flows_to(downstream, to, other))
+    prove every at, owner in owners {
+      flows_to(links, owner, number) == flows_to(downstream, at, outlet)
     } by {
-      drainage.flows_on(downstream, from, other)
+      water_takes_the_same_course(downstream, outlets, owners, links, at, number, outlet)
     }
+
+    land_adds_up_by_owner(downstream, areas, owners, links, lands, number, outlet)
   }
-}
 
-spec fn is_met_first(downstream: [u32], outlets: [u32], owners: [u32], at: Int) -> Bool {
-  not 0 <= at < owners.size or meets_first(downstream, outlets, at, owners[at])
-}
-
-pub proof fn a_longer_list_has_a_repeat(reach_count: Int, listed: [u32]) {
-  require reach_count >= 0, all_exist(reach_count, listed), are_distinct(listed)
-  claim listed.size <= reach_count
-
-  pigeonhole_in_range(listed, at => at, 0, reach_count)
+  an_owner_is_met_first(downstream, outlets, owners)
+  a_longer_list_has_a_repeat(downstream.size, outlets)
+  prove every number in 0..links.size { flows_to(links, number, sea) } by {
+    water_takes_the_same_course(downstream, outlets, owners, links, outlets[number], sea, sea)
+  }
 }
