@@ -330,8 +330,6 @@ fn assigned(division: Division, downstream: [u32], listed: [u32]) -> Assigned {
 
   numbers = outlets.positions(division, listed)
   proof partition.a_longer_list_has_a_repeat(downstream.size, listed)
-  prove every number, outlet in listed { numbers[outlet] == number }
-  prove every at, number in numbers { (number != sea) == partition.is_among(listed, at) }
   jumping.assign(downstream, numbers)
 }
 

@@ -48,17 +48,17 @@ pub fn assign(downstream: [u32], numbers: [u32]) -> Assigned {
   proof the_pointers_start(downstream, numbers, pointers)
   var further = List<u32>.filled(pointers.size, 0), rounds = 0
   while jump(pointers, edit further) {
-    invariant rounds >= 0 and further.size == pointers.size
+    // Each pointer is at its outlet, or is at least 2^rounds links on the way there.
     invariant all_point(downstream, numbers, pointers, pow2(rounds))
+
+    // So the loop ends.
     invariant are_few(rounds, downstream.size)
-    decreases max(downstream.size - pow2(rounds), 0)
 
     proof a_round_doubles(downstream, numbers, pointers, further, pow2(rounds))
     swap(edit pointers, edit further)
     rounds += 1
   }
 
-  proof a_round_doubles(downstream, numbers, pointers, further, pow2(rounds))
   Assigned { subcatchment_of: parallel.map(pointers, outlet => numbers[outlet]), rounds }
 }
 
@@ -70,7 +70,6 @@ fn jump(pointers: [u32], edit further: [u32]) -> Bool {
 
   var has_moved = List.filled(pointers.size.ceil_div(chunk_size), false)
   parallel.each_index(has_moved.size, k => {
-    invariant every at, to in pointers { at >= k * chunk_size or pointers.get(to) == further[at] }
     invariant has_moved[..k].has(true)
       == (further.first_items(k * chunk_size) != pointers.first_items(k * chunk_size))
 

@@ -30,20 +30,9 @@ pub fn list(division: Division, downstream: [u32], gauges: [u32]) -> List<u32> f
     every i in 0..j { mouths[i] < mouths[j] }
   }
 
-  prove every at in mouths {
-    at < downstream.size and downstream[at] == sea and gauged[at] == sea
-  }
-
-  prove every at, next in downstream {
-    next != sea or gauged[all[at]] != sea or is_among(mouths, at)
-  }
-
-  listed = parallel.filled_by(gauges.size + mouths.size, k => {
+  parallel.filled_by(gauges.size + mouths.size, k => {
     if k < gauges.size { gauges[k] } else { mouths[k - gauges.size] }
   })
-
-  prove listed == gauges + mouths
-  listed
 }
 
 fn gauge_positions(division: Division, gauges: [u32]) -> List<u32> fails Repeat {
@@ -60,11 +49,9 @@ fn gauge_positions(division: Division, gauges: [u32]) -> List<u32> fails Repeat 
   found = positions(division, leading)
   repeats = parallel.filled_by(leading.size, position => found[leading[position]] != position)
   if parallel.find_where(repeats, is_repeat => is_repeat) is some(position) {
-    prove every k in 0..position { not repeats[k] and found[gauges[k]] == k }
     fail Repeat { position, earlier: found[leading[position]] }
   }
 
-  prove every position, at in leading { not repeats[position] and found[at] == position }
   proof partition.a_longer_list_has_a_repeat(division.reach_count, leading)
   found
 }
@@ -93,11 +80,6 @@ pub fn positions(division: Division, listed: [u32]) -> List<u32> {
     mention(division, listed, k * share_size, min((k + 1) * share_size, listed.size))
   })
 
-  prove every k, outbox in outboxes {
-    outbox.is_sorted(division)
-      and mentions(outbox.sent, listed, k * share_size, min((k + 1) * share_size, listed.size))
-  }
-
   proof all_are_mentioned(outboxes, listed, share_size)
   var found = parallel.filled_by(division.reach_count, _ => sea)
   parallel.each_index(division.share_count(), k => {
@@ -105,11 +87,9 @@ pub fn positions(division: Division, listed: [u32]) -> List<u32> {
       if at < division.first_of(k) { is_lowest(outboxes, at, position) } else { position == sea }
     }
 
-    proof mail.where_a_share_is(division, k)
     receive(division, outboxes, k, edit found.chunk_up_to(k, share_size))
   })
 
-  proof mail.the_shares_cover_it(division)
   found
 }
 
@@ -133,25 +113,14 @@ fn receive(division: Division, outboxes: [Outbox<Mention>], share: Int, edit fou
   for sender in 0..outboxes.size {
     invariant every at, position in found { is_lowest(outboxes[..sender], first + at, position) }
 
-    spec before = found
-    letters = mail.open(outboxes, sender, share)
-    lower(letters, first, edit found)
-    prove every at, position in found {
-      is_lowest(outboxes[..sender + 1], first + at, position)
-    } by {
-      one_more_sender(division, outboxes, sender, first + at, before[at], position)
-    }
+    lower(mail.open(outboxes, sender, share), first, edit found)
   }
 }
 
 inline fn lower(letters: [Mention], first: Int, edit found: [u32]) {
   claim every at, position in found { is_lowered(letters, first + at, old found[at], position) }
 
-  for k, letter in letters {
-    invariant every at, position in found {
-      is_lowered(letters[..k], first + at, old found[at], position)
-    }
-
+  for letter in letters {
     edit lowest = found[letter.to - first]
     lowest = min(lowest, letter.position)
   }

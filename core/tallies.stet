@@ -116,13 +116,6 @@ fn by_letters(
     post_patches(subcatchments, owners.chunk_up_to(k, size), areas.chunk_up_to(k, size))
   })
 
-  prove every k, outbox in outboxes {
-    outbox.is_sorted(subcatchments)
-      and are_patches(outbox.sent, part_of(reaches, owners, k), part_of(reaches, areas, k))
-  } by {
-    mail.where_a_share_is(reaches, k)
-  }
-
   var all = parallel.filled_by(subcatchments.reach_count, _ => Tally {})
   own_size = subcatchments.share_size()
   parallel.each_index(subcatchments.share_count(), k => {
@@ -134,7 +127,6 @@ fn by_letters(
       )
     }
 
-    proof mail.where_a_share_is(subcatchments, k)
     receive(subcatchments, outboxes, k, edit all.chunk_up_to(k, own_size))
   })
 
@@ -172,15 +164,6 @@ fn receive(subcatchments: Division, outboxes: [Outbox<Patch>], share: Int, edit 
     invariant every k, tally in own { has_arrived(tally, outboxes[..sender], first + k) }
 
     add_patches(mail.open(outboxes, sender, share), first, edit own)
-    prove every k, tally in own { has_arrived(tally, outboxes[..sender + 1], first + k) } by {
-      mail.a_share_gets_all_of_its_letters(subcatchments, outboxes[sender].sent, first + k, _ => 1)
-      mail.a_share_gets_all_of_its_letters(
-        subcatchments,
-        outboxes[sender].sent,
-        first + k,
-        patch => patch.area,
-      )
-    }
   }
 }
 

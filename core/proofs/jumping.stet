@@ -9,8 +9,6 @@ proof fn basins_grow_downstream(downstream: [u32], at: Int) {
 
   next = downstream[at]
   drainage.a_sound_network_has_no_fault(downstream, at)
-  drainage.a_sound_network_has_no_fault(downstream, next)
-  drainage.flows_on(downstream, next, next)
   drainage.basins_shrink_upstream(downstream, at, next)
 }
 

@@ -39,28 +39,6 @@ proof fn all_are_mentioned(outboxes: [Outbox<Mention>], listed: [u32], size: Int
   }
 
   claim every position, at in listed { is_sent(outboxes, at, position) } by {
-    prove 0 <= position / size < outboxes.size
     prove outboxes[position / size].sent[position % size].position == position
-    prove tells(outboxes[position / size].sent, at, position)
   }
-}
-
-proof fn one_more_sender(
-  division: Division,
-  outboxes: [Outbox<Mention>],
-  sender: Int,
-  at: Int,
-  before: Int,
-  position: Int,
-) {
-  require 0 <= sender < outboxes.size, is_lowest(outboxes[..sender], at, before)
-  require is_lowered(
-    mail.addressed_to(division, outboxes[sender].sent, division.owner(at)),
-    at,
-    before,
-    position,
-  )
-  claim is_lowest(outboxes[..sender + 1], at, position)
-
-  prove is_lowered(outboxes[sender].sent, at, before, position)
 }

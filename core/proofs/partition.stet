@@ -57,15 +57,16 @@ proof fn water_takes_the_same_course(
   require number == outlet == sea or (0 <= number < outlets.size and outlets[number] == outlet)
   claim courses_agree(downstream, owners, links, at, number, outlet)
 
-  an_owner_is_met_first(downstream, outlets, owners)
   a_longer_list_has_a_repeat(downstream.size, outlets)
   drainage.flows_on(downstream, sea, outlet)
-  drainage.flows_on(links, sea, number)
+
+  // The link from an outlet is also its subcatchment's, and any other stays within a subcatchment.
   prove every from, to in downstream {
     if courses_agree(downstream, owners, links, to, number, outlet) {
       courses_agree(downstream, owners, links, from, number, outlet)
     }
   } by {
+    an_owner_is_met_first(downstream, outlets, owners)
     drainage.flows_on(downstream, from, outlet)
     drainage.flows_on(links, owners[from], number)
     cases is_among(outlets, from)
@@ -107,11 +108,6 @@ proof fn land_adds_up_by_owner(
       owners[at],
       k => passed_on(areas, owners, links, at, k, number),
     )
-  }
-
-  prove every k in 0..lands.size {
-    reaches.sum(at => passed_on(areas, owners, links, at, k, number))
-      == if flows_to(links, k, number) { lands[k] } else { 0 }
   }
 
   sum_by_rows_or_columns(

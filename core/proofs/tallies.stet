@@ -38,14 +38,12 @@ proof fn the_shares_add_up<T: Exact>(
   claim shares.sum(land) == inflow_between(owners, areas, number, 0, end)
   claim shares.size < reaches.share_count() or end == owners.size
 
-  mail.the_shares_cover_it(reaches)
   if shares.size > 0 {
     last = shares.size - 1
     first = reaches.first_of(last)
     mail.where_a_share_is(reaches, last)
     the_shares_add_up(reaches, owners, areas, number, shares[..last], count, land)
     drainage.inflow_in_parts(owners, areas, number, first, end)
-    drainage.inflows_join(owners, areas, number, end, owners.size)
     prove owners[..end] == owners[..first] + owners[first..end]
   }
 }
@@ -58,16 +56,6 @@ spec fn are_patches(patches: [Patch], owners: [u32], areas: [Int]) -> Bool {
 spec fn has_arrived(tally: Tally, outboxes: [Outbox<Patch>], number: Int) -> Bool {
   tally.reaches == arriving(outboxes, number, _ => 1)
     and tally.land == arriving(outboxes, number, patch => patch.area)
-}
-
-proof fn patches_add_up(patches: [Patch], owners: [u32], areas: [Int], number: Int, end: Int) {
-  require are_patches(patches, owners, areas), 0 <= end <= patches.size
-  decreases end
-  claim total_for(patches[..end], number, _ => 1) == owners[..end].count(owner => owner == number)
-  claim total_for(patches[..end], number, patch => patch.area)
-    == inflow_between(owners, areas, number, 0, end)
-
-  if end > 0 { patches_add_up(patches, owners, areas, number, end - 1) }
 }
 
 proof fn every_patch_arrives(
@@ -84,21 +72,6 @@ proof fn every_patch_arrives(
 
   claim arriving(outboxes, number, _ => 1) == owners.count(owner => owner == number)
   claim arriving(outboxes, number, patch => patch.area) == drainage.inflow(owners, areas, number)
-
-  prove every k, outbox in outboxes {
-    total_for(outbox.sent, number, _ => 1)
-        == part_of(reaches, owners, k).count(owner => owner == number)
-      and total_for(outbox.sent, number, patch => patch.area)
-        == drainage.inflow(part_of(reaches, owners, k), part_of(reaches, areas, k), number)
-  } by {
-    patches_add_up(
-      outbox.sent,
-      part_of(reaches, owners, k),
-      part_of(reaches, areas, k),
-      number,
-      outbox.sent.size,
-    )
-  }
 
   the_shares_add_up(
     reaches,
