@@ -1,5 +1,5 @@
 # catchment
-A Stet package that totals the land draining through every reach of a river network. It contracts the river tree on all cores, and gives the same answer however the threads are scheduled. On four cores, twenty million reaches take about 0.1 s if neighbours have nearby numbers, and 0.25 s if long rivers are numbered at random.
+A Stet package that totals the land draining through every reach of a river network, and divides the network among its gauges. It contracts the river tree on all cores, and gives the same answer however the threads are scheduled. On four cores, the totals for twenty million reaches take about 0.1 s if neighbours have nearby numbers, and 0.25 s if long rivers are numbered at random.
 
 ## Using it
 Add this folder to your program with `stet add FOLDER rivers/catchment`. It needs no permissions.
@@ -11,6 +11,11 @@ fn main() {
   // Reaches 2 and 3 flow into 1, which flows into 0, which flows into the sea.
   found = catchment.measure([sea, 0, 1, 1], [12, 30, 45, 8])
   Console.print("{found.totals}")  // [95, 83, 45, 8]
+
+  // With gauges on reaches 2 and 1.
+  divided = catchment.divide([sea, 0, 1, 1], [12, 30, 45, 8], [2, 1])
+  Console.print("{divided.subcatchment_of}")                         // [2, 1, 0, 1]
+  Console.print("{divided.subcatchments.map(one => one.own_land)}")  // [45, 38, 12]
 }
 ```
 
@@ -24,7 +29,29 @@ fn main() {
 | `has_loop(through)` | Water flows in a circle. The reach that's named is on the circle. |
 | `total_overflows(at)` | A reach's true total doesn't fit in 64 bits. |
 
-`rivers/catchment/samples` makes networks of any size, as in `samples.river(:hillside, 1_000_000).shuffled()`. The demo starts from reaches that have names, and handles a refusal:
+`divide(downstream: [u32], areas: [Int], gauges: [u32])` also splits the network into subcatchments. A gauge is a reach's number, and stands at that reach's lower end. The list may be empty, and in any order.
+
+An *outlet* is a reach that has a gauge or flows into the sea, and each has one subcatchment. A reach belongs to the first outlet that its water meets, which may be itself. The gauges' subcatchments are numbered first, from 0 and in the caller's order, and then the ungauged mouths', by rising reach number.
+
+It returns the same `totals`, each reach's subcatchment in `subcatchment_of`, the `rounds` for the whole job, and the list of `subcatchments`:
+
+| A `Subcatchment`'s | Is |
+|-|-|
+| `outlet` | Its outlet's reach number. |
+| `next` | The subcatchment that it flows into, or `sea`. |
+| `reaches` | How many reaches it has. |
+| `own_land` | The sum of those reaches' areas. |
+| `whole_land` | The total at its outlet. |
+
+If `measure` would refuse the network, `divide` fails with the same `Refusal`. Otherwise it fails with the first of these that applies. A position is in the list of gauges, from 0. Both types print as plain sentences.
+
+| `GaugeRefusal` | When |
+|-|-|
+| `misplaced_gauge(position, reach)` | A gauge is on a reach that doesn't exist, or on `sea`. The first is named. |
+| `repeated_gauge(position, earlier)` | Two gauges are on one reach. `position` is the first that repeats an earlier one. |
+| `own_land_overflows(subcatchment)` | A subcatchment's true own land doesn't fit in 64 bits. The lowest is named. |
+
+`rivers/catchment/samples` makes networks of any size, as in `samples.river(:hillside, 1_000_000).shuffled()`. The demo starts from reaches that have names, makes both calls, and handles their refusals:
 
     stet build demo/main.stet -o tmp/demo && tmp/demo
 
@@ -49,6 +76,12 @@ The rounds run in stages, each of which hands a smaller network to the next (cor
 A stage holds its memory until its replay. So one that removes less than a quarter is dropped, or is the last if it worked in place, and another begins only if there's room for it (core/budget.stet).
 
 A loop shrinks to one reach that flows into itself, which is how it's found. If a stage meets a loop, a missing reach or a sum that doesn't fit, the whole network is measured again by letters, which work out the refusal or the exact totals.
+
+`divide` calls `measure`, and then does three more things:
+
+1. **It numbers the outlets.** Each gauge sends its position to its reach by letter, which also shows up a repeat (core/outlets.stet).
+2. **It finds each reach's outlet** by pointer jumping (core/jumping.stet). A round is one step, in which each reach points twice as far downstream, but never past an outlet. That adds at most one round for each bit of the network's size, and each reads every reach.
+3. **It adds up each subcatchment's reaches and land,** in 128 bits (core/tallies.stet). Each share keeps its own tallies if there are few subcatchments, which for twenty million reaches is up to 65,536. Otherwise the areas go by letter, and one thread reads all of a subcatchment's letters, however large it is.
 
 ## Speed and memory
     stet build bench/load.stet -o tmp/load && tmp/load
@@ -81,6 +114,18 @@ Letters take 47 to 53 bytes per reach. They also do all of the work for a networ
 
 A terrain of 400 million took 4.5 s and 31 bytes per reach. The largest run so far is a river of a billion in flow order, in 5.7 s, with all but one of its areas zero so that it fit the machine.
 
+    stet build bench/gauges.stet -o tmp/gauges && tmp/gauges scattered 20000000 5000
+
+That times `divide`, with gauges that stand at random. These are seconds for twenty million reaches, including the totals, with a sequential pass in brackets.
+
+| Network | No gauges | 5,000 | One on every reach |
+|-|-:|-:|-:|
+| Terrain grid (`terrain`) | 0.3 (0.7) | 0.3 (0.7) | 1.0 (2.2) |
+| Unbranched, in flow order (`ordered`) | 0.3 (0.3) | 0.3 (0.3) | 0.9 (2.1) |
+| Unbranched, shuffled (`scattered`) | 0.7 (8.6) | 0.6 (6.3) | 1.0 (4.9) |
+
+Allow it 64 bytes a reach, and 64 more for each subcatchment. It holds nothing of its own while `measure` runs. After that it takes 32 to 37 bytes a reach with up to 100,000 gauges, and 88 with one on every reach, including the input and the answer. Its largest runs so far are 300 million reaches with no gauges, and 100 million with a gauge on each, both in flow order and under 6 s.
+
 ## What's proved, and what's tested
 ### Proved
 These hold for every input on which `measure` returns or refuses, through the tuned code itself. The claims are at the top of `measure`, and core/drainage.stet defines their words.
@@ -100,10 +145,18 @@ They rest on a proof for each kind of stage that its rakes, splices and replay k
 
 Those are in core/. To read one of its files without the proofs, run `stet doc core/inner.stet --code`. Proving them all afresh takes about two minutes on four cores.
 
+These hold for every input on which `divide` returns or refuses. The claims are at the top of `divide`, and core/partition.stet defines their words.
+
+- **Every reach is in the subcatchment of the first outlet that its water meets.** Each outlet has one subcatchment, and they're numbered as above.
+- **The totals are right, and so are each subcatchment's five figures.**
+- **The subcatchments make a sound network,** in which totalling their own land gives each one's whole land.
+- **Every refusal is true,** is the first that applies, and names what its table says. Whatever `measure` refuses gets that very refusal.
+- **It takes at most one more round than `measure` for each bit of the network's size,** wherever the gauges stand.
+
 ### Where the proofs stop
-- **They don't show that `measure` never panics.** About 150 indexes, sums and conversions are checked at run time. So a slip there would be a panic, and not a wrong answer. Among them are the letters' sums, which fit only because of an earlier check of the areas' magnitudes that isn't proved.
+- **They don't show that either call never panics.** About 150 indexes, sums and conversions in `measure` are checked at run time, and `divide` adds more. So a slip there would be a panic, and not a wrong answer. Among them are the letters' sums, which fit only because of an earlier check of the areas' magnitudes that isn't proved.
 - **They assume that a parallel loop gives a plain loop's result,** and that Stet's own library keeps its claims. The compiler checks that each pass writes only to its own part.
-- **They say little about how long it takes.** A share's own rounds are proved to number at most 129, each round by letters but the last to remove a reach, and following a stretch's notes to end. `stet check` shows that the recursion between stages ends, and would warn if it didn't. But there's no one claim that `measure` ends, since Stet would first need a proof that no parallel loop panics.
+- **They say little about how long it takes.** A share's own rounds are proved to number at most 129, each round by letters but the last to remove a reach, and both following a stretch's notes and pointer jumping to end. `stet check` shows that the recursion between stages ends, and would warn if it didn't. But there's no one claim that either call ends, since Stet would first need a proof that no parallel loop panics.
 - **They don't measure memory.** It's proved that the letters fit in 64 bytes a reach on top of any stages, if each takes what core/budget.stet says. Those sizes were counted by hand, and leave out what a stage needs only while it runs.
 - **A stage is allowed to give up,** and leave the whole network to the letters.
 
@@ -113,3 +166,5 @@ Those are in core/. To read one of its files without the proofs, run `stet doc c
 - **Threads change nothing.** The built program matches a sequential pass, with the same rounds or the same refusal, on 1, 2, 3 and 4 threads (test/threads.sh). The script asks for 16 too, but has only been run on four cores, where that means four. A network that goes through stages gets the same refusal as it would by letters alone.
 - **The rounds and the steps stay logarithmic.** There are at most 3 rounds and 24 steps for each bit of the size, on 20 kinds of network with up to four million reaches (test/steps.sh), and at most 48 rounds for five sample rivers of twenty million. Those are the code's own counts, which leave out a stage that's dropped or gives up, and the first of two halves. The hash is fixed, so that's an expectation over networks that weren't built against it.
 - **Memory stays within 36, 56 or 64 bytes per reach,** by the kind of network, plus 32 MB. test/memory.sh reads the peak for 15 networks of five million reaches and three of twenty million. Larger ones were measured by hand.
+- **`divide` doesn't panic, and matches a plain version,** on every network of up to three reaches with up to three gauges, and on generated ones (tests/divide.tests). Those tests also check its refusals' sentences.
+- **Threads don't change what `divide` gives, and it keeps to its memory.** test/gauges.sh compares it with a sequential pass on 1 to 4 threads, for eight networks with anything from no gauges to one on every reach, and tries a repeated gauge. It holds those runs, 15 of five million reaches and one of twenty million to 4 rounds for each bit of the size, and to 64 bytes for each reach and subcatchment, plus 32 MB.
