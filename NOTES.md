@@ -1,7 +1,7 @@
 # Notes
 
 ## Open questions about the spec
-- **How are the rounds of finding the outlets counted?** A round is settled as a chance to be spliced, but `divide` finds each reach's outlet by pointer jumping, which has no splices and no hash. Here each step in which a pointer moves counts as a round, on top of the rounds that `measure` took.
+None.
 
 ## Rules that must always hold
 1. Every reach's total is its own land plus all the land upstream of it, exactly as a simple sequential pass would give.
@@ -11,15 +11,16 @@
 5. Even one enormous unbranched river takes only logarithmically many rounds, and logarithmically many steps, wherever its gauges stand.
 6. Memory stays within 64 bytes a reach, with the input and the answer, whatever the river's shape. Dividing may take 64 more for each subcatchment.
 7. Every reach is in exactly one subcatchment, that of the first outlet that its water meets. So the subcatchments make a sound network themselves, and totalling their own land over their links gives each one's whole land.
+8. A refusal for a loop lists every loop exactly once, with its true lowest reach and its true length, and lists nothing else.
 
 ## Other rules
 - A round of the contraction is one chance for each reach to be spliced, with one value of the hash, and has a bounded number of steps. Neighbours may leave in the same round. `rounds` is the same on every run, but may change when the package is tuned.
+- `divide` finds each reach's outlet by pointer jumping, which has no splices and no hash. Each step in which a pointer moves counts as a round, on top of the rounds that `measure` took.
 - The hash may give a block of up to 2,048 reaches the same step.
 - The hash has no seed, so the expected number of rounds is over networks that weren't built against it.
 - An area may be any 64-bit integer. A negative one can stand for water that's diverted.
 - Only a true overflow is refused, and never a sum along the way.
 - A network may have any number of mouths, and an empty one has none.
 - Of several missing links or overflowing totals, a refusal names the one with the lowest reach number.
-- Of several loops, a refusal names one reach on one of them. It's the same on every run, but needn't be the lowest.
 - A sample river depends only on its shape, size and seed. Its areas are from 1 to 1,000.
 - Shuffling a river panics if it has a link to a missing reach, or doesn't have one area for each link.
