@@ -7,10 +7,11 @@
 pub module
 
 import parallel
-import ./core/contraction { Loop }
+import ./core/contraction
 import ./core/drainage { are_true_totals, has_all_links, is_missing, is_sound, true_total }
 import ./core/halves
 import ./core/jumping { Assigned }
+import ./core/loops
 import ./core/mail { Division }
 import ./core/outlets { Repeat }
 import ./core/partition { all_exist, are_links, are_outlets, are_owners, meets_first }
@@ -26,11 +27,15 @@ pub data Catchments {
   rounds: Int,        // How many rounds the contraction took.
 }
 
+// Has the `lowest` reach that's on a loop, and its `length`, which is how many reaches are.
+pub type Loop = loops.Loop
+pub type Loops = List<Loop> where not it.is_empty()
+
 pub type Refusal =
   | sizes_differ(links: Int, areas: Int)
   | too_many_reaches(count: Int)
   | missing_reach(from: u32, to: u32)  // `from` is the first reach that has such a link.
-  | has_loop(through: u32)  // `through` is on the loop, and not just upstream of it.
+  | has_loops(loops: Loops)  // All of them, by rising lowest reach.
   | total_overflows(at: u32)  // `at` is the first reach whose true total doesn't fit in an Int.
 
 Refusal is Shown {
@@ -39,7 +44,12 @@ Refusal is Shown {
       :sizes_differ(links, areas) => "there are {links} downstream links, but {areas} areas"
       :too_many_reaches(count) => "there are {count} reaches, but only {sea} can be numbered"
       :missing_reach(from, to) => "reach {from} flows into reach {to}, which doesn't exist"
-      :has_loop(through) => "reach {through} flows back into itself"
+      :has_loops(all) => {
+        Loop { lowest, length } = all[0]
+        reaches = if length == 1 { "reach" } else { "reaches" }
+        first = "reach {lowest} is on a loop of {length} {reaches}"
+        if all.size == 1 { first } else { "{first}, the first of {all.size} loops" }
+      }
       :total_overflows(at) => "the total for reach {at} doesn't fit in 64 bits"
     }
   }
@@ -131,12 +141,12 @@ fn contracted(division: Division, downstream: [u32], take areas: List<Int>) -> C
     if succeeds {
       are_true_totals(downstream, areas, result.totals)
     } else {
-      fails :has_loop(through) and drainage.is_on_loop(downstream, through)
+      fails :has_loops(all) and loops.are_all(downstream, all)
     }
   }
 
-  rounds = contraction.accumulate(division, downstream, edit areas) catch Loop(found) {
-    fail :has_loop(found.reach)
+  rounds = contraction.accumulate(division, downstream, edit areas) catch _ {
+    fail :has_loops(loops.list(downstream))
   }
 
   Catchments { totals: areas, rounds }
@@ -168,8 +178,7 @@ spec fn is_true(refusal: Refusal, downstream: [u32], areas: [Int]) -> Bool {
         and is_missing(downstream, to)
         and every next in downstream[..from] { not is_missing(downstream, next) }
     }
-    :has_loop(through) =>
-      is_numbered and has_all_links(downstream) and drainage.is_on_loop(downstream, through)
+    :has_loops(all) => is_numbered and has_all_links(downstream) and loops.are_all(downstream, all)
     :total_overflows(at) => {
       is_numbered
         and is_sound(downstream)

@@ -12,11 +12,12 @@ test "separate rivers are totalled separately" {
 expect measure([sea, 0], [1]) fails :sizes_differ(2, 1)
 expect measure([sea, 2], [1, 1]) fails :missing_reach(1, 2)
 expect measure([0, sea - 1, 9], [1, 1, 1]) fails :missing_reach(1, 0xffff_fffe)
-expect measure([sea, 1], [1, 1]) fails :has_loop(1)
+expect measure([sea, 1], [1, 1]) fails :has_loops([Loop { lowest: 1, length: 1 }])
 
 test "a refusal names the reach" {
   expect "{Refusal.missing_reach(1, 2)}" == "reach 1 flows into reach 2, which doesn't exist"
-  expect "{Refusal.has_loop(4)}" == "reach 4 flows back into itself"
+  expect "{Refusal.has_loops([Loop { lowest: 4, length: 2 }])}"
+    == "reach 4 is on a loop of 2 reaches"
 }
 
 // The plain version follows each patch's water down to the sea. It returns none if some water never
@@ -36,14 +37,19 @@ fn plain_totals(downstream: [u32], areas: [Int]) -> List<i128>? {
   totals
 }
 
-fn is_on_loop(downstream: [u32], start: u32) -> Bool {
-  var at = start
-  for _ in downstream {
-    at = downstream[at]
-    if at == start or at == sea { break }
+// A reach is the lowest on a loop if its water comes back to it without meeting a lower one.
+fn plain_loops(downstream: [u32]) -> List<Loop> {
+  var found = List<Loop>()
+  for start in 0..downstream.size {
+    var at = u32(start)
+    for length in 1..=downstream.size {
+      at = downstream[at]
+      if at == start { found.push(Loop { lowest: at, length }) }
+      if at <= start or at == sea { break }
+    }
   }
 
-  at == start
+  found
 }
 
 // Shares this small make even a tiny network send letters between them.
@@ -56,7 +62,7 @@ fn expect_plain_answer(downstream: [u32], areas: [Int], bits: SmallBits) {
   found = measure_in_shares(division, downstream, areas) catch refusal {
     expect match refusal {
       :missing_reach(from, to) => first_missing == Int(from) and to == downstream[from]
-      :has_loop(through) => first_missing is none and is_on_loop(downstream, through)
+      :has_loops(all) => first_missing is none and all == plain_loops(downstream)
       :total_overflows(at) => {
         expected is some(totals) and totals.find_where(total => Int.of(total) is none) == Int(at)
       }
@@ -151,7 +157,9 @@ test "a long loop is refused, though a sound river and a tributary come before i
   var downstream = samples.river(:unbranched, 3000).downstream
   downstream[1000] = 2999
   downstream[500] = 2000
-  expect measure(downstream, List.filled(3000, 1)) fails :has_loop(1000..=2999)
+  expect measure(downstream, List.filled(3000, 1)) fails :has_loops([
+    Loop { lowest: 1000, length: 2000 },
+  ])
 }
 
 test "the answer doesn't depend on how the work is divided" (links: List<u8>, bits: SmallBits) {
@@ -173,7 +181,7 @@ expect measure([sea, 0], [most - 1, 1]).totals == [most, 1]
 expect measure([sea, 0], [least + 1, -1]).totals == [least, -1]
 expect measure([sea, 0, 1], [0, most, 1]) fails :total_overflows(0)
 expect measure([sea, 0, 1], [5, least, -1]) fails :total_overflows(1)
-expect measure([1, 0], [most, most]) fails :has_loop(_)
+expect measure([1, 0], [most, most]) fails :has_loops([Loop { lowest: 0, length: 2 }])
 
 test "totals that fit are given, even if a sum along the way wouldn't" {
   expect measure([sea, 0, 0, 0], [most, most, least, least + 2]).totals[0] == 0

@@ -1,12 +1,9 @@
 // What `measure` has to answer, worked out in linear time and with none of the package's code.
 
-import ./catchment { Refusal, sea }
+import ./catchment { Loop, Refusal, sea }
 import ./samples { River }
 
-pub type Answer =
-  | totals(List<Int>)
-  | refused(Refusal)
-  | loops(List<Bool>)  // Which reaches are on one. A refusal may name any of them.
+pub type Answer = totals(List<Int>) | refused(Refusal)
 
 // Carries each total downstream once it's complete. Only the reaches on loops never are.
 pub fn answer(river: River) -> Answer {
@@ -31,7 +28,10 @@ pub fn answer(river: River) -> Answer {
     if waiting[to] == 0 { ready.push(to) }
   }
 
-  if waiting.any(count => count > 0) { return :loops(waiting.map(count => count > 0)) }
+  if waiting.any(count => count > 0) {
+    return :refused(:has_loops(walk_loops(downstream, waiting.map(count => count > 0))))
+  }
+
   if totals.find_where(total => Int.of(total) is none) is some(at) {
     return :refused(:total_overflows(u32(at)))
   }
@@ -39,13 +39,24 @@ pub fn answer(river: River) -> Answer {
   :totals(totals.map(total => Int(total)))
 }
 
-pub fn Answer.allows(self, refusal: Refusal) -> Bool {
-  match self {
-    :totals(_) => false
-    :refused(expected) => refusal == expected
-    :loops(is_on_loop) => refusal is :has_loop(through) and is_on_loop[through]
+// `is_left` marks the reaches that are on loops. Each loop is first met at its lowest.
+fn walk_loops(downstream: [u32], take is_left: List<Bool>) -> List<Loop> {
+  var found = List<Loop>()
+  for start in 0..downstream.size {
+    var at = start, length = 0
+    while is_left[at] {
+      is_left[at] = false
+      at = downstream[at]
+      length += 1
+    }
+
+    if length > 0 { found.push(Loop { lowest: u32(start), length }) }
   }
+
+  found
 }
 
 expect answer(River { downstream: [sea, 0, 0], areas: [5, 2, 3] }) == :totals([10, 2, 3])
-expect answer(River { downstream: [1, 1, sea], areas: [5, 2, 3] }) == :loops([false, true, false])
+
+expect answer(River { downstream: [1, 1, sea], areas: [5, 2, 3] })
+  == :refused(:has_loops([Loop { lowest: 1, length: 1 }]))

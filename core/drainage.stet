@@ -33,6 +33,16 @@ pub spec fn is_on_loop(downstream: [u32], at: Int) -> Bool {
   is_reach(downstream, at) and flows_to(downstream, downstream[at], at)
 }
 
+// A loop has no way out, so its reaches are those that the water of any one of them comes to.
+pub spec fn is_lowest_on_loop(downstream: [u32], at: Int) -> Bool {
+  is_on_loop(downstream, at) and every lower in 0..at { not flows_to(downstream, at, lower) }
+}
+
+// How many reaches a reach's water passes through. For one that's on a loop, that's its length.
+pub spec fn course_length(downstream: [u32], from: Int) -> Int {
+  range_list(0, downstream.size).count(at => flows_to(downstream, from, at))
+}
+
 // All water gets to the sea.
 pub spec fn is_sound(downstream: [u32]) -> Bool {
   downstream.size <= sea and every from in 0..downstream.size { flows_to(downstream, from, sea) }

@@ -5,6 +5,7 @@
 // that loop's length. So no thread ever has to walk around a loop, however long it is.
 
 import parallel
+import ./drainage { course_length, flows_to, is_lowest_on_loop, is_on_loop }
 import ./reach { sea }
 
 const chunk_size = 16_384
@@ -16,6 +17,23 @@ const lookahead = 48
 pub data Loop {
   lowest: u32,  // The lowest-numbered reach that's on it.
   length: Int,  // How many reaches are on it.
+}
+
+// Each is a true loop with its true length, they're in order, and every reach that's on a loop is
+// on one of them.
+pub spec fn are_all(downstream: [u32], loops: [Loop]) -> Bool {
+  (every one in loops {
+    is_lowest_on_loop(downstream, one.lowest)
+      and one.length == course_length(downstream, one.lowest)
+  })
+    and (every j in 0..loops.size {
+      every i in 0..j { loops[i].lowest < loops[j].lowest }
+    })
+    and every at in 0..downstream.size {
+      if is_on_loop(downstream, at) {
+        any one in loops { flows_to(downstream, one.lowest, at) }
+      }
+    }
 }
 
 // What a reach's water comes to along some number of links.

@@ -43,7 +43,7 @@ fn runs(count: Size, seed: u32) -> List<u32> {
 fn expect_answer(river: River) -> Bool {
   expected = plain.answer(river)
   totals: List<Int>? = catchment.measure(river.downstream, river.areas).totals catch refusal {
-    expect expected.allows(refusal)
+    expect expected == :refused(refusal)
     none
   }
 

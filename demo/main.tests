@@ -9,7 +9,7 @@ test "the demo totals its river, and refuses it once it has a loop" {
     "Mill Race drains 83 km²",
     "Otter Brook drains 45 km²",
     "Heron Beck drains 8 km²",
-    "Refused: reach 1 flows back into itself",
+    "Refused: reach 1 is on a loop of 2 reaches",
   ]
 }
 

@@ -28,7 +28,7 @@ for shape in unbranched hillside bushy forked comb lake; do
   same_on_any_threads "every total matches" $shape 500001
   same_on_any_threads "every total matches" $shape 500001 --shuffled
   same_on_any_threads "every total matches" $shape 500001 --shuffled --huge
-  same_on_any_threads "flows back into itself" $shape 500001 --shuffled --looped
+  same_on_any_threads "is on a loop of" $shape 500001 --shuffled --looped
 done
 
 # The full size. Losing a third each round, a chain of twenty million lasts about 41 rounds.

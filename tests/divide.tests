@@ -1,4 +1,4 @@
-import catchment { Divided, GaugeRefusal, Refusal, Subcatchment, divide, measure, sea }
+import catchment { Divided, GaugeRefusal, Loop, Refusal, Subcatchment, divide, measure, sea }
 import catchment/samples { River, Shape }
 
 const valley: List<u32> = [sea, 0, 1, 1, 3, 3, sea, 6]
@@ -52,13 +52,15 @@ expect divide([sea], [1], [0, 0, 0, 1]) fails :misplaced_gauge(3, 1)
 expect divide(valley, valley_areas, [5, 2, 2, 5]) fails :repeated_gauge(2, 1)
 
 test "what measure refuses comes before a fault in the gauges" {
-  expect divide([sea, 1], [1, 1], [7]) fails :has_loop(1)
+  expect divide([sea, 1], [1, 1], [7]) fails :has_loops([Loop { lowest: 1, length: 1 }])
   expect divide([sea, 0], [1], [7]) fails :sizes_differ(2, 1)
   expect divide([sea, 2], [1, 1], [7]) fails :missing_reach(1, 2)
   expect divide([sea, 0], [huge, huge], [7]) fails :total_overflows(0)
 }
 
-test "a gauge on a loop doesn't hide it" { expect divide([sea, 1], [1, 1], [1]) fails :has_loop(1) }
+test "a gauge on a loop doesn't hide it" {
+  expect divide([sea, 1], [1, 1], [1]) fails :has_loops([Loop { lowest: 1, length: 1 }])
+}
 
 test "own land that doesn't fit is refused, though every total does" {
   expect divide([sea, 0, 1], [huge, huge, -huge], [2]) fails :own_land_overflows(1)
@@ -91,7 +93,7 @@ fn sentence(downstream: [u32], areas: [Int], gauges: [u32]) -> Text {
 }
 
 test "each refusal prints as a sentence" {
-  expect sentence([sea, 1], [1, 1], [7]) == "reach 1 flows back into itself"
+  expect sentence([sea, 1], [1, 1], [7]) == "reach 1 is on a loop of 1 reach"
   expect sentence(valley, valley_areas, [3, 3, 8, 9])
     == "the gauge at position 2 is on reach 8, which doesn't exist"
   expect sentence(valley, valley_areas, [sea])
