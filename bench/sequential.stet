@@ -1,6 +1,7 @@
-// The usual way to total and divide a network on one thread, which shares no code with the package.
+// The usual way to total and divide a network, and to list its loops, on one thread. It shares no
+// code with the package.
 
-import catchment { Subcatchment, sea }
+import catchment { Loop, Subcatchment, sea }
 
 // Starts at each headwater, and carries its total downstream until a reach has to wait for another
 // tributary. The network has to be sound.
@@ -67,3 +68,30 @@ pub fn division(downstream: [u32], areas: [Int], gauges: [u32]) -> (List<u32>, L
 }
 
 expect division([1, 2, sea, 0], [1, 2, 4, 8], [0]).0 == [0, 1, 1, 0]
+
+// Follows each reach's water until it gets to one that's been visited. If that was on the same
+// walk, it has found a loop, and goes around it once more. No link may lead to a missing reach.
+pub fn loops(downstream: [u32]) -> List<Loop> {
+  var found = List<Loop>(), visited_from = List.filled(downstream.size, sea)
+  for source in 0..downstream.size {
+    var at = u32(source)
+    while at != sea and visited_from[at] == sea {
+      visited_from[at] = u32(source)
+      at = downstream[at]
+    }
+
+    if at == sea or visited_from[at] != source { continue }
+    var one = Loop { lowest: at, length: 1 }, other = downstream[at]
+    while other != at {
+      one = Loop { lowest: min(one.lowest, other), length: one.length + 1 }
+      other = downstream[other]
+    }
+
+    found.push(one)
+  }
+
+  found.sort_by_int(one => one.lowest)
+  found
+}
+
+expect loops([3, 1, 3, 2, sea]) == [Loop { lowest: 1, length: 1 }, Loop { lowest: 2, length: 2 }]
