@@ -19,10 +19,17 @@ fn downstream_numbers(reaches: [Reach]) -> List<u32> {
   })
 }
 
+fn print_loops(reaches: [Reach], loops: [catchment.Loop]) {
+  for one in loops {
+    Console.print("  {reaches[one.lowest].name} is on a loop of length {one.length}")
+  }
+}
+
 fn print_totals(reaches: [Reach]) {
   areas = reaches.map(reach => reach.square_km)
   found = catchment.measure(downstream_numbers(reaches), areas) catch catchment.Refusal(refusal) {
     Console.print("Refused: {refusal}")
+    if refusal is :has_loops(loops) { print_loops(reaches, loops) }
     return
   }
 
@@ -64,12 +71,14 @@ fn main() {
 
   print_totals(reaches)
 
-  // A slip in the survey sends the water uphill.
+  // Slips in the survey send one reach's water uphill, and another's into itself.
   reaches[1].flows_into = "Otter Brook"
+  reaches[3].flows_into = "Heron Beck"
   print_totals(reaches)
 
-  // It's put right, and two gauges go in. Then one of them is listed twice.
+  // They're put right, and two gauges go in. Then one of them is listed twice.
   reaches[1].flows_into = "Estuary"
+  reaches[3].flows_into = "Mill Race"
   print_subcatchments(reaches, ["Otter Brook", "Mill Race"])
   print_subcatchments(reaches, ["Otter Brook", "Mill Race", "Otter Brook"])
 
