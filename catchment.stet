@@ -77,6 +77,9 @@ pub fn measure(downstream: [u32], areas: [Int]) -> Catchments fails Refusal {
   // Every refusal is true.
   claim if fails Refusal(refusal) { is_true(refusal, downstream, areas) }
 
+  // No loop is left for a later run to find, none is listed twice, and no other reach is blamed.
+  claim if fails :has_loops(all) { loops.have_each_once(downstream, all) }
+
   // A sound network is never refused, as long as its totals fit.
   claim if is_measurable(downstream, areas) { succeeds }
 
@@ -95,6 +98,12 @@ pub fn measure(downstream: [u32], areas: [Int]) -> Catchments fails Refusal {
     } by {
       drainage.a_sound_network_has_no_fault(downstream, at)
     }
+  }
+
+  prove every all: Loops {
+    if loops.are_all(downstream, all) { loops.have_each_once(downstream, all) }
+  } by {
+    loops.each_is_listed_once(downstream, all)
   }
 
   measure_in_stages(Tuning {}, downstream, areas)
@@ -146,7 +155,10 @@ fn contracted(division: Division, downstream: [u32], take areas: List<Int>) -> C
   }
 
   rounds = contraction.accumulate(division, downstream, edit areas) catch _ {
-    fail :has_loops(loops.list(downstream))
+    // Only a network that's refused pays for this.
+    all = loops.list(downstream)
+    prove if has_all_links(downstream) { not all.is_empty() }
+    fail :has_loops(all)
   }
 
   Catchments { totals: areas, rounds }

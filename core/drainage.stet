@@ -8,12 +8,12 @@ import ./reach { sea }
 pub spec fn is_reach(downstream: [u32], at: Int) -> Bool { 0 <= at < downstream.size and at != sea }
 
 // Where water is after it has followed some links. It stays in the sea, or at a missing reach.
-spec fn after(downstream: [u32], from: Int, links: Int) -> Int {
+pub spec fn after(downstream: [u32], from: Int, links: Int) -> Int {
   if links <= 0 or not is_reach(downstream, from) { return from }
   after(downstream, downstream[from], links - 1)
 }
 
-spec data Count { links: Int }
+pub spec data Count { links: Int }
 
 // Whether water that starts in one place is ever in the other.
 pub spec fn flows_to(downstream: [u32], from: Int, to: Int) -> Bool {

@@ -2,7 +2,7 @@
 
 part of drainage
 
-proof fn flows_after(downstream: [u32], from: Int, count: Count) {
+pub proof fn flows_after(downstream: [u32], from: Int, count: Count) {
   claim flows_to(downstream, from, after(downstream, from, count.links))
 }
 
