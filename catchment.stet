@@ -100,6 +100,7 @@ pub fn measure(downstream: [u32], areas: [Int]) -> Catchments fails Refusal {
     }
   }
 
+  // A true list of the loops has each of them once.
   prove every all: Loops {
     if loops.are_all(downstream, all) { loops.have_each_once(downstream, all) }
   } by {
@@ -157,6 +158,8 @@ fn contracted(division: Division, downstream: [u32], take areas: List<Int>) -> C
   rounds = contraction.accumulate(division, downstream, edit areas) catch _ {
     // Only a network that's refused pays for this.
     all = loops.list(downstream)
+
+    // The contraction met a reach that's on a loop, so the list is never empty.
     prove if has_all_links(downstream) { not all.is_empty() }
     fail :has_loops(all)
   }

@@ -61,14 +61,14 @@ pub fn list(downstream: [u32]) -> List<Loop> {
   all = parallel.filled_by(downstream.size, at => u32(at))
   named = parallel.filter(all, at => outlooks[at].lowest == at)
   loops = parallel.map(named, lowest => Loop { lowest, length: outlooks[lowest].distance })
+
+  // A reach that's on a loop has found that loop's lowest, which has found itself.
   prove every at, outlook in outlooks {
     if is_on_loop(downstream, at) {
       any one in loops { flows_to(downstream, one.lowest, at) }
     }
   } by {
     prove all[outlook.lowest] == outlook.lowest == outlooks[outlook.lowest].lowest
-    prove named.has(outlook.lowest)
-    prove loops[named.find(outlook.lowest) else 0].lowest == outlook.lowest
   }
 
   loops
@@ -81,12 +81,9 @@ fn look_downstream(downstream: [u32]) -> List<Outlook> {
   claim every at, outlook in result { names_its_loop(downstream, at, outlook) }
 
   var outlooks = parallel.map(downstream, next => Outlook { end: next, lowest: next, distance: 1 })
-  prove every at, outlook in outlooks { sees(downstream, at, outlook, 1) } by {
-    an_outlook_starts(downstream, at, outlook)
-  }
-
   var further = parallel.map(outlooks, outlook => outlook), links = 1
   while jump(outlooks, links, edit further) {
+    // Each outlook is true of the next `links` links.
     invariant all_see(downstream, outlooks, links)
 
     // So this runs at most once for each bit of the size.
@@ -97,7 +94,6 @@ fn look_downstream(downstream: [u32]) -> List<Outlook> {
     links *= 2
   }
 
-  prove are_settled(outlooks)
   prove every at, outlook in outlooks { names_its_loop(downstream, at, outlook) } by {
     a_settled_outlook_is_final(downstream, outlooks, links, at)
     a_final_outlook_names_its_loop(downstream, at, outlook)

@@ -62,14 +62,6 @@ proof fn links_add_up(downstream: [u32], from: Int, first: Int, more: Int) {
   }
 }
 
-proof fn an_outlook_starts(downstream: [u32], at: Int, outlook: Outlook) {
-  require is_reach(downstream, at)
-  require outlook.end == outlook.lowest == downstream[at], outlook.distance == 1
-  claim sees(downstream, at, outlook, 1)
-
-  unfold sees(downstream, at, outlook, 1)
-}
-
 proof fn an_outlook_doubles(
   downstream: [u32],
   outlooks: [Outlook],
@@ -83,8 +75,6 @@ proof fn an_outlook_doubles(
   claim if whole.lowest < outlooks[at].lowest { links <= downstream.size }
 
   near = outlooks[at]
-  unfold sees(downstream, at, near, links)
-  unfold sees(downstream, at, whole, 2 * links)
   prove every k in links..2 * links + 1 {
     after(downstream, at, k) == after(downstream, near.end, k - links)
   } by {
@@ -93,7 +83,6 @@ proof fn an_outlook_doubles(
 
   if near.end != sea {
     far = outlooks[near.end]
-    unfold sees(downstream, near.end, far, links)
     if far.lowest < near.lowest {
       prove every k in links..links + far.distance + 1 {
         after(downstream, at, k) == after(downstream, near.end, k - links)
@@ -135,7 +124,6 @@ proof fn nothing_is_lower(downstream: [u32], outlooks: [Outlook], links: Int, at
   claim after(downstream, at, k) >= outlooks[at].lowest
 
   near = outlooks[at]
-  unfold sees(downstream, at, near, links)
   if k > links {
     links_add_up(downstream, at, links, k - links)
     if near.end != sea {
@@ -149,16 +137,10 @@ proof fn a_settled_outlook_is_final(downstream: [u32], outlooks: [Outlook], link
   claim is_final(downstream, at, outlooks[at])
 
   near = outlooks[at]
-  unfold sees(downstream, at, near, links)
-  unfold is_final(downstream, at, near)
   prove every count: Count {
     after(downstream, downstream[at], count.links) >= near.lowest
   } by {
     nothing_is_lower(downstream, outlooks, links, at, max(count.links, 0) + 1)
-  }
-
-  prove every lower in 0..Int(near.lowest) { not flows_to(downstream, downstream[at], lower) } by {
-    unfold flows_to(downstream, downstream[at], lower)
   }
 }
 
@@ -212,22 +194,12 @@ proof fn a_lap_is_the_length(downstream: [u32], at: Int, length: Int) {
     one_lap_has_it_all(downstream, at, length, count.links)
   }
 
-  prove every k in 1..length + 1 { flows_to(downstream, at, after(downstream, at, k)) } by {
-    drainage.flows_after(downstream, at, Count { links: k })
-  }
-
+  // So the reaches that its water comes to are just those of one lap.
   prove every to in 0..downstream.size {
     flows_to(downstream, at, to) == comes_to(downstream, at, to, length)
-  } by {
-    unfold flows_to(downstream, at, to)
   }
 
   each_link_adds_a_reach(downstream, at, at, length, length)
-  count_same(
-    range_list(0, downstream.size),
-    to => flows_to(downstream, at, to),
-    to => comes_to(downstream, at, to, length),
-  )
 }
 
 proof fn a_loop_comes_back(downstream: [u32], at: Int, links: Int) {
@@ -257,11 +229,8 @@ proof fn a_final_outlook_names_its_loop(downstream: [u32], at: Int, outlook: Out
   require is_final(downstream, at, outlook)
   claim names_its_loop(downstream, at, outlook)
 
-  unfold is_final(downstream, at, outlook)
   Outlook { lowest, distance, .. } = outlook
   next = downstream[at]
-  drainage.flows_after(downstream, next, Count { links: distance - 1 })
-  drainage.flows_on(downstream, at, lowest)
   if is_on_loop(downstream, at) {
     drainage.a_loop_has_no_way_out(downstream, at, lowest)
     a_loop_comes_back(downstream, at, distance)
@@ -277,7 +246,6 @@ proof fn a_loop_has_one_lowest(downstream: [u32], one: Int, other: Int, at: Int)
   require is_lowest_on_loop(downstream, one), is_lowest_on_loop(downstream, other), one < other
   claim not (flows_to(downstream, one, at) and flows_to(downstream, other, at))
 
-  unfold flows_to(downstream, one, at)
   prove every count: Count {
     flows_to(downstream, after(downstream, one, count.links), one)
   } by {
@@ -296,8 +264,6 @@ proof fn a_reach_is_listed_once(downstream: [u32], loops: [Loop], at: Int) {
     prove every k in first + 1..loops.size { not flows_to(downstream, loops[k].lowest, at) } by {
       a_loop_has_one_lowest(downstream, loops[first].lowest, loops[k].lowest, at)
     }
-
-    count_differs_at(loops, first, one => flows_to(downstream, one.lowest, at), _ => false)
   }
 }
 
