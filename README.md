@@ -26,8 +26,19 @@ fn main() {
 | `sizes_differ(links, areas)` | The two lists have different sizes. |
 | `too_many_reaches(count)` | There are 2^32 reaches or more. |
 | `missing_reach(from, to)` | A link leads to a reach that doesn't exist. |
-| `has_loop(through)` | Water flows in a circle. The reach that's named is on the circle. |
+| `has_loops(loops)` | Water flows in a circle. Every loop is listed. |
 | `total_overflows(at)` | A reach's true total doesn't fit in 64 bits. |
+
+Each `Loop` in the list has its `lowest` reach, and its `length`, which is how many reaches are on it. A reach that flows into itself is a loop of length 1, and one that only drains into a loop is neither counted nor named. The list is in order of rising lowest reach, and is never empty or cut short, so one run shows all of the loops that need mending.
+
+```stet
+_ = catchment.measure([6, 5, 2, 1, sea, 3, 7, 6], List.filled(8, 1)) catch refusal {
+  Console.print("{refusal}")  // reach 1 is on a loop of 3 reaches, the first of 3 loops
+  if refusal is :has_loops(loops) {
+    Console.print("{loops.map(one => (one.lowest, one.length))}")  // [(1, 3), (2, 1), (6, 2)]
+  }
+}
+```
 
 `divide(downstream: [u32], areas: [Int], gauges: [u32])` also splits the network into subcatchments. A gauge is a reach's number, and stands at that reach's lower end. The list may be empty, and in any order.
 
@@ -51,7 +62,7 @@ If `measure` would refuse the network, `divide` fails with the same `Refusal`. O
 | `repeated_gauge(position, earlier)` | Two gauges are on one reach. `position` is the first that repeats an earlier one. |
 | `own_land_overflows(subcatchment)` | A subcatchment's true own land doesn't fit in 64 bits. The lowest is named. |
 
-`rivers/catchment/samples` makes networks of any size, as in `samples.river(:hillside, 1_000_000).shuffled()`. The demo starts from reaches that have names, makes both calls, and handles their refusals:
+`rivers/catchment/samples` makes networks of any size, as in `samples.river(:hillside, 1_000_000).shuffled()`. The demo starts from reaches that have names, makes both calls, handles their refusals, and lists the loops by name:
 
     stet build demo/main.stet -o tmp/demo && tmp/demo
 
@@ -76,6 +87,8 @@ The rounds run in stages, each of which hands a smaller network to the next (cor
 A stage holds its memory until its replay. So one that removes less than a quarter is dropped, or is the last if it worked in place, and another begins only if there's room for it (core/budget.stet).
 
 A loop shrinks to one reach that flows into itself, which is how it's found. If a stage meets a loop, a missing reach or a sum that doesn't fit, the whole network is measured again by letters, which work out the refusal or the exact totals.
+
+Only once the letters have found a loop are all of the loops listed, by pointer jumping (core/loops.stet). In each round, every reach looks twice as far downstream for the lowest reach that its water comes to. One that finds itself is the lowest on a loop, and the distance at which it did is that loop's length. So no thread walks around a loop, however long it is.
 
 `divide` calls `measure`, and then does three more things:
 
@@ -126,13 +139,27 @@ That times `divide`, with gauges that stand at random. These are seconds for twe
 
 Allow it 64 bytes a reach, and 64 more for each subcatchment. It holds nothing of its own while `measure` runs. After that it takes 32 to 37 bytes a reach with up to 100,000 gauges, and 88 with one on every reach, including the input and the answer. Its largest runs so far are 300 million reaches with no gauges, and 100 million with a gauge on each, both in flow order and under 6 s.
 
+    stet build bench/loops.stet -o tmp/loops && tmp/loops hillside 20000000 --uphill 1000
+
+That times a refusal for loops. These are for twenty million reaches, with a sequential pass that only lists the loops in brackets.
+
+| Network | Loops | Seconds | Peak bytes per reach |
+|-|-:|-:|-:|
+| Hillside, with links turned uphill | 1,000 | 1.4 (0.1) | 50 |
+| Unbranched and shuffled, with links turned uphill | 1,000 | 3.1 (3.3) | 51 |
+| Every reach flows into itself | 20 million | 0.5 (0.2) | 48 |
+| One loop of all the reaches, shuffled | 1 | 4.4 (6.5) | 51 |
+
+The 64 bytes a reach include the list, and networks that are built against the stages took up to 61. The largest refusals so far are a hillside of 300 million reaches in 21 s, and 250 million loops in 5 s.
+
 ## What's proved, and what's tested
 ### Proved
-These hold for every input on which `measure` returns or refuses, through the tuned code itself. The claims are at the top of `measure`, and core/drainage.stet defines their words.
+These hold for every input on which `measure` returns or refuses, through the tuned code itself. The claims are at the top of `measure`, and core/drainage.stet and core/loops.stet define their words.
 
 - **The totals are right.** Each is the sum of every patch whose water passes through that reach. The rivers' mouths have all of the land between them.
 - **A network with a loop or a missing reach is refused.**
-- **Every refusal is true,** and is the first in the table that applies. It names the first missing link, a reach that's on a loop, or the first total that doesn't fit.
+- **Every refusal is true,** and is the first in the table that applies. It names the first missing link, the loops, or the first total that doesn't fit.
+- **Every loop is listed exactly once,** with its true lowest reach and its true length, by rising lowest reach. Nothing else is listed.
 - **A sound network is never refused,** if it has fewer than 2^32 reaches and its totals fit in 64 bits.
 
 They rest on a proof for each kind of stage that its rakes, splices and replay keep the land, that a loop survives it, and that no reach is spliced in the same step as its true downstream neighbour.
@@ -156,12 +183,14 @@ These hold for every input on which `divide` returns or refuses. The claims are 
 ### Where the proofs stop
 - **They don't show that either call never panics.** About 150 indexes, sums and conversions in `measure` are checked at run time, and `divide` adds more. So a slip there would be a panic, and not a wrong answer. Among them are the letters' sums, which fit only because of an earlier check of the areas' magnitudes that isn't proved.
 - **They assume that a parallel loop gives a plain loop's result,** and that Stet's own library keeps its claims. The compiler checks that each pass writes only to its own part.
-- **They say little about how long it takes.** A share's own rounds are proved to number at most 129, each round by letters but the last to remove a reach, and both following a stretch's notes and pointer jumping to end. `stet check` shows that the recursion between stages ends, and would warn if it didn't. But there's no one claim that either call ends, since Stet would first need a proof that no parallel loop panics.
+- **They say little about how long it takes.** A share's own rounds are proved to number at most 129, each round by letters but the last to remove a reach, both following a stretch's notes and `divide`'s pointer jumping to end, and listing the loops to take logarithmically many rounds. `stet check` shows that the recursion between stages ends, and would warn if it didn't. But there's no one claim that either call ends, since Stet would first need a proof that no parallel loop panics.
 - **They don't measure memory.** It's proved that the letters fit in 64 bytes a reach on top of any stages, if each takes what core/budget.stet says. Those sizes were counted by hand, and leave out what a stage needs only while it runs.
 - **A stage is allowed to give up,** and leave the whole network to the letters.
 
 ### Only tested
 - **It doesn't panic, and matches a plain version,** on every network of up to five reaches and on generated ones, with shares of several sizes (catchment.tests). Missing links, loops and huge areas are also tried with the shares and steps that a caller gets (core/stages.tests). The refusal of 2^32 reaches is proved but never run, since that input takes 48 GiB.
+- **A refusal for loops prints as the right sentence,** in a few examples. On generated tangles, sending the reaches that it names to the sea mends the network (tests/loops.tests).
+- **Threads don't change the list of loops, and it keeps to its memory.** test/loops.sh compares it with a sequential pass for ten networks on 1 to 4 threads, and for six of five or twenty million reaches. It holds each run to 64 bytes a reach, plus 32 MB.
 - **The stages total sound networks by themselves,** without giving up.
 - **Threads change nothing.** The built program matches a sequential pass, with the same rounds or the same refusal, on 1, 2, 3 and 4 threads (test/threads.sh). The script asks for 16 too, but has only been run on four cores, where that means four. A network that goes through stages gets the same refusal as it would by letters alone.
 - **The rounds and the steps stay logarithmic.** There are at most 3 rounds and 24 steps for each bit of the size, on 20 kinds of network with up to four million reaches (test/steps.sh), and at most 48 rounds for five sample rivers of twenty million. Those are the code's own counts, which leave out a stage that's dropped or gives up, and the first of two halves. The hash is fixed, so that's an expectation over networks that weren't built against it.
