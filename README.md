@@ -123,7 +123,7 @@ That times a sample river. These are seconds, with a sequential pass in brackets
 | lake | 20 million | 0.5* (0.2) | 0.5* (0.2) |
 | unbranched | 300 million | 1.9 (2.8) | 5.0 (60) |
 
-Letters take 47 to 53 bytes per reach. They also do all of the work for a network that's refused, and should for a grid that's more than about 29,000 cells wide, since too many of its links leave their shares. If the areas' magnitudes add up to 2^63 or more, they may be totalled by letters in two halves, which takes twice as long as letters do, and up to 61 bytes per reach. Networks that are built against the stages take up to 59 (bench/awkward.stet, bench/misleading.stet). So allow 64 GB for a billion reaches. The runtime may also keep freed memory for reuse, which raised the highest peak measured from 58 to 63. It gives that back if `STET_MEMORY` is set to what you allow.
+Letters take 47 to 53 bytes per reach. They also do all of the work for a network that's refused, and should for a grid that's more than about 29,000 cells wide, since too many of its links leave their shares. If the areas' magnitudes add up to 2^63 or more, they may be totalled by letters in two halves, which takes twice as long as letters do, and up to 61 bytes per reach. Networks that are built against the stages take up to 59 (bench/awkward.stet, bench/misleading.stet). So allow 64 GB for a billion reaches. The runtime may also keep freed memory for reuse, which raised one call's peak from 58 to 63, and has taken a run of calls that total in two halves to 74. It gives that back if `STET_MEMORY` is set to what you allow.
 
 A terrain of 400 million took 4.5 s and 31 bytes per reach. The largest run so far is a river of a billion in flow order, in 5.7 s, with all but one of its areas zero so that it fit the machine.
 
@@ -178,14 +178,18 @@ These hold for every input on which `divide` returns or refuses. The claims are 
 - **The totals are right, and so are each subcatchment's five figures.**
 - **The subcatchments make a sound network,** in which totalling their own land gives each one's whole land.
 - **Every refusal is true,** is the first that applies, and names what its table says. Whatever `measure` refuses gets that very refusal.
-- **It takes at most one more round than `measure` for each bit of the network's size,** wherever the gauges stand.
+- **Finding the outlets adds at most one to `rounds` for each bit of the network's size,** wherever the gauges stand. The rest of `rounds` comes from `measure`, and it's only tested that those are few.
 
 ### Where the proofs stop
 - **They don't show that either call never panics.** About 150 indexes, sums and conversions in `measure` are checked at run time, and `divide` adds more. So a slip there would be a panic, and not a wrong answer. Among them are the letters' sums, which fit only because of an earlier check of the areas' magnitudes that isn't proved.
-- **They assume that a parallel loop gives a plain loop's result,** and that Stet's own library keeps its claims. The compiler checks that each pass writes only to its own part.
-- **They say little about how long it takes.** A share's own rounds are proved to number at most 129, each round by letters but the last to remove a reach, both following a stretch's notes and `divide`'s pointer jumping to end, and listing the loops to take logarithmically many rounds. `stet check` shows that the recursion between stages ends, and would warn if it didn't. But there's no one claim that either call ends, since Stet would first need a proof that no parallel loop panics.
-- **They don't measure memory.** It's proved that the letters fit in 64 bytes a reach on top of any stages, if each takes what core/budget.stet says. Those sizes were counted by hand, and leave out what a stage needs only while it runs.
-- **A stage is allowed to give up,** and leave the whole network to the letters.
+- **They assume that threads change nothing.** The proofs treat a parallel loop as a plain one, and trust Stet's own library to keep its claims. The compiler checks that each pass writes only to its own part, and tests compare the answers on 1 to 4 threads.
+- **They don't show that the contraction takes logarithmically many rounds.** That's only tested. Nor is there one claim that either call ends, since Stet would first need a proof that no parallel loop panics. These parts are proved:
+  - A share takes at most 129 rounds of its own.
+  - Every round by letters removes a reach, except the last.
+  - Following a stretch's notes comes to an end, and `stet check` shows that the recursion between stages does.
+  - Finding the outlets and listing the loops each take logarithmically many rounds.
+- **They don't show that memory stays within 64 bytes a reach.** That's only tested, one call at a time. What's proved is a budget: the stages leave enough of those bytes for the letters to finish. Its sizes were counted by hand (core/budget.stet). It leaves out what a stage needs only while it runs, totalling in two halves, listing the loops, the rest of `divide`, and freed memory that the runtime keeps.
+- **They don't show that the fast stages do the work.** A stage may give up, and leave the whole network to the letters. That costs time, and the answer is still proved right.
 
 ### Only tested
 - **It doesn't panic, and matches a plain version,** on every network of up to five reaches and on generated ones, with shares of several sizes (catchment.tests). Missing links, loops and huge areas are also tried with the shares and steps that a caller gets (core/stages.tests). The refusal of 2^32 reaches is proved but never run, since that input takes 48 GiB.
