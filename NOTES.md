@@ -12,6 +12,7 @@ None.
 6. Memory stays within 64 bytes a reach, with the input and the answer, whatever the river's shape. Dividing may take 64 more for each subcatchment.
 7. Every reach is in exactly one subcatchment, that of the first outlet that its water meets. So the subcatchments make a sound network themselves, and totalling their own land over their links gives each one's whole land.
 8. A refusal for a loop lists every loop exactly once, with its true lowest reach and its true length, and lists nothing else.
+9. A program that adds the package as README.md says can be released by the ordinary steps, whichever calls and sample rivers it uses, and the released program gives the right answers.
 
 ## Other rules
 - A round of the contraction is one chance for each reach to be spliced, with one value of the hash, and has a bounded number of steps. Neighbours may leave in the same round. `rounds` is the same on every run, but may change when the package is tuned.
