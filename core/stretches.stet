@@ -395,8 +395,7 @@ pub fn Stage.remainder(edit self) -> Remainder fails Setback {
 
   size = @kept_count()
   proof kept_before_rises(@kept_before, @kept)
-  ends = parallel.filled_by(@kept.size, block => @ends(block))
-  prove every block, one in ends { @record.are_ends(one, @kept_before, block) }
+  ends = @all_ends()
   @kept = []
 
   var downstream = parallel.filled_by(size, _ => sea), areas = parallel.filled_by(size, _ => 0)
@@ -419,6 +418,32 @@ pub fn Stage.remainder(edit self) -> Remainder fails Setback {
   @notes[@format.kept_base..][..size].parallel_each((k, edit area) => { area = areas[k] })
   proof it_is_handed_on(self, before, ends, downstream, areas)
   Remainder { downstream, areas }
+}
+
+// This can't use `parallel.filled_by`. A caller's release doesn't follow that into a closure that
+// may fail, and so couldn't prove what `ends` requires.
+fn Stage.all_ends(self) -> List<Ends> fails Setback {
+  proved require @is_contracted()
+  claim if succeeds {
+    result.size == @kept.size
+      and every block, one in result { @record.are_ends(one, @kept_before, block) }
+  }
+
+  var all = List.filled(@kept.size, Ends { targets: [], areas: [] })
+  var is_set_back = List.filled(@kept.size, false)
+  parallel.each_index(@kept.size, block => {
+    invariant if not is_set_back[..block].has(true) {
+      every done in 0..block { @record.are_ends(all[done], @kept_before, done) }
+    }
+
+    all[block] = @ends(block) catch _ {
+      is_set_back[block] = true
+      Ends { targets: [], areas: [] }
+    }
+  })
+
+  if is_set_back.has(true) { fail Setback {} }
+  all
 }
 
 fn Stage.ends(self, block: Int) -> Ends fails Setback {
