@@ -9,7 +9,7 @@ None.
 3. A network with a loop, or with a link to a missing reach, is refused. A sound one is never refused for either.
 4. No two neighbours leave the network in the same step, so no land is lost or counted twice.
 5. Even one enormous unbranched river takes only logarithmically many rounds, and logarithmically many steps, wherever its gauges stand.
-6. Memory stays within 64 bytes a reach, with the input and the answer, whatever the river's shape. Dividing may take 64 more for each subcatchment.
+6. One call's peak of resident memory, with the input and the answer, stays within 64 bytes a reach, plus 32 MB. That holds for any shape, areas and numbering, even one that's built against the hash, and whether or not `STET_MEMORY` is set. Dividing may take 64 more for each subcatchment. Freed memory that the runtime keeps from earlier calls doesn't count, and README.md says how to have it given back.
 7. Every reach is in exactly one subcatchment, that of the first outlet that its water meets. So the subcatchments make a sound network themselves, and totalling their own land over their links gives each one's whole land.
 8. A refusal for a loop lists every loop exactly once, with its true lowest reach and its true length, and lists nothing else.
 9. A program that adds the package as README.md says can be released by the ordinary steps, whichever calls and sample rivers it uses, and the released program gives the right answers.
