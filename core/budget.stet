@@ -16,7 +16,9 @@ pub fn along_stretches(reach_count: Size, kept_count: Size) -> Int {
   8 * (reach_count + kept_count)
 }
 
-// This includes the network itself. It's at its most when every reach is raked at once.
+// The network has 12 bytes a reach, and its links 12. Half of the reaches may be spliced at once,
+// at 32 each, while the others are listed at 4. A rake's 16 are never on top of those. That makes
+// 42, and the rest is for lists' spare room.
 pub fn by_letters(reach_count: Size) -> Int { 45 * reach_count }
 
 // The most that one more stage and the letters can take. That's when a stage within shares removes

@@ -1,5 +1,5 @@
-// Runs the rounds. Each parallel loop is one step, in which a share reads the letters of the step
-// before and writes only to itself.
+// Runs the rounds. In each parallel loop, a share reads only the letters of an earlier one, and
+// writes only to itself.
 
 part proofs/contraction
 
@@ -98,8 +98,6 @@ fn contract(
   }
 
   var rakes = List.filled(shares.size, Outbox<Inflow>.empty())
-  var inflows = List.filled(shares.size, Outbox<Inflow>.empty())
-  var detours = List.filled(shares.size, Outbox<Detour>.empty())
   var round: u32 = 0
   proof if is_ready {
     prove every k, outbox in rakes { brings_rakes(outbox, division, k, ledger) } by {
@@ -116,6 +114,8 @@ fn contract(
         and await_rakes(division, shares, areas, rakes, ledger)
     }
 
+    var inflows = List.filled(shares.size, Outbox<Inflow>.empty())
+    var detours = List.filled(shares.size, Outbox<Detour>.empty())
     spec before = shares
     proof if is_ready { ledgers.a_rake_keeps_it_true(ledger) }
     choose_and_splice(
@@ -137,8 +137,9 @@ fn contract(
     }
 
     proof fewer_are_live(before, shares)
-    receive_and_rake(division, edit shares, edit areas, inflows, detours, edit rakes, ledger)
+    receive_splices(division, edit shares, edit areas, inflows, detours, ledger)
     ledger = proof_only(ledger.spliced())
+    rake(division, edit shares, areas, edit rakes, ledger)
     round += 1
   }
 }
@@ -199,25 +200,23 @@ fn choose_and_splice(
   })
 }
 
-fn receive_and_rake(
+// It takes the letters, so that they're freed before the rakes are written.
+fn receive_splices(
   division: Division,
   edit shares: [Share],
   edit areas: [Int],
-  inflows: [Outbox<Inflow>],
-  detours: [Outbox<Detour>],
-  edit rakes: [Outbox<Inflow>],
+  take inflows: List<Outbox<Inflow>>,
+  take detours: List<Outbox<Detour>>,
   ledger: ProofOnly<Ledger>,
 ) {
-  proved require are_numbered(division, shares), rakes.size == shares.size
+  proved require are_numbered(division, shares)
   spec spliced = ledger.spliced()
   spec is_ready = ledger.is_linked()
-    and spliced.is_linked()
-    and await_splices(division, old shares, old areas, inflows, detours, ledger)
+    and await_splices(division, old shares, old areas, old inflows, old detours, ledger)
   claim are_numbered(division, shares),
     every k, share in shares { has_same_counts(share, old shares[k]) }
-  claim if is_ready { await_rakes(division, shares, areas, rakes, spliced) }
+  claim if is_ready { can_rake(division, shares, areas, spliced) }
 
-  next: ProofOnly<Ledger> = proof_only(spliced)
   share_size = division.share_size()
   parallel.each_index(shares.size, k => {
     invariant every j, share in shares {
@@ -233,17 +232,48 @@ fn receive_and_rake(
     }
 
     invariant if is_ready {
-      every j in 0..k {
-        shares[j].has_links(spliced)
-          and shares[j].remembers(spliced)
-          and brings_rakes(rakes[j], division, j, spliced)
-      }
+      every j in 0..k { is_ready_to_rake(shares[j], spliced) }
     }
 
     proof mail.where_a_share_is(division, k)
     edit own_areas = areas.chunk_up_to(k, share_size)
     shares[k].receive_splices(edit own_areas, inflows, detours, ledger)
-    rakes[k] = shares[k].rake(own_areas, next)
+  })
+}
+
+fn rake(
+  division: Division,
+  edit shares: [Share],
+  areas: [Int],
+  edit rakes: [Outbox<Inflow>],
+  ledger: ProofOnly<Ledger>,
+) {
+  proved require are_numbered(division, shares), rakes.size == shares.size
+  spec is_ready = ledger.is_linked() and can_rake(division, old shares, areas, ledger)
+  claim are_numbered(division, shares),
+    every k, share in shares { has_same_counts(share, old shares[k]) }
+  claim if is_ready { await_rakes(division, shares, areas, rakes, ledger) }
+
+  share_size = division.share_size()
+  parallel.each_index(shares.size, k => {
+    invariant every j, share in shares {
+      if j < k {
+        share.is_number(division, j) and has_same_counts(share, old shares[j])
+      } else {
+        identical(share, old shares[j])
+      }
+    }
+
+    invariant if is_ready {
+      every j in 0..k {
+        shares[j].has_links(ledger)
+          and shares[j].remembers(ledger)
+          and brings_rakes(rakes[j], division, j, ledger)
+      }
+    }
+
+    proof mail.where_a_share_is(division, k)
+    rakes[k] = shares[k].rake(areas.chunk_up_to(k, share_size), ledger)
   })
 }
 

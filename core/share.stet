@@ -179,6 +179,7 @@ pub fn Share.choose(edit self, round: u32, ledger: ProofOnly<Ledger>) {
     }
   }
 
+  splices.shrink_to_fit()  // They're held until the replay.
   @live = staying
   @leaves = leaves
   @splices_by_round.push(splices)
@@ -278,9 +279,11 @@ inline fn redirect(edit links: [Links], first: u32, detours: [Detour]) {
 }
 
 // A leaf already holds its total, and keeps it.
-pub fn Share.rake(self, areas: [Int], ledger: ProofOnly<Ledger>) -> Outbox<Inflow> {
-  spec is_ready =
-    ledger.is_linked() and @has_links(ledger) and @holds(areas, ledger) and @has_leaves(ledger)
+pub fn Share.rake(edit self, areas: [Int], ledger: ProofOnly<Ledger>) -> Outbox<Inflow> {
+  spec is_ready = ledger.is_linked()
+    and (old self).has_links(ledger)
+    and (old self).holds(areas, ledger)
+    and (old self).has_leaves(ledger)
   claim if is_ready { brings_rakes(result, @division, @index, ledger) }
 
   outbox = mail.post(@division, @leaves, at => {
@@ -288,6 +291,7 @@ pub fn Share.rake(self, areas: [Int], ledger: ProofOnly<Ledger>) -> Outbox<Inflo
   })
 
   proof if is_ready { rakes_are_sent(self, @leaves, outbox, ledger) }
+  @leaves = []  // The other shares' letters need the room.
   outbox
 }
 

@@ -40,6 +40,16 @@ spec fn await_splices(
     and every share in shares { has_chosen(share, ledger) }
 }
 
+spec fn is_ready_to_rake(share: Share, ledger: Ledger) -> Bool {
+  share.has_links(ledger) and share.remembers(ledger) and share.has_leaves(ledger)
+}
+
+spec fn can_rake(division: Division, shares: [Share], areas: [Int], ledger: Ledger) -> Bool {
+  areas == ledger.held
+    and areas.size == division.reach_count
+    and every share in shares { is_ready_to_rake(share, ledger) }
+}
+
 // The reaches before `done` have their new areas, and the rest have their old ones.
 spec fn are_between(areas: [Int], done: Int, new: [Int], was: [Int]) -> Bool {
   areas.size == new.size == was.size and every at, area in areas {
