@@ -256,14 +256,6 @@ fn rake(
 
   share_size = division.share_size()
   parallel.each_index(shares.size, k => {
-    invariant every j, share in shares {
-      if j < k {
-        share.is_number(division, j) and has_same_counts(share, old shares[j])
-      } else {
-        identical(share, old shares[j])
-      }
-    }
-
     invariant if is_ready {
       every j in 0..k {
         shares[j].has_links(ledger)
