@@ -2,7 +2,7 @@
 A Stet package that totals the land draining through every reach of a river network, and divides the network among its gauges. It contracts the river tree on all cores, and gives the same answer however the threads are scheduled. On four cores, the totals for twenty million reaches take about 0.1 s if neighbours have nearby numbers, and 0.25 s if long rivers are numbered at random.
 
 ## Using it
-Add this folder to your program with `stet add FOLDER rivers/catchment`. It needs no permissions.
+Add this folder to your program with `stet add FOLDER rivers/catchment`. It needs no permissions. Your first `stet release` proves much of the package again, which takes about a minute on four cores, and later ones reuse that.
 
 ```stet
 import rivers/catchment { sea }
@@ -123,7 +123,9 @@ That times a sample river. These are seconds, with a sequential pass in brackets
 | lake | 20 million | 0.5* (0.2) | 0.5* (0.2) |
 | unbranched | 300 million | 1.9 (2.8) | 5.0 (60) |
 
-Letters take 47 to 53 bytes per reach. They also do all of the work for a network that's refused, and should for a grid that's more than about 29,000 cells wide, since too many of its links leave their shares. If the areas' magnitudes add up to 2^63 or more, they may be totalled by letters in two halves, which takes twice as long as letters do, and up to 61 bytes per reach. Networks that are built against the stages take up to 59 (bench/awkward.stet, bench/misleading.stet). So allow 64 GB for a billion reaches. The runtime may also keep freed memory for reuse, which raised one call's peak from 58 to 63, and has taken a run of calls that total in two halves to 74. It gives that back if `STET_MEMORY` is set to what you allow.
+Letters take 45 to 52 bytes per reach. They also do all of the work for a network that's refused, and should for a grid that's more than about 29,000 cells wide, since too many of its links leave their shares. If the areas' magnitudes add up to 2^63 or more, they may be totalled by letters in two halves, which takes twice as long as letters do, and 8 more bytes per reach. Networks that are built against the hash or the stages take up to about 61 (bench/pairs.stet, bench/drawn.stet), or a little more below 17 million reaches.
+
+So allow one call 64 bytes a reach, plus 32 MB, whatever the shape, numbering and areas. That's 64 GB for a billion reaches. It's the peak of resident memory, with the input and the answer. The runtime may also keep freed memory from earlier calls, which comes on top, and has added 13 bytes a reach over a run of calls that total in two halves. It gives that back if `STET_MEMORY` is set to what you allow.
 
 A terrain of 400 million took 4.5 s and 31 bytes per reach. The largest run so far is a river of a billion in flow order, in 5.7 s, with all but one of its areas zero so that it fit the machine.
 
@@ -145,12 +147,12 @@ That times a refusal for loops. These are for twenty million reaches, with a seq
 
 | Network | Loops | Seconds | Peak bytes per reach |
 |-|-:|-:|-:|
-| Hillside, with links turned uphill | 1,000 | 1.4 (0.1) | 50 |
-| Unbranched and shuffled, with links turned uphill | 1,000 | 3.1 (3.3) | 51 |
+| Hillside, with links turned uphill | 1,000 | 1.4 (0.1) | 47 |
+| Unbranched and shuffled, with links turned uphill | 1,000 | 3.1 (3.3) | 50 |
 | Every reach flows into itself | 20 million | 0.5 (0.2) | 48 |
-| One loop of all the reaches, shuffled | 1 | 4.4 (6.5) | 51 |
+| One loop of all the reaches, shuffled | 1 | 4.4 (6.5) | 50 |
 
-The 64 bytes a reach include the list, and networks that are built against the stages took up to 61. The largest refusals so far are a hillside of 300 million reaches in 21 s, and 250 million loops in 5 s.
+The 64 bytes a reach include the list. The largest refusals so far are a hillside of 300 million reaches in 21 s, and 250 million loops in 5 s.
 
 ## What's proved, and what's tested
 ### Proved
@@ -188,7 +190,7 @@ These hold for every input on which `divide` returns or refuses. The claims are 
   - Every round by letters removes a reach, except the last.
   - Following a stretch's notes comes to an end, and `stet check` shows that the recursion between stages does.
   - Finding the outlets and listing the loops each take logarithmically many rounds.
-- **They don't show that memory stays within 64 bytes a reach.** That's only tested, one call at a time. What's proved is a budget: the stages leave enough of those bytes for the letters to finish. Its sizes were counted by hand (core/budget.stet). It leaves out what a stage needs only while it runs, totalling in two halves, listing the loops, the rest of `divide`, and freed memory that the runtime keeps.
+- **They don't show that memory stays within 64 bytes a reach.** That's only tested, one call at a time. What's proved is a budget: the stages leave enough of those bytes for the letters to finish. Its sizes were counted by hand (core/budget.stet). It leaves out what a stage needs only while it runs, totalling in two halves, listing the loops, the rest of `divide`, and freed memory that the runtime keeps, apart from an allowance for each stage along stretches.
 - **They don't show that the fast stages do the work.** A stage may give up, and leave the whole network to the letters. That costs time, and the answer is still proved right.
 
 ### Only tested
@@ -199,5 +201,7 @@ These hold for every input on which `divide` returns or refuses. The claims are 
 - **Threads change nothing.** The built program matches a sequential pass, with the same rounds or the same refusal, on 1, 2, 3 and 4 threads (test/threads.sh). The script asks for 16 too, but has only been run on four cores, where that means four. A network that goes through stages gets the same refusal as it would by letters alone.
 - **The rounds and the steps stay logarithmic.** There are at most 3 rounds and 24 steps for each bit of the size, on 20 kinds of network with up to four million reaches (test/steps.sh), and at most 48 rounds for five sample rivers of twenty million. Those are the code's own counts, which leave out a stage that's dropped or gives up, and the first of two halves. The hash is fixed, so that's an expectation over networks that weren't built against it.
 - **Memory stays within 36, 56 or 64 bytes per reach,** by the kind of network, plus 32 MB. test/memory.sh reads the peak for 15 networks of five million reaches and three of twenty million. Larger ones were measured by hand.
+- **One call keeps to 64 bytes a reach, plus 32 MB, on networks that are built against it.** test/pairs.sh tries the one whose letters are largest, at twenty and a hundred million reaches. test/drawn.sh draws 12 networks of twenty million, with mixed shapes, numberings, areas and refusals, and slow/drawn.sh draws 150 more, of 8 to 100 million.
+- **A program that adds the package can be released, and gives the right answers.** test/release.sh releases two that call `measure`. slow/callers.sh releases the first example above, each mix of calls and ways of making a river, and a program whose own claims rest on the package's. `stet test --scripts` doesn't run slow/, so run that script after any change to the code or the proofs.
 - **`divide` doesn't panic, and matches a plain version,** on every network of up to three reaches with up to three gauges, and on generated ones (tests/divide.tests). Those tests also check its refusals' sentences.
 - **Threads don't change what `divide` gives, and it keeps to its memory.** test/gauges.sh compares it with a sequential pass on 1 to 4 threads, for eight networks with anything from no gauges to one on every reach, and tries a repeated gauge. It holds those runs, 15 of five million reaches and one of twenty million to 4 rounds for each bit of the size, and to 64 bytes for each reach and subcatchment, plus 32 MB.
