@@ -18,8 +18,8 @@ pub fn along_stretches(reach_count: Size, kept_count: Size) -> Int {
 }
 
 // The network has 12 bytes a reach, and its links 12. Half of the reaches may be spliced at once,
-// at 32 each, while the others are listed at 4. A rake's 16 are never on top of those. That makes
-// 42, and the rest is for lists' spare room.
+// at 32 each, while the others are listed at 4. That makes 42, and the rest is for lists' spare
+// room. A raked reach takes only 16, and not until its round's splices' letters are freed.
 pub fn by_letters(reach_count: Size) -> Int { 45 * reach_count }
 
 // The most that one more stage and the letters can take. A stage within shares may remove nothing,
