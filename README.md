@@ -19,15 +19,15 @@ fn main() {
 }
 ```
 
-`measure(downstream: [u32], areas: [Int])` takes each reach's downstream neighbour and its own area. Reaches are numbered from 0 in any order, and any number of them may flow into `sea`. It returns the `totals` and the number of `rounds`, or fails with the first of these that applies:
+`measure(downstream: [u32], areas: [Int])` takes each reach's downstream neighbour and its own area. Reaches are numbered from 0 in any order, any number of them may flow into `sea`, and the network may be empty. An area may be any 64-bit integer, and a negative one can stand for water that's diverted. It returns the `totals` and the number of `rounds`, or fails with the first of these that applies:
 
 | `Refusal` | When |
 |-|-|
 | `sizes_differ(links, areas)` | The two lists have different sizes. |
 | `too_many_reaches(count)` | There are 2^32 reaches or more. |
-| `missing_reach(from, to)` | A link leads to a reach that doesn't exist. |
+| `missing_reach(from, to)` | A link leads to a reach that doesn't exist. The lowest `from` is named. |
 | `has_loops(loops)` | Water flows in a circle. Every loop is listed. |
-| `total_overflows(at)` | A reach's true total doesn't fit in 64 bits. |
+| `total_overflows(at)` | A reach's true total doesn't fit in 64 bits. The lowest such reach is named. A sum along the way is never a reason to refuse. |
 
 Each `Loop` in the list has its `lowest` reach, and its `length`, which is how many reaches are on it. A reach that flows into itself is a loop of length 1, and one that only drains into a loop is neither counted nor named. The list is in order of rising lowest reach, and is never empty or cut short, so one run shows all of the loops that need mending.
 
