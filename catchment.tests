@@ -20,6 +20,15 @@ test "a refusal names the reach" {
     == "reach 4 is on a loop of 2 reaches"
 }
 
+test "sizes that differ are refused before a missing reach" {
+  expect measure([sea, 9, 0], [1, 1]) fails :sizes_differ(3, 2)
+  expect "{Refusal.sizes_differ(3, 2)}" == "there are 3 downstream links, but 2 areas"
+}
+
+// Such a network would take 48 GiB, so the refusal is made directly.
+expect "{Refusal.too_many_reaches(1 << 32)}"
+  == "there are 4294967296 reaches, but only 4294967295 can be numbered"
+
 // The plain version follows each patch's water down to the sea. It returns none if some water never
 // gets there.
 fn plain_totals(downstream: [u32], areas: [Int]) -> List<i128>? {

@@ -1,5 +1,6 @@
 import sim
 import tasks
+import ./catchment
 
 expect river(:unbranched, 4).downstream == [sea, 0, 1, 2]
 expect river(:forked, 7).downstream == [sea, 0, 0, 1, 1, 2, 2]
@@ -18,6 +19,14 @@ test "a sample is one river that flows toward reach 0" (shape: Shape, size: u8, 
 test "the seed decides the sample" {
   expect river(:hillside, 100, seed: 1) == river(:hillside, 100, seed: 1)
   expect river(:hillside, 100, seed: 1).downstream != river(:hillside, 100, seed: 2).downstream
+}
+
+test "a small hillside has known links, areas and totals" {
+  River { downstream, areas } = river(:hillside, 9, seed: 1)
+  expect downstream == [sea, 0, 1, 1, 2, 2, 3, 3, 5]
+  expect areas == [138, 510, 837, 934, 894, 914, 13, 848, 561]
+  expect catchment.measure(downstream, areas).totals
+    == [5649, 5511, 3206, 1795, 894, 1475, 13, 848, 561]
 }
 
 // Lists the links by the areas at their two ends, which don't depend on how reaches are numbered.
@@ -40,4 +49,10 @@ test "shuffling doesn't quietly drop an area that has no link" {
   sim.allow_panics(1)
   uneven = River { downstream: [sea, 0], areas: [1, 2, 4] }
   expect tasks.isolated(() => uneven.shuffled().areas.sum()) fails _
+}
+
+test "shuffling doesn't quietly mend a link to a missing reach" {
+  sim.allow_panics(1)
+  broken = River { downstream: [sea, 2], areas: [1, 2] }
+  expect tasks.isolated(() => broken.shuffled().areas.sum()) fails _
 }

@@ -29,3 +29,10 @@ test "the demo divides its river, and refuses a gauge that's listed twice" {
     "Refused: the gauge at position 2 is on the same reach as the one at position 0",
   ]
 }
+
+test "the demo ends with a long sample river" {
+  var stdout = FakeStdout.new()
+  _ = with Console = edit stdout, Log = FakeLog.new() { main() }
+  expect stdout.out.utf8_lossy().lines()[15..]
+    == ["A river of 10,000 reaches drains 5036520 km², found in 21 rounds"]
+}

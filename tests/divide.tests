@@ -40,6 +40,13 @@ test "areas play no part in where a reach belongs" {
   expect rows(found) == [(2, 2, 1, 0, 0), (3, 0, 1, 0, 0), (0, sea, 2, -5, -5)]
 }
 
+test "a subcatchment may have no land, and a mouth with a gauge no tributary" {
+  found = divide([2, 2, 5, sea, 5, sea, sea], [4, 6, -10, 7, 0, 9, 0], [6, 2])
+  expect found.totals == [4, 6, 0, 7, 0, 9, 0]
+  expect found.subcatchment_of == [1, 1, 1, 2, 3, 3, 0]
+  expect rows(found) == [(6, sea, 1, 0, 0), (2, 3, 3, 0, 0), (3, sea, 1, 7, 7), (5, sea, 2, 9, 9)]
+}
+
 // Reach 4 is three links from its mouth.
 test "the rounds are those of the whole job" {
   expect divide(valley, valley_areas, []).rounds == measure(valley, valley_areas).rounds + 2
@@ -102,6 +109,25 @@ test "each refusal prints as a sentence" {
     == "the gauge at position 2 is on the same reach as the one at position 1"
   expect sentence([sea, 0, 1], [huge, huge, -huge], [2])
     == "subcatchment 1's own land doesn't fit in 64 bits"
+}
+
+test "both calls refuse a missing reach before a total that doesn't fit" {
+  links: List<u32> = [sea, 0, 7, 4]
+  areas = [huge, huge, 1, 1]
+  expect measure(links, areas) fails :missing_reach(2, 7)
+  expect sentence(links, areas, []) == "reach 2 flows into reach 7, which doesn't exist"
+}
+
+test "whether own land fits depends on the gauges, and a misplaced one comes first" {
+  links: List<u32> = [sea, 0, 1, 1]
+  areas = [huge, huge, -huge, 3]
+  expect sentence(links, areas, [2]) == "subcatchment 1's own land doesn't fit in 64 bits"
+  expect sentence(links, areas, [2, 9])
+    == "the gauge at position 1 is on reach 9, which doesn't exist"
+
+  found = divide(links, areas, [2, 1]).subcatchments
+  expect found.map(one => one.own_land) == [-huge, huge + 3, huge]
+  expect found.map(one => one.whole_land) == [-huge, 3, huge + 3]
 }
 
 // The plain version follows each reach's water until it meets an outlet. The network has to be one
