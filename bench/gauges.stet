@@ -7,7 +7,7 @@ import catchment
 import cli
 import random
 import unix
-import ./named
+import ./networks/named
 import ./sequential
 
 // Times the division of a network among gauges that stand at random.

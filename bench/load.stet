@@ -4,12 +4,12 @@
 
 import catchment
 import cli
-import ./networks { Network }
+import ./networks/typical { Typical }
 import ./sequential
 
 // Times the load that the package was tuned for.
 data Options {
-  only: Network?,             // time just this network
+  only: Typical?,             // time just this network
   reaches: u32 = 20_000_000,  // the size of each network, apart from the last
   check: Bool,                // compare the totals with a sequential pass
 }
@@ -17,8 +17,8 @@ data Options {
 Options is cli.Cli { only as "--only" }
 
 // Returns the time spent in `measure`.
-fn time(network: Network, reaches: u32, repeats: Int, check: Bool) -> Duration {
-  river = networks.river(network, reaches)
+fn time(network: Typical, reaches: u32, repeats: Int, check: Bool) -> Duration {
+  river = typical.river(network, reaches)
   var spent = 0s
   for repeat in 0..repeats {
     start = Clock.monotonic()
@@ -46,7 +46,7 @@ fn main() -> u8 {
   }
 
   var spent = 0s
-  for network in Network.all {
+  for network in Typical.all {
     spent += time(network, options.reaches, repeats: 5, options.check)
   }
 

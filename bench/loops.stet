@@ -8,7 +8,7 @@ import cli
 import random
 import unix
 import catchment/samples { River }
-import ./named
+import ./networks/named
 import ./sequential
 
 // Times the refusal of a network that has loops.

@@ -4,7 +4,7 @@
 import catchment
 import cli
 import unix
-import ./named
+import ./networks/named
 import ./sequential
 
 // Prints the peak memory for each reach.

@@ -5,8 +5,8 @@ import catchment { sea }
 import catchment/samples { River }
 import ../core/contraction
 import ../core/stages { Tuning }
-import ./awkward { Awkward }
-import ./networks { Network }
+import ./networks/awkward { Awkward }
+import ./networks/typical { Typical }
 
 // Most of these are regular in a way that a weak hash would notice.
 type Numbering =
@@ -63,8 +63,8 @@ fn main() -> u8 {
       misses += Int(not is_logarithmic(numbering.name, bits, long_river(numbering, bits)))
     }
 
-    for network in Network.all {
-      misses += Int(not is_logarithmic(network.name, bits, networks.river(network, u32(1 << bits))))
+    for network in Typical.all {
+      misses += Int(not is_logarithmic(network.name, bits, typical.river(network, u32(1 << bits))))
     }
 
     for network in Awkward.all {

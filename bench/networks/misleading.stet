@@ -3,10 +3,10 @@
 
 import catchment { sea }
 import catchment/samples { River }
-import ../core/census
-import ../core/schedule { Schedule }
-import ../core/stages { Tuning, sample_size, sampled }
-import ../core/stretches
+import ../../core/census
+import ../../core/schedule { Schedule }
+import ../../core/stages { Tuning, sample_size, sampled }
+import ../../core/stretches
 
 // Each is named for the stage whose choice it misleads.
 pub type Misleading =

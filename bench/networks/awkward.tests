@@ -1,4 +1,4 @@
-import ./sequential
+import ../sequential
 
 test "an awkward network is one sound river" {
   network = river(each(Awkward.all), 75)

@@ -5,10 +5,10 @@ import parallel
 import random
 import catchment/samples { River }
 
-pub type Network = terrain | branching | ordered | scattered
+pub type Typical = terrain | branching | ordered | scattered
 
 // A terrain has the largest square number of cells that's at most `size`.
-pub fn river(network: Network, size: u32) -> River {
+pub fn river(network: Typical, size: u32) -> River {
   downstream = match network {
     :terrain => terrain(Int(size).isqrt())
     :branching => branching(size)
