@@ -195,7 +195,7 @@ These hold for every input on which `divide` returns or refuses. The claims are 
 
 ### Only tested
 - **It doesn't panic, and matches a plain version,** on every network of up to five reaches and on generated ones, with shares of several sizes (catchment.tests). Missing links, loops and huge areas are also tried with the shares and steps that a caller gets (core/stages.tests). The refusal of 2^32 reaches is proved but never run, since that input takes 48 GiB.
-- **A refusal for loops prints as the right sentence,** in a few examples. On generated tangles, sending the reaches that it names to the sea mends the network (tests/loops.tests).
+- **A refusal for loops prints as the right sentence,** in a few examples. On generated tangles, sending the reaches that it names to the sea mends the network (test/loops.tests).
 - **Threads don't change the list of loops, and it keeps to its memory.** test/loops.sh compares it with a sequential pass for ten networks on 1 to 4 threads, and for six of five or twenty million reaches. It holds each run to 64 bytes a reach, plus 32 MB.
 - **The stages total sound networks by themselves,** without giving up.
 - **Threads change nothing.** The built program matches a sequential pass, with the same rounds or the same refusal, on 1, 2, 3 and 4 threads (test/threads.sh). The script asks for 16 too, but has only been run on four cores, where that means four. A network that goes through stages gets the same refusal as it would by letters alone.
@@ -203,5 +203,5 @@ These hold for every input on which `divide` returns or refuses. The claims are 
 - **Memory stays within 36, 56 or 64 bytes per reach,** by the kind of network, plus 32 MB. test/memory.sh reads the peak for 15 networks of five million reaches and three of twenty million. Larger ones were measured by hand.
 - **One call keeps to 64 bytes a reach, plus 32 MB, on networks that are built against it.** test/pairs.sh tries the one whose letters are largest, at twenty and a hundred million reaches. test/drawn.sh draws 12 networks of twenty million, with mixed shapes, numberings, areas and refusals, and slow/drawn.sh draws 150 more, of 8 to 100 million.
 - **A program that adds the package can be released, and gives the right answers.** test/release.sh releases two that call `measure`. slow/callers.sh releases the first example above, each mix of calls and ways of making a river, and a program whose own claims rest on the package's. `stet test --scripts` doesn't run slow/, so run that script after any change to the code or the proofs.
-- **`divide` doesn't panic, and matches a plain version,** on every network of up to three reaches with up to three gauges, and on generated ones (tests/divide.tests). Those tests also check its refusals' sentences.
+- **`divide` doesn't panic, and matches a plain version,** on every network of up to three reaches with up to three gauges, and on generated ones (test/divide.tests). Those tests also check its refusals' sentences.
 - **Threads don't change what `divide` gives, and it keeps to its memory.** test/gauges.sh compares it with a sequential pass on 1 to 4 threads, for eight networks with anything from no gauges to one on every reach, and tries a repeated gauge. It holds those runs, 15 of five million reaches and one of twenty million to 4 rounds for each bit of the size, and to 64 bytes for each reach and subcatchment, plus 32 MB.

@@ -2,8 +2,8 @@
 
 import random
 import ../catchment
-import ../plain
 import ../samples { River }
+import ../test/linear_model
 
 // Two whole shares and part of a third, which is enough for most shuffled links to leave theirs.
 const size = 140_001
@@ -41,7 +41,7 @@ fn runs(count: Size, seed: u32) -> List<u32> {
 // `measure` gives exactly the right answer. So do the stages alone, unless they have a setback.
 // Returns whether they did.
 fn expect_answer(river: River) -> Bool {
-  expected = plain.answer(river)
+  expected = linear_model.answer(river)
   totals: List<Int>? = catchment.measure(river.downstream, river.areas).totals catch refusal {
     expect expected == :refused(refusal)
     none
@@ -111,7 +111,7 @@ test "a total that just fits is given, and one that just doesn't is refused" {
   for k, at in edges[1..] { river.areas[at] = ((1 << 44) - 3 + k) * limit.sign() }
 
   mouth = river.downstream.find(sea) else panic("the river has a mouth")
-  :totals(totals) = plain.answer(river) else panic("the river is sound")
+  :totals(totals) = linear_model.answer(river) else panic("the river is sound")
   river.areas[mouth] += limit - totals[mouth] + each(0, limit.sign())
   _ = expect_answer(river)
 }

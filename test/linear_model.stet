@@ -1,7 +1,8 @@
-// What `measure` has to answer, worked out in linear time and with none of the package's code.
+// A model of `measure`, for large networks. It works out the answer in one sequential pass, with
+// none of the package's code.
 
-import ./catchment { Loop, Refusal, sea }
-import ./samples { River }
+import catchment { Loop, Refusal, sea }
+import catchment/samples { River }
 
 pub type Answer = totals(List<Int>) | refused(Refusal)
 
