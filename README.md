@@ -129,7 +129,7 @@ So allow one call 64 bytes a reach, plus 32 MB, whatever the shape, numbering an
 
 A terrain of 400 million took 4.5 s and 31 bytes per reach. The largest run so far is a river of a billion in flow order, in 5.7 s, with all but one of its areas zero so that it fit the machine.
 
-    stet build bench/gauges.stet -o tmp/gauges && tmp/gauges scattered 20000000 5000
+    tmp/bench scattered 20000000 --gauges 5000
 
 That times `divide`, with gauges that stand at random. These are seconds for twenty million reaches, including the totals, with a sequential pass in brackets.
 
@@ -141,7 +141,7 @@ That times `divide`, with gauges that stand at random. These are seconds for twe
 
 Allow it 64 bytes a reach, and 64 more for each subcatchment. It holds nothing of its own while `measure` runs. After that it takes 32 to 37 bytes a reach with up to 100,000 gauges, and 88 with one on every reach, including the input and the answer. Its largest runs so far are 300 million reaches with no gauges, and 100 million with a gauge on each, both in flow order and under 6 s.
 
-    stet build bench/loops.stet -o tmp/loops && tmp/loops hillside 20000000 --uphill 1000
+    tmp/bench hillside 20000000 --uphill 1000
 
 That times a refusal for loops. These are for twenty million reaches, with a sequential pass that only lists the loops in brackets.
 

@@ -29,8 +29,13 @@ expect totals([2, sea, sea, 1, 0], [1, 10, 100, 1000, -5]) == [-4, 1010, 96, 100
 expect totals([1, 2, sea, 1], [1, 2, 4, 8]) == [1, 11, 15, 8]
 
 // Follows each reach's water to one whose subcatchment is known, and then again to fill that in.
-// The network and its gauges have to be ones that aren't refused.
-pub fn division(downstream: [u32], areas: [Int], gauges: [u32]) -> (List<u32>, List<Subcatchment>) {
+// The network and its gauges have to be ones that aren't refused, and `sums` are its totals.
+pub fn division(
+  downstream: [u32],
+  areas: [Int],
+  sums: [Int],
+  gauges: [u32],
+) -> (List<u32>, List<Subcatchment>) {
   var outlets = copy gauges, owners = List.filled(areas.size, sea)
   for number, at in gauges { owners[at] = u32(number) }
   for at, next in downstream {
@@ -52,7 +57,6 @@ pub fn division(downstream: [u32], areas: [Int], gauges: [u32]) -> (List<u32>, L
     lands[owners[source]] += area
   }
 
-  sums = totals(downstream, areas)
   subcatchments = List.filled_by(outlets.size, number => {
     outlet = outlets[number]
     Subcatchment {
@@ -67,7 +71,7 @@ pub fn division(downstream: [u32], areas: [Int], gauges: [u32]) -> (List<u32>, L
   (owners, subcatchments)
 }
 
-expect division([1, 2, sea, 0], [1, 2, 4, 8], [0]).0 == [0, 1, 1, 0]
+expect division([1, 2, sea, 0], [1, 2, 4, 8], [9, 11, 15, 8], [0]).0 == [0, 1, 1, 0]
 
 // Follows each reach's water until it gets to one that's been visited. If that was on the same
 // walk, it has found a loop, and goes around it once more. No link may lead to a missing reach.

@@ -1,27 +1,24 @@
 #!/bin/sh
 set -e
-# Lists loops in a built program, since unit tests never start threads. It fails if the list differs
-# from a sequential pass's, or if it takes too much memory.
+# The list of loops matches a sequential pass's on any number of threads, and keeps to its memory.
 
-folder=$(mktemp -d)
-trap 'rm -r "$folder"' EXIT
-stet build bench/loops.stet -o "$folder/loops"
+. test/built.inc
+build check
 
-for threads in 1 2 3 4; do
-  export STET_CORES=$threads
-  for network in hillside terrain branching scattered bushy swinging; do
-    "$folder/loops" $network 300001 --uphill 1000
-  done
+loop="is on a loop of"
+for network in hillside terrain branching scattered bushy swinging; do
+  same_on_any_threads "$loop" $network 300001 --uphill 1000
+done
 
-  for length in 1 3 5000 300001; do
-    "$folder/loops" lake 300001 --rings $length --shuffled --divided
-  done
+for length in 1 3 5000 300001; do
+  same_on_any_threads "$loop" lake 300001 --rings $length --shuffled --gauges 0
 done
 
 # At this size memory counts. The list is at its longest when every reach is a loop.
-"$folder/loops" lake 20000000 --rings 1
-"$folder/loops" swinging 5000000 --rings 1 --divided
-"$folder/loops" lake 5000000 --rings 2 --shuffled
-"$folder/loops" lake 5000000 --rings 5000000 --shuffled
-"$folder/loops" burdened 5000000 --uphill 1000
-"$folder/loops" hillside 20000000 --uphill 1000
+export STET_CORES=4
+answers "$loop" lake 20000000 --rings 1
+answers "$loop" swinging 5000000 --rings 1 --gauges 0
+answers "$loop" lake 5000000 --rings 2 --shuffled
+answers "$loop" lake 5000000 --rings 5000000 --shuffled
+answers "$loop" burdened 5000000 --uphill 1000
+answers "$loop" hillside 20000000 --uphill 1000

@@ -1,8 +1,7 @@
 #!/bin/sh
 set -e
-# The program fails if the rounds or the steps outgrow the logarithm of a network's size.
+# The rounds and the steps don't outgrow the logarithm of a network's size.
 
-folder=$(mktemp -d)
-trap 'rm -r "$folder"' EXIT
-stet build bench/steps.stet -o "$folder/steps"
+. test/built.inc
+build steps
 "$folder/steps"
