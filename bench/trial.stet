@@ -5,12 +5,14 @@ import catchment { Catchments, Divided, GaugeRefusal, Refusal, sea }
 import cli
 import random
 import catchment/samples { River }
+import ./rows { row }
 import ./networks/named
 
 // The changes to the network are made in the order of these fields.
 pub data Options {
   network: Text,  // any name that bench/networks/named.stet knows
   reaches: Reaches,
+  seed: u32 = 0,    // which sample river or drawn network to make
   huge: Bool,       // add areas so large that a careless sum would overflow
   long_loop: Bool,  // send reach 0, which is a sample's mouth, into the last reach
   rings: Length?,   // replace all of the links with loops of this length
@@ -19,6 +21,7 @@ pub data Options {
   self_loop: Bool,  // send whichever reach is now 0 into itself
   gauges: u32?,     // call divide, with gauges on up to this many reaches, at random
   repeated: Bool,   // list those gauges again, backwards
+  gauge_on: u32?,   // call divide, with just one gauge, on this reach
 }
 
 pub type Reaches = u32 where it >= 1000
@@ -37,6 +40,7 @@ pub type Outcome =
 
 pub fn Trial.new(options: Options) -> Trial {
   river = changed_river(options)
+  if options.gauge_on is some(at) { return Trial { river, gauges: [at] } }
   count = options.gauges else return Trial { river, gauges: none }
   var gauges = random_gauges(river.areas.size, count)
   if options.repeated { gauges += gauges.reversed() }
@@ -44,7 +48,7 @@ pub fn Trial.new(options: Options) -> Trial {
 }
 
 fn changed_river(options: Options) -> River {
-  var river = named.river(options.network, options.reaches), rng = random.new(1)
+  var river = named.river(options.network, options.reaches, options.seed), rng = random.new(1)
   size = river.areas.size
   if options.huge {
     river.areas[0] -= 1 << 62
@@ -103,7 +107,10 @@ pub Outcome is Shown {
   fn text(self) -> Text {
     match self {
       :measured(found) => "{found.rounds} rounds, and totals that begin {found.totals[..5]}"
-      :divided(found) => "{found.rounds} rounds, and {found.subcatchments.size} subcatchments"
+      :divided(found) => {
+        first = found.subcatchments.first_items(2).map(row)
+        "{found.rounds} rounds, and {found.subcatchments.size} subcatchments that begin {first}"
+      }
       :refused(refusal) => "refused: {refusal}"
       :gauges_refused(refusal) => "refused: {refusal}"
     }

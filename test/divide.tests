@@ -1,19 +1,16 @@
 import catchment { Divided, GaugeRefusal, Loop, Refusal, Subcatchment, divide, measure, sea }
 import catchment/samples { River, Shape }
+import /bench/rows { row }
 
 const valley: List<u32> = [sea, 0, 1, 1, 3, 3, sea, 6]
 const valley_areas: List<Int> = [12, 30, 45, 8, 5, 7, 20, 3]
 const huge = 1 << 62
 
-fn rows(found: Divided) -> List<(u32, u32, Int, Int, Int)> {
-  found.subcatchments.map(one => (one.outlet, one.next, one.reaches, one.own_land, one.whole_land))
-}
-
 test "the gauges' subcatchments come first, in the caller's order" {
   found = divide(valley, valley_areas, [3, 1])
   expect found.totals == [107, 95, 45, 20, 5, 7, 23, 3]
   expect found.subcatchment_of == [2, 1, 1, 0, 0, 0, 3, 3]
-  expect rows(found)
+  expect found.subcatchments.map(row)
     == [(3, 1, 3, 20, 20), (1, 2, 2, 75, 95), (0, sea, 1, 12, 107), (6, sea, 2, 23, 23)]
   expect measure([1, 2, sea, sea], [20, 75, 12, 23]).totals == [20, 95, 107, 23]
 }
@@ -21,7 +18,7 @@ test "the gauges' subcatchments come first, in the caller's order" {
 test "with no gauges, each mouth has a subcatchment" {
   found = divide(valley, valley_areas, [])
   expect found.subcatchment_of == [0, 0, 0, 0, 0, 0, 1, 1]
-  expect rows(found) == [(0, sea, 6, 107, 107), (6, sea, 2, 23, 23)]
+  expect found.subcatchments.map(row) == [(0, sea, 6, 107, 107), (6, sea, 2, 23, 23)]
 }
 
 expect divide([], [], [])
@@ -30,21 +27,22 @@ expect divide([], [], [])
 test "a mouth with a gauge has just one subcatchment" {
   found = divide(valley, valley_areas, [6, 4, 3])
   expect found.subcatchment_of == [3, 3, 3, 2, 1, 2, 0, 0]
-  expect rows(found)
+  expect found.subcatchments.map(row)
     == [(6, sea, 2, 23, 23), (4, 2, 1, 5, 5), (3, 3, 2, 15, 20), (0, sea, 3, 87, 107)]
 }
 
 test "areas play no part in where a reach belongs" {
   found = divide([sea, 0, 1, 2], [4, -9, 0, 0], [2, 3])
   expect found.subcatchment_of == [2, 2, 0, 1]
-  expect rows(found) == [(2, 2, 1, 0, 0), (3, 0, 1, 0, 0), (0, sea, 2, -5, -5)]
+  expect found.subcatchments.map(row) == [(2, 2, 1, 0, 0), (3, 0, 1, 0, 0), (0, sea, 2, -5, -5)]
 }
 
 test "a subcatchment may have no land, and a mouth with a gauge no tributary" {
   found = divide([2, 2, 5, sea, 5, sea, sea], [4, 6, -10, 7, 0, 9, 0], [6, 2])
   expect found.totals == [4, 6, 0, 7, 0, 9, 0]
   expect found.subcatchment_of == [1, 1, 1, 2, 3, 3, 0]
-  expect rows(found) == [(6, sea, 1, 0, 0), (2, 3, 3, 0, 0), (3, sea, 1, 7, 7), (5, sea, 2, 9, 9)]
+  expect found.subcatchments.map(row)
+    == [(6, sea, 1, 0, 0), (2, 3, 3, 0, 0), (3, sea, 1, 7, 7), (5, sea, 2, 9, 9)]
 }
 
 // Reach 4 is three links from its mouth.
@@ -81,7 +79,7 @@ test "of two such subcatchments, the lower is named" {
 }
 
 test "own land that just fits is given" {
-  expect rows(divide([sea, 0, 1], [huge - 1, huge, -huge], [2]))
+  expect divide([sea, 0, 1], [huge - 1, huge, -huge], [2]).subcatchments.map(row)
     == [(2, 1, 1, -huge, -huge), (0, sea, 2, Int.max_value(), huge - 1)]
   expect divide([sea, 0, 1], [-huge, -huge, huge], [2]).subcatchments[1].own_land == Int.min_value()
 }
@@ -89,8 +87,8 @@ test "own land that just fits is given" {
 test "a sum along the way is no reason to refuse" {
   found = divide([sea, 0, 0, 0], [5, huge, huge, -huge], [1, 2, 3])
   expect found.subcatchment_of == [3, 0, 1, 2]
-  expect rows(found)[3] == (0, sea, 1, 5, huge + 5)
-  expect rows(divide([sea, 0, 0, 0], [5, huge, huge, -huge], []))
+  expect row(found.subcatchments[3]) == (0, sea, 1, 5, huge + 5)
+  expect divide([sea, 0, 0, 0], [5, huge, huge, -huge], []).subcatchments.map(row)
     == [(0, sea, 4, huge + 5, huge + 5)]
 }
 

@@ -1,15 +1,15 @@
 #!/bin/sh
 set -e
-# Makes one call on each of some drawn networks. The program fails on a wrong answer, or if the call
-# takes too much memory.
+# One call gives the right answer and keeps to its memory, on each of some drawn networks.
 #
 # To try others, run `test/drawn.sh FIRST_SEED LAST_SEED REACHES`, as slow/drawn.sh does.
 
-folder=$(mktemp -d)
-trap 'rm -r "$folder"' EXIT
-stet build bench/drawn.stet -o "$folder/drawn"
+. test/built.inc
+build check
 
+# Any eight seeds in a row try both calls on 1 to 4 threads.
 for seed in $(seq "${1:-1}" "${2:-12}"); do
   echo "seed $seed"
-  STET_CORES=$((seed % 4 + 1)) "$folder/drawn" "$seed" "${3:-20000000}"
+  call=$([ $((seed / 4 % 2)) = 0 ] || echo "--gauges 0")
+  STET_CORES=$((seed % 4 + 1)) "$folder/check" drawn "${3:-20000000}" --seed "$seed" $call
 done

@@ -1,18 +1,15 @@
 // Divides one river of twenty million reaches, whose answers are known without working them out.
 
-import catchment { Subcatchment, sea }
+import catchment { sea }
 import catchment/samples
+import /bench/rows { Row, row }
 
 const size = 20_000_000
-
-fn row(one: Subcatchment) -> (u32, u32, Int, Int, Int) {
-  (one.outlet, one.next, one.reaches, one.own_land, one.whole_land)
-}
 
 fn main() {
   downstream = samples.river(:unbranched, size).downstream
   areas = List.filled(size, 1)
-  expected: List<(u32, u32, Int, Int, Int)> = [
+  expected: List<Row> = [
     (15_000_000, 1, 5_000_000, 5_000_000, 5_000_000),
     (5_000_000, 2, 10_000_000, 10_000_000, 15_000_000),
     (0, sea, 5_000_000, 5_000_000, 20_000_000),

@@ -1,24 +1,13 @@
-// Draws a network from a seed, and makes one call on it. It fails if the answer is wrong, or if the
-// peak memory is more than README.md allows.
+// Networks that are drawn from a seed.
 //
 // What's drawn is whatever costs memory: how many reaches leave in each step and where they are,
 // how much each stage keeps, whether the areas go in two halves, and whether it's refused.
 
-import catchment { Loop, sea }
-import cli
+import catchment { sea }
 import random { Rng }
 import catchment/samples { River }
-import ../core/choice
-import ../core/drainage
-import ../core/reach { scramble }
-import ./peak
-
-// Holds one call on a drawn network to its memory.
-data Options { seed: u32, reaches: Reaches }
-
-type Reaches = u32 where it >= 1000
-
-Options is cli.Cli { seed as "SEED", reaches as "REACHES" }
+import /core/choice
+import /core/reach { scramble }
 
 // Reach 0 is the mouth. The others come in groups, each of which is one of these.
 type Terrain =
@@ -98,7 +87,9 @@ fn graded_areas(size: Size, edit rng: Rng) -> List<Int> {
   })
 }
 
-fn river(size: Size, flaw: Flaw, edit rng: Rng) -> River {
+pub fn river(size: Size, seed: u32) -> River {
+  var rng = random.new(seed)
+  flaw = if rng.below(2) == 0 { Flaw.sound } else { Flaw.all[rng.below(Flaw.all.size)] }
   var downstream = links(size, edit rng), areas = graded_areas(size, edit rng)
   if rng.below(3) > 0 { (areas[0], areas[size - 1]) = (1 << 62, -(1 << 62)) }
   match flaw {
@@ -108,37 +99,4 @@ fn river(size: Size, flaw: Flaw, edit rng: Rng) -> River {
   }
 
   River { downstream, areas }
-}
-
-fn totals(river: River, is_divided: Bool) -> List<Int> {
-  if is_divided {
-    return catchment.divide(river.downstream, river.areas, []).totals
-  }
-
-  catchment.measure(river.downstream, river.areas).totals
-}
-
-fn main() -> u8 {
-  options = cli.read<Options>("drawn") catch error { return cli.report(error) }
-  var rng = random.new(options.seed)
-  flaw = if rng.below(2) == 0 { Flaw.sound } else { Flaw.all[rng.below(Flaw.all.size)] }
-  drawn = river(options.reaches, flaw, edit rng)
-  found = totals(drawn, is_divided: rng.below(2) == 0) catch catchment.Refusal(refusal) {
-    peak.check(options.reaches)
-    is_right = match flaw {
-      :sound => false
-      :looped => refusal == :has_loops([Loop { lowest: 0, length: 1 }])
-      :overflowing => refusal == :total_overflows(0)
-    }
-
-    if not is_right { panic("it was refused because {refusal}") }
-    return 0
-  }
-
-  peak.check(options.reaches)
-  if flaw is not :sound or not drainage.adds_up(drawn.downstream, drawn.areas, found) {
-    panic("the totals are wrong")
-  }
-
-  0
 }
