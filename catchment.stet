@@ -3,20 +3,23 @@
 //
 //     catchments = catchment.measure([catchment.sea, 0, 0], [5, 2, 3])
 //     expect catchments.totals == [10, 2, 3]
+//
+// The words in the claims are defined in core/drainage.stet, loops.stet, partition.stet and
+// refusals.stet.
 
 pub module
 
 import parallel
-import ./core/contraction
-import ./core/drainage { are_true_totals, has_all_links, is_missing, is_sound, true_total }
-import ./core/halves
+import ./core/drainage { are_true_totals, is_missing, is_sound }
 import ./core/jumping { Assigned }
 import ./core/loops
 import ./core/mail { Division }
+import ./core/measuring
 import ./core/outlets { Repeat }
-import ./core/partition { all_exist, are_links, are_outlets, are_owners, meets_first }
+import ./core/partition { are_links, are_outlets, are_owners, meets_first }
 import ./core/reach
-import ./core/stages { Totalled, Tuning }
+import ./core/refusals { Layout, is_measurable, is_true, is_true_of_gauges }
+import ./core/stages { Tuning }
 import ./core/tallies
 
 // The downstream neighbour of a reach that has none, such as a river's mouth.
@@ -107,101 +110,7 @@ pub fn measure(downstream: [u32], areas: [Int]) -> Catchments fails Refusal {
     loops.each_is_listed_once(downstream, all)
   }
 
-  measure_in_stages(Tuning {}, downstream, areas)
-}
-
-// The stages give up on a network that has to be refused, or whose sums need more than 64 bits.
-fn measure_in_stages(tuning: Tuning, downstream: [u32], areas: [Int]) -> Catchments fails Refusal {
-  require downstream.size == areas.size <= sea
-  claim if succeeds { are_true_totals(downstream, areas, result.totals) }
-  claim if fails Refusal(refusal) { is_true(refusal, downstream, areas) }
-
-  match take (stages.total(tuning, downstream, areas) catch _ { none }) {
-    some(Totalled { totals, rounds, .. }) => Catchments { totals, rounds }
-    none => measure_in_shares(Division.of(u32(downstream.size)), downstream, areas)
-  }
-}
-
-fn measure_in_shares(division: Division, downstream: [u32], areas: [Int]) -> Catchments
-    fails Refusal {
-  require downstream.size == areas.size == division.reach_count
-  claim if fails Refusal(refusal) { is_true(refusal, downstream, areas) }
-  claim if succeeds { are_true_totals(downstream, areas, result.totals) }
-
-  if parallel.find_where(downstream, next => next != sea and next >= downstream.size)
-      is some(from) {
-    fail :missing_reach(u32(from), downstream[from])
-  }
-
-  if halves.every_sum_fits(areas) {
-    return contracted(division, downstream, parallel.map(areas, area => area))
-  }
-
-  highs = contracted(division, downstream, parallel.map(areas, halves.high)).totals
-  var catchments = contracted(division, downstream, parallel.map(areas, halves.low))
-  proof halves.totals_join_up(downstream, areas, areas.map(halves.high), areas.map(halves.low))
-  if halves.join_all(highs, edit catchments.totals) is some(at) { fail :total_overflows(u32(at)) }
-  catchments
-}
-
-fn contracted(division: Division, downstream: [u32], take areas: List<Int>) -> Catchments
-    fails Refusal {
-  require downstream.size == areas.size == division.reach_count
-  claim if has_all_links(downstream) {
-    if succeeds {
-      are_true_totals(downstream, areas, result.totals)
-    } else {
-      fails :has_loops(all) and loops.are_all(downstream, all)
-    }
-  }
-
-  rounds = contraction.accumulate(division, downstream, edit areas) catch _ {
-    // Only a network that's refused pays for this.
-    all = loops.list(downstream)
-
-    // The contraction met a reach that's on a loop, so the list is never empty.
-    prove if has_all_links(downstream) { not all.is_empty() }
-    fail :has_loops(all)
-  }
-
-  Catchments { totals: areas, rounds }
-}
-
-spec fn is_measurable(downstream: [u32], areas: [Int]) -> Bool {
-  downstream.size == areas.size
-    and is_sound(downstream)
-    and have_room(downstream, areas, areas.size)
-}
-
-// Whether the true totals of the first `count` reaches fit in an Int.
-spec fn have_room(downstream: [u32], areas: [Int], count: Int) -> Bool {
-  every at in 0..count {
-    Int.min_value() <= true_total(downstream, areas, at) <= Int.max_value()
-  }
-}
-
-// The refusal says something true, and no refusal that comes before it applies.
-spec fn is_true(refusal: Refusal, downstream: [u32], areas: [Int]) -> Bool {
-  is_numbered = downstream.size == areas.size <= sea
-  match refusal {
-    :sizes_differ(links, count) =>
-      links == downstream.size and count == areas.size and links != count
-    :too_many_reaches(count) => downstream.size == areas.size == count and count > sea
-    :missing_reach(from, to) => {
-      is_numbered
-        and downstream.get(from) == to
-        and is_missing(downstream, to)
-        and every next in downstream[..from] { not is_missing(downstream, next) }
-    }
-    :has_loops(all) => is_numbered and has_all_links(downstream) and loops.are_all(downstream, all)
-    :total_overflows(at) => {
-      is_numbered
-        and is_sound(downstream)
-        and at < areas.size
-        and have_room(downstream, areas, at)
-        and not have_room(downstream, areas, at + 1)
-    }
-  }
+  measuring.in_stages(Tuning {}, downstream, areas)
 }
 
 // An outlet is a reach that has a gauge or flows into the sea. Its subcatchment has the reaches
@@ -313,7 +222,7 @@ pub fn divide(downstream: [u32], areas: [Int], gauges: [u32]) -> Divided
     fail GaugeRefusal.repeated_gauge(repeat.position, repeat.earlier)
   }
 
-  Assigned { subcatchment_of, rounds: jumps } = assigned(division, downstream, listed)
+  Assigned { subcatchment_of, rounds: jumps } = jumping.assign(division, downstream, listed)
   own = tallies.of(division, Division.of(u32(listed.size)), subcatchment_of, areas)
   if parallel.find_where(own, tally => Int.of(tally.land) is none) is some(number) {
     prove Layout { outlets: listed, owners: subcatchment_of }.first_overflows(
@@ -346,50 +255,5 @@ pub fn divide(downstream: [u32], areas: [Int], gauges: [u32]) -> Divided
   Divided { totals, subcatchment_of, subcatchments, rounds: rounds + jumps }
 }
 
-fn assigned(division: Division, downstream: [u32], listed: [u32]) -> Assigned {
-  proved require is_sound(downstream), downstream.size == division.reach_count
-  proved require partition.can_divide(downstream, listed)
-  claim are_owners(downstream, listed, result.subcatchment_of)
-  claim jumping.are_few(result.rounds, downstream.size)
-
-  numbers = outlets.positions(division, listed)
-  proof partition.a_longer_list_has_a_repeat(downstream.size, listed)
-  jumping.assign(downstream, numbers)
-}
-
 pub spec fn Divided.outlets(self) -> [u32] { @subcatchments.map(one => one.outlet) }
 pub spec fn Divided.links(self) -> [u32] { @subcatchments.map(one => one.next) }
-
-spec fn is_true_of_gauges(
-  refusal: GaugeRefusal,
-  downstream: [u32],
-  areas: [Int],
-  gauges: [u32],
-) -> Bool {
-  match refusal {
-    :misplaced_gauge(position, at) =>
-      gauges.get(position) == at and at >= areas.size and all_exist(areas.size, gauges[..position])
-    :repeated_gauge(position, earlier) =>
-      all_exist(areas.size, gauges) and outlets.is_first_repeat(gauges, position, earlier)
-    :own_land_overflows(number) => any layout: Layout {
-      layout.first_overflows(downstream, areas, gauges, number)
-    }
-  }
-}
-
-spec data Layout { outlets: List<u32>, owners: List<u32> }
-
-// This is how the gauges divide the network, and `number` is the first whose own land doesn't fit.
-spec fn Layout.first_overflows(
-  self,
-  downstream: [u32],
-  areas: [Int],
-  gauges: [u32],
-  number: Int,
-) -> Bool {
-  are_outlets(downstream, gauges, @outlets)
-    and are_owners(downstream, @outlets, @owners)
-    and every k in 0..number + 1 {
-      (Int.min_value() <= drainage.inflow(@owners, areas, k) <= Int.max_value()) == (k < number)
-    }
-}

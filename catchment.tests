@@ -68,7 +68,7 @@ fn expect_plain_answer(downstream: [u32], areas: [Int], bits: SmallBits) {
   division = Division { reach_count: u32(areas.size), bits }
   expected = plain_totals(downstream, areas)
   first_missing = downstream.find_where(next => next != sea and next >= downstream.size)
-  found = measure_in_shares(division, downstream, areas) catch refusal {
+  found = measuring.by_letters(division, downstream, areas) catch refusal {
     expect match refusal {
       :missing_reach(from, to) => first_missing == Int(from) and to == downstream[from]
       :has_loops(all) => first_missing is none and all == plain_loops(downstream)
@@ -89,8 +89,8 @@ const tiny = Tuning { share_bits: 6, step_bits: 2, min_reaches: 1 }
 
 // The stages give the plain totals, or else exactly the refusal that the letters alone give.
 fn expect_staged_answer(downstream: [u32], areas: [Int]) {
-  found = measure_in_stages(tiny, downstream, areas) catch refusal {
-    _ = measure_in_shares(Division.of(u32(areas.size)), downstream, areas) catch expected {
+  found = measuring.in_stages(tiny, downstream, areas) catch refusal {
+    _ = measuring.by_letters(Division.of(u32(areas.size)), downstream, areas) catch expected {
       expect refusal == expected
       return
     }
@@ -180,7 +180,7 @@ test "the answer doesn't depend on how the work is divided" (links: List<u8>, bi
 fn outcome(downstream: [u32], bits: Int) -> Text {
   division = Division { reach_count: u32(downstream.size), bits }
   areas = List.filled_by(downstream.size, reach => reach)
-  "{measure_in_shares(division, downstream, areas) catch refusal { return "{refusal}" }}"
+  "{measuring.by_letters(division, downstream, areas) catch refusal { return "{refusal}" }}"
 }
 
 const most = Int.max_value()
@@ -212,7 +212,7 @@ test "a river whose totals swing wildly gets them exactly" (swings: List<Int>, b
   areas = List.filled_by(totals.size, at => totals[at] - (totals.get(at + 1) else 0))
   downstream = samples.river(:unbranched, u32(totals.size)).downstream
   division = Division { reach_count: u32(totals.size), bits }
-  expect measure_in_shares(division, downstream, areas).totals == totals
+  expect measuring.by_letters(division, downstream, areas).totals == totals
 }
 
 type StagedSize = Int where 1 <= it <= 400

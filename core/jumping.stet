@@ -8,6 +8,9 @@ part proofs/jumping
 
 import parallel
 import ./drainage { basin_size, is_sound }
+import ./mail { Division }
+import ./outlets
+import ./partition
 import ./reach { sea }
 
 const chunk_size = 16_384
@@ -29,8 +32,20 @@ pub spec fn are_few(rounds: Int, reach_count: Int) -> Bool {
   rounds == 0 or (rounds > 0 and pow2(rounds - 1) < reach_count)
 }
 
+// `listed` has the outlets, in the order of their subcatchments.
+pub fn assign(division: Division, downstream: [u32], listed: [u32]) -> Assigned {
+  proved require is_sound(downstream), downstream.size == division.reach_count
+  proved require partition.can_divide(downstream, listed)
+  claim partition.are_owners(downstream, listed, result.subcatchment_of)
+  claim are_few(result.rounds, downstream.size)
+
+  numbers = outlets.positions(division, listed)
+  proof partition.a_longer_list_has_a_repeat(downstream.size, listed)
+  spread(downstream, numbers)
+}
+
 // `numbers` has each outlet's subcatchment, and `sea` for the other reaches.
-pub fn assign(downstream: [u32], numbers: [u32]) -> Assigned {
+fn spread(downstream: [u32], numbers: [u32]) -> Assigned {
   proved require can_assign(downstream, numbers)
 
   spec owners = result.subcatchment_of

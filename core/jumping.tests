@@ -1,7 +1,7 @@
-expect assign([], []) == Assigned { subcatchment_of: [], rounds: 0 }
+expect spread([], []) == Assigned { subcatchment_of: [], rounds: 0 }
 
 test "a reach belongs to the first outlet that its water meets" {
-  found = assign([sea, 0, 1, 1, 3, 3, sea, 6], [2, 1, sea, 0, sea, sea, 3, sea])
+  found = spread([sea, 0, 1, 1, 3, 3, sea, 6], [2, 1, sea, 0, sea, sea, 3, sea])
   expect found.subcatchment_of == [2, 1, 1, 0, 0, 0, 3, 3]
 }
 
@@ -11,5 +11,5 @@ test "twice as many links take one more round" {
   downstream = List.filled_by(links + 1, at => if at == 0 { sea } else { u32(at - 1) })
   numbers = List.filled_by(links + 1, at => if at == 0 { u32(7) } else { sea })
   expected = Assigned { subcatchment_of: List<u32>.filled(links + 1, 7), rounds }
-  expect assign(downstream, numbers) == expected
+  expect spread(downstream, numbers) == expected
 }
