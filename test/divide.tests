@@ -1,6 +1,10 @@
-import catchment { Divided, GaugeRefusal, Loop, Refusal, Subcatchment, divide, measure, sea }
+// Tests `divide` as a caller sees it.
+
+import catchment { Divided, Loop, divide, measure, sea }
 import catchment/samples { River, Shape }
 import /bench/rows { row }
+import ./rivers { code_count, decoded }
+import ./slow_model
 
 const valley: List<u32> = [sea, 0, 1, 1, 3, 3, sea, 6]
 const valley_areas: List<Int> = [12, 30, 45, 8, 5, 7, 20, 3]
@@ -128,59 +132,11 @@ test "whether own land fits depends on the gauges, and a misplaced one comes fir
   expect found.map(one => one.whole_land) == [-huge, 3, huge + 3]
 }
 
-// The plain version follows each reach's water until it meets an outlet. The network has to be one
-// that `measure` accepts.
-fn plain_division(river: River, totals: [Int], gauges: [u32]) -> (List<u32>, List<Subcatchment>)
-    fails GaugeRefusal {
-  River { downstream, areas } = river
-  for position, at in gauges {
-    if at >= areas.size { fail :misplaced_gauge(position, at) }
-  }
-
-  for position, at in gauges {
-    if gauges[..position].find(at) is some(earlier) { fail :repeated_gauge(position, earlier) }
-  }
-
-  var outlets = copy gauges
-  for at, next in downstream {
-    if next == sea { outlets.push_unique(u32(at)) }
-  }
-
-  owners = List.filled_by(areas.size, source => first_met(downstream, outlets, u32(source)))
-  var subcatchments = List<Subcatchment>()
-  for number, outlet in outlets {
-    var land = i128(0)
-    for at, owner in owners {
-      if owner == number { land += areas[at] }
-    }
-
-    subcatchments.push(Subcatchment {
-      outlet,
-      next: first_met(downstream, outlets, downstream[outlet]),
-      reaches: owners.count(owner => owner == number),
-      own_land: Int.of(land) else fail :own_land_overflows(u32(number)),
-      whole_land: totals[outlet],
-    })
-  }
-
-  (owners, subcatchments)
-}
-
-fn first_met(downstream: [u32], outlets: [u32], source: u32) -> u32 {
-  var at = source
-  while at != sea {
-    if outlets.find(at) is some(number) { return u32(number) }
-    at = downstream[at]
-  }
-
-  sea
-}
-
 // Both outcomes are compared as text, since either may be a refusal of two types.
 fn expect_plain_division(river: River, gauges: [u32]) {
   expected = {
     totals = measure(river.downstream, river.areas).totals
-    "{totals} {plain_division(river, totals, gauges)}"
+    "{totals} {slow_model.division(river, totals, gauges)}"
   } catch refusal {
     "{refusal}"
   }
@@ -196,33 +152,25 @@ fn expect_plain_division(river: River, gauges: [u32]) {
   expect again.totals == subcatchments.map(one => one.whole_land)
 }
 
-// Reads `code` as a list, each of whose items is one of `size` reaches, a missing one or the sea.
-fn decoded(code: Int, length: Size, size: Size) -> List<u32> {
-  List.filled_by(length, k => {
-    at = code / (size + 2).pow(k) % (size + 2)
-    if at > size { sea } else { u32(at) }
-  })
-}
-
 test "every network of up to three reaches is divided plainly, with any three gauges or fewer" {
   (size, count) = (each(0..=3), each(0..=3))
   areas = List.filled_by(size, at => 1 << at)
-  for links in 0..(size + 2).pow(size) {
+  for links in 0..code_count(size, size) {
     river = River { downstream: decoded(links, size, size), areas }
-    for gauges in 0..(size + 2).pow(count) {
+    for gauges in 0..code_count(count, size) {
       expect_plain_division(river, decoded(gauges, count, size))
     }
   }
 }
 
-// A reach flows into one that's a little earlier. Gauges are listed in the order of their ranks.
+// A reach of a forest. Gauges are listed in the order of their ranks.
 data Drawn { step: u8, area: Int, rank: u8? }
 
 type Forest = List<Drawn> where it.size <= 60
 
 // Random huge areas nearly always overflow a total, so they're also tried as the totals.
 test "any forest is divided plainly" (forest: Forest, as_totals: Bool) {
-  downstream = List.filled_by(forest.size, at => u32.of(at - 1 - forest[at].step % 4) else sea)
+  downstream = rivers.forest(forest.map(drawn => drawn.step))
   var areas = forest.map(drawn => drawn.area)
   for from, to in downstream {
     if as_totals and to != sea { areas[to] -%= forest[from].area }

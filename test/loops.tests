@@ -1,4 +1,7 @@
+// Tests the refusal for loops as a caller sees it.
+
 import catchment { Refusal, divide, measure, sea }
+import ./rivers
 
 fn ones(downstream: [u32]) -> List<Int> { List.filled(downstream.size, 1) }
 
@@ -73,7 +76,7 @@ test "the sentence's numbers have no separators" {
 type Tangle = List<u8> where it.size <= 60
 
 test "one refusal is enough to mend any tangle, and names no reach needlessly" (tangle: Tangle) {
-  links = tangle.map(link => if link == 0 { sea } else { u32(link % tangle.size) })
+  links = rivers.tangle(tangle)
   _ = measure(links, ones(links)) catch :has_loops(loops) {
     var mended = copy links
     for one in loops { mended[one.lowest] = sea }
