@@ -13,7 +13,7 @@ import parallel
 import ./core/drainage { are_true_totals, is_missing, is_sound }
 import ./core/jumping { Assigned }
 import ./core/loops
-import ./core/mail { Division }
+import ./core/mail { Sharing }
 import ./core/measuring
 import ./core/outlets { Repeat }
 import ./core/partition { are_links, are_outlets, are_owners, meets_first }
@@ -217,13 +217,13 @@ pub fn divide(downstream: [u32], areas: [Int], gauges: [u32]) -> Divided
     fail GaugeRefusal.misplaced_gauge(position, gauges[position])
   }
 
-  division = Division.of(u32(downstream.size))
-  listed = outlets.list(division, downstream, gauges) catch Repeat(repeat) {
+  sharing = Sharing.of(u32(downstream.size))
+  listed = outlets.list(sharing, downstream, gauges) catch Repeat(repeat) {
     fail GaugeRefusal.repeated_gauge(repeat.position, repeat.earlier)
   }
 
-  Assigned { subcatchment_of, rounds: jumps } = jumping.assign(division, downstream, listed)
-  own = tallies.of(division, Division.of(u32(listed.size)), subcatchment_of, areas)
+  Assigned { subcatchment_of, rounds: jumps } = jumping.assign(sharing, downstream, listed)
+  own = tallies.of(sharing, Sharing.of(u32(listed.size)), subcatchment_of, areas)
   if parallel.find_where(own, tally => Int.of(tally.land) is none) is some(number) {
     prove Layout { outlets: listed, owners: subcatchment_of }.first_overflows(
       downstream, areas, gauges, number,

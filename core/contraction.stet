@@ -6,7 +6,7 @@ part proofs/contraction
 import parallel
 import ./drainage { has_all_links, is_on_loop, is_sound, true_totals }
 import ./ledgers { Ledger }
-import ./mail { Division, Outbox }
+import ./mail { Sharing, Outbox }
 import ./share {
   Detour, Inflow, Share, all_greet, all_rake, all_splice, brings_rakes, brings_splices, redirects,
   a_rake_changes_no_list, nothing_to_rake, nothing_is_chosen, nothing_is_live,
@@ -19,8 +19,8 @@ pub data Loop { reach: u32 }
 
 // Replaces each reach's own area with its total, and returns the number of rounds. Every link has
 // to lead to a reach or to the sea.
-pub fn accumulate(division: Division, downstream: [u32], edit areas: [Int]) -> Int fails Loop {
-  require downstream.size == division.reach_count, areas.size == division.reach_count
+pub fn accumulate(sharing: Sharing, downstream: [u32], edit areas: [Int]) -> Int fails Loop {
+  require downstream.size == sharing.reach_count, areas.size == sharing.reach_count
   spec is_ready = has_all_links(downstream)
   claim if is_ready { succeeds == is_sound(downstream) }
   claim if is_ready and succeeds { areas == true_totals(downstream, old areas) }
@@ -28,8 +28,8 @@ pub fn accumulate(division: Division, downstream: [u32], edit areas: [Int]) -> I
 
   var ledger: ProofOnly<Ledger> = proof_only(Ledger.new(downstream, areas))
   proof if is_ready { ledgers.it_starts_true(downstream, areas) }
-  var shares = linked_shares(division, downstream, ledger)
-  rounds = contract(division, edit shares, edit areas, edit ledger)
+  var shares = linked_shares(sharing, downstream, ledger)
+  rounds = contract(sharing, edit shares, edit areas, edit ledger)
 
   // A tree always has a leaf, so whatever is left is on a loop.
   for share in shares {
@@ -43,22 +43,22 @@ pub fn accumulate(division: Division, downstream: [u32], edit areas: [Int]) -> I
     }
   }
 
-  proof if is_ready { it_is_finished(division, shares, ledger) }
-  replay(division, shares, edit areas, rounds, ledger)
+  proof if is_ready { it_is_finished(sharing, shares, ledger) }
+  replay(sharing, shares, edit areas, rounds, ledger)
   rounds
 }
 
-fn linked_shares(division: Division, downstream: [u32], ledger: ProofOnly<Ledger>) -> List<Share> {
-  require downstream.size == division.reach_count
+fn linked_shares(sharing: Sharing, downstream: [u32], ledger: ProofOnly<Ledger>) -> List<Share> {
+  require downstream.size == sharing.reach_count
   spec is_ready = ledger.is_new() and ledger.downstream == downstream
-  claim are_numbered(division, result), every share in result { share.round_count() == 0 }
+  claim are_numbered(sharing, result), every share in result { share.round_count() == 0 }
   claim if is_ready {
     every share in result { share.has_links(ledger) and share.remembers(ledger) }
   }
 
-  var shares = parallel.filled_by(division.share_count(), k => Share.new(division, k, downstream))
+  var shares = parallel.filled_by(sharing.share_count(), k => Share.new(sharing, k, downstream))
   greetings = parallel.map(shares, share => share.greet(ledger))
-  prove if is_ready { all_greet(greetings, division, ledger) }
+  prove if is_ready { all_greet(greetings, sharing, ledger) }
   shares.parallel_each((k, edit share) => {
     invariant if is_ready {
       every j, one in shares {
@@ -75,19 +75,19 @@ fn linked_shares(division: Division, downstream: [u32], ledger: ProofOnly<Ledger
 // Runs rounds until no reach can leave, and returns how many there were. A round splices first and
 // rakes afterwards, so that a leaf never flows into a reach that's leaving in the same step.
 fn contract(
-  division: Division,
+  sharing: Sharing,
   edit shares: [Share],
   edit areas: [Int],
   edit ledger: ProofOnly<Ledger>,
 ) -> u32 {
-  proved require are_numbered(division, shares), every share in shares { share.round_count() == 0 }
+  proved require are_numbered(sharing, shares), every share in shares { share.round_count() == 0 }
   spec is_ready = (old ledger).is_true()
     and (old ledger).round == 0
     and not (old ledger).leaves.has(true)
     and old areas == (old ledger).held
-    and areas.size == division.reach_count
+    and areas.size == sharing.reach_count
     and every share in old shares { share.has_links(old ledger) and share.remembers(old ledger) }
-  claim are_numbered(division, shares)
+  claim are_numbered(sharing, shares)
   claim result <= live_count(old shares)
   claim ledger.downstream == (old ledger).downstream and ledger.areas == (old ledger).areas
   claim if is_ready {
@@ -100,8 +100,8 @@ fn contract(
   var rakes = List.filled(shares.size, Outbox<Inflow>.empty())
   var round: u32 = 0
   proof if is_ready {
-    prove every k, outbox in rakes { brings_rakes(outbox, division, k, ledger) } by {
-      nothing_to_rake(outbox, division, k, ledger)
+    prove every k, outbox in rakes { brings_rakes(outbox, sharing, k, ledger) } by {
+      nothing_to_rake(outbox, sharing, k, ledger)
     }
   }
 
@@ -111,7 +111,7 @@ fn contract(
     invariant if is_ready {
       ledger.is_true()
         and ledger.round == round
-        and await_rakes(division, shares, areas, rakes, ledger)
+        and await_rakes(sharing, shares, areas, rakes, ledger)
     }
 
     var inflows = List.filled(shares.size, Outbox<Inflow>.empty())
@@ -119,7 +119,7 @@ fn contract(
     spec before = shares
     proof if is_ready { ledgers.a_rake_keeps_it_true(ledger) }
     choose_and_splice(
-      division,
+      sharing,
       edit shares,
       edit areas,
       rakes,
@@ -131,21 +131,21 @@ fn contract(
     ledger = proof_only(ledger.raked())
     proof if is_ready { ledgers.a_splice_keeps_it_true(ledger) }
     if not shares.any(share => share.has_chosen_any(round)) {
-      proof if is_ready { it_has_stopped(division, shares, ledger, round) }
+      proof if is_ready { it_has_stopped(sharing, shares, ledger, round) }
       ledger = proof_only(ledger.spliced())
       return round
     }
 
     proof fewer_are_live(before, shares)
-    receive_splices(division, edit shares, edit areas, inflows, detours, ledger)
+    receive_splices(sharing, edit shares, edit areas, inflows, detours, ledger)
     ledger = proof_only(ledger.spliced())
-    rake(division, edit shares, areas, edit rakes, ledger)
+    rake(sharing, edit shares, areas, edit rakes, ledger)
     round += 1
   }
 }
 
 fn choose_and_splice(
-  division: Division,
+  sharing: Sharing,
   edit shares: [Share],
   edit areas: [Int],
   rakes: [Outbox<Inflow>],
@@ -154,44 +154,44 @@ fn choose_and_splice(
   round: u32,
   ledger: ProofOnly<Ledger>,
 ) {
-  proved require are_numbered(division, shares),
+  proved require are_numbered(sharing, shares),
     every share in shares { share.round_count() == round }
   proved require inflows.size == detours.size == shares.size
   spec raked = ledger.raked()
   spec is_ready = raked.is_between_rounds()
     and ledger.round == round
-    and await_rakes(division, old shares, old areas, rakes, ledger)
-  claim are_numbered(division, shares),
+    and await_rakes(sharing, old shares, old areas, rakes, ledger)
+  claim are_numbered(sharing, shares),
     every k, share in shares { has_moved_on(share, old shares[k], round) }
   claim if is_ready {
-    await_splices(division, shares, areas, inflows, detours, raked)
+    await_splices(sharing, shares, areas, inflows, detours, raked)
   }
 
   next: ProofOnly<Ledger> = proof_only(raked)
-  share_size = division.share_size()
-  proof mail.the_shares_cover_it(division)
+  share_size = sharing.share_size()
+  proof mail.the_shares_cover_it(sharing)
   parallel.each_index(shares.size, k => {
     invariant every j, share in shares {
       if j < k {
-        share.is_number(division, j) and has_moved_on(share, old shares[j], round)
+        share.is_number(sharing, j) and has_moved_on(share, old shares[j], round)
       } else {
         identical(share, old shares[j])
       }
     }
 
     invariant if is_ready {
-      are_between(areas, division.first_of(k), raked.held, ledger.held)
+      are_between(areas, sharing.first_of(k), raked.held, ledger.held)
     }
 
     invariant if is_ready {
       every j in 0..k {
         has_chosen(shares[j], raked)
-          and brings_splices(inflows[j], division, j, raked)
-          and redirects(detours[j], division, j, raked)
+          and brings_splices(inflows[j], sharing, j, raked)
+          and redirects(detours[j], sharing, j, raked)
       }
     }
 
-    proof mail.where_a_share_is(division, k)
+    proof mail.where_a_share_is(sharing, k)
     proof if is_ready { a_rake_changes_no_list(shares[k], ledger) }
     edit own_areas = areas.chunk_up_to(k, share_size)
     shares[k].receive_rakes(edit own_areas, rakes, ledger)
@@ -202,89 +202,89 @@ fn choose_and_splice(
 
 // It takes the letters, so that they're freed before the rakes are written.
 fn receive_splices(
-  division: Division,
+  sharing: Sharing,
   edit shares: [Share],
   edit areas: [Int],
   take inflows: List<Outbox<Inflow>>,
   take detours: List<Outbox<Detour>>,
   ledger: ProofOnly<Ledger>,
 ) {
-  proved require are_numbered(division, shares)
+  proved require are_numbered(sharing, shares)
   spec spliced = ledger.spliced()
   spec is_ready = ledger.is_linked()
-    and await_splices(division, old shares, old areas, old inflows, old detours, ledger)
-  claim are_numbered(division, shares),
+    and await_splices(sharing, old shares, old areas, old inflows, old detours, ledger)
+  claim are_numbered(sharing, shares),
     every k, share in shares { has_same_counts(share, old shares[k]) }
-  claim if is_ready { can_rake(division, shares, areas, spliced) }
+  claim if is_ready { can_rake(sharing, shares, areas, spliced) }
 
-  share_size = division.share_size()
+  share_size = sharing.share_size()
   parallel.each_index(shares.size, k => {
     invariant every j, share in shares {
       if j < k {
-        share.is_number(division, j) and has_same_counts(share, old shares[j])
+        share.is_number(sharing, j) and has_same_counts(share, old shares[j])
       } else {
         identical(share, old shares[j])
       }
     }
 
     invariant if is_ready {
-      are_between(areas, division.first_of(k), spliced.held, ledger.held)
+      are_between(areas, sharing.first_of(k), spliced.held, ledger.held)
     }
 
     invariant if is_ready {
       every j in 0..k { is_ready_to_rake(shares[j], spliced) }
     }
 
-    proof mail.where_a_share_is(division, k)
+    proof mail.where_a_share_is(sharing, k)
     edit own_areas = areas.chunk_up_to(k, share_size)
     shares[k].receive_splices(edit own_areas, inflows, detours, ledger)
   })
 }
 
 fn rake(
-  division: Division,
+  sharing: Sharing,
   edit shares: [Share],
   areas: [Int],
   edit rakes: [Outbox<Inflow>],
   ledger: ProofOnly<Ledger>,
 ) {
-  proved require are_numbered(division, shares), rakes.size == shares.size
-  spec is_ready = ledger.is_linked() and can_rake(division, old shares, areas, ledger)
-  claim are_numbered(division, shares),
+  proved require are_numbered(sharing, shares), rakes.size == shares.size
+  spec is_ready = ledger.is_linked() and can_rake(sharing, old shares, areas, ledger)
+  claim are_numbered(sharing, shares),
     every k, share in shares { has_same_counts(share, old shares[k]) }
-  claim if is_ready { await_rakes(division, shares, areas, rakes, ledger) }
+  claim if is_ready { await_rakes(sharing, shares, areas, rakes, ledger) }
 
-  share_size = division.share_size()
+  share_size = sharing.share_size()
   parallel.each_index(shares.size, k => {
     invariant if is_ready {
       every j in 0..k {
         shares[j].has_links(ledger)
           and shares[j].remembers(ledger)
-          and brings_rakes(rakes[j], division, j, ledger)
+          and brings_rakes(rakes[j], sharing, j, ledger)
       }
     }
 
-    proof mail.where_a_share_is(division, k)
+    proof mail.where_a_share_is(sharing, k)
     rakes[k] = shares[k].rake(areas.chunk_up_to(k, share_size), ledger)
   })
 }
 
 fn replay(
-  division: Division,
+  sharing: Sharing,
   shares: [Share],
   edit areas: [Int],
   rounds: u32,
   ledger: ProofOnly<Ledger>,
 ) {
-  proved require are_numbered(division, shares)
+  proved require are_numbered(sharing, shares)
   spec is_ready = ledger.is_finished()
     and ledger.has_stopped(rounds)
     and old areas == ledger.held
-    and areas.size == division.reach_count
+    and areas.size == sharing.reach_count
     and every share in shares { share.remembers(ledger) }
   claim if is_ready { areas == ledger.totals() }
 
-  share_size = division.share_size()
+  share_size = sharing.share_size()
   for round in reverse 0..rounds {
     invariant if is_ready { ledger.is_replayed(areas, round) }
 
@@ -293,7 +293,7 @@ fn replay(
     parallel.each_index(shares.size, k => {
       invariant if is_ready {
         every at, area in areas {
-          area == ledger.replayed(at, if at < division.first_of(k) { round } else { round + 1 })
+          area == ledger.replayed(at, if at < sharing.first_of(k) { round } else { round + 1 })
         }
       }
 

@@ -14,7 +14,7 @@ import ./choice
 import ./drainage { Network, inflow, is_sound }
 import ./interior { Splice, Truth }
 import ./ledgers { count_of, gone }
-import ./mail { Division }
+import ./mail { Sharing }
 import ./marks
 import ./reduction { number }
 import ./reach { Remainder, Setback, plus, sea }

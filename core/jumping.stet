@@ -8,7 +8,7 @@ part proofs/jumping
 
 import parallel
 import ./drainage { basin_size, is_sound }
-import ./mail { Division }
+import ./mail { Sharing }
 import ./outlets
 import ./partition
 import ./reach { sea }
@@ -33,13 +33,13 @@ pub spec fn are_few(rounds: Int, reach_count: Int) -> Bool {
 }
 
 // `listed` has the outlets, in the order of their subcatchments.
-pub fn assign(division: Division, downstream: [u32], listed: [u32]) -> Assigned {
-  proved require is_sound(downstream), downstream.size == division.reach_count
+pub fn assign(sharing: Sharing, downstream: [u32], listed: [u32]) -> Assigned {
+  proved require is_sound(downstream), downstream.size == sharing.reach_count
   proved require partition.can_divide(downstream, listed)
   claim partition.are_owners(downstream, listed, result.subcatchment_of)
   claim are_few(result.rounds, downstream.size)
 
-  numbers = outlets.positions(division, listed)
+  numbers = outlets.positions(sharing, listed)
   proof partition.a_longer_list_has_a_repeat(downstream.size, listed)
   spread(downstream, numbers)
 }

@@ -1,4 +1,4 @@
-// Divides the reaches into shares, and carries letters between them.
+// Splits the reaches into shares, and carries letters between them.
 //
 // A thread writes only to the share that it's working on. To change a reach in any share, it leaves
 // a letter in its own share's outbox. Once all of the threads have finished that pass, each share
@@ -15,21 +15,22 @@ const min_share_bits = 14
 
 pub type ShareBits = Int where 0 <= it <= 32
 
-// Each share has 2^bits reaches in a row, though the last may have fewer.
-pub data Division { reach_count: u32, bits: ShareBits }
+// How the reaches are shared out among the threads. Each share has 2^bits of them in a row, though
+// the last may have fewer.
+pub data Sharing { reach_count: u32, bits: ShareBits }
 
-// The division depends only on the network's size, and never on the number of threads.
-pub fn Division.of(reach_count: u32) -> Division {
+// The sharing depends only on the network's size, and never on the number of threads.
+pub fn Sharing.of(reach_count: u32) -> Sharing {
   var bits = min_share_bits
   while reach_count > max_shares << bits { bits += 1 }
-  Division { reach_count, bits }
+  Sharing { reach_count, bits }
 }
 
-pub fn Division.share_size(self) -> Size { 1 << @bits }
-pub fn Division.share_count(self) -> Size { (Int(@reach_count) + @share_size() - 1) >> @bits }
+pub fn Sharing.share_size(self) -> Size { 1 << @bits }
+pub fn Sharing.share_count(self) -> Size { (Int(@reach_count) + @share_size() - 1) >> @bits }
 
 // Where a share starts, and so where the one before it ends.
-pub spec fn Division.first_of(self, share: Int) -> Int {
+pub spec fn Sharing.first_of(self, share: Int) -> Int {
   opaque
 
   claim 0 <= result <= @reach_count
@@ -38,7 +39,7 @@ pub spec fn Division.first_of(self, share: Int) -> Int {
 }
 
 // The sea counts as one more share, after the real ones.
-pub spec fn Division.owner(self, address: Int) -> Int {
+pub spec fn Sharing.owner(self, address: Int) -> Int {
   opaque
 
   claim if address >= 0 { result >= 0 }
@@ -46,7 +47,7 @@ pub spec fn Division.owner(self, address: Int) -> Int {
   if address == sea { @share_count() } else { address >> @bits }
 }
 
-fn Division.share_of(self, address: u32) -> Size {
+fn Sharing.share_of(self, address: u32) -> Size {
   claim result == @owner(address)
 
   if address == sea { @share_count() } else { Int(address) >> @bits }
@@ -64,20 +65,20 @@ pub type Outbox<T: Plain> {
 pub fn Outbox.empty() -> Outbox<T> { Outbox { letters: [], starts: [], sent: proof_only([]) } }
 
 // Each share's place in the outbox has just the letters that were sent to it, in order.
-pub spec fn Outbox.is_sorted<T: Letter + Plain>(self, division: Division) -> Bool {
+pub spec fn Outbox.is_sorted<T: Letter + Plain>(self, sharing: Sharing) -> Bool {
   @letters.size == @sent.size
     and (@letters.is_empty()
-      or (@starts.size == division.share_count() + 1 and every share in 0..division.share_count() {
+      or (@starts.size == sharing.share_count() + 1 and every share in 0..sharing.share_count() {
         @starts[share] <= @starts[share + 1] <= @letters.size
           and identical(
             @letters[@starts[share]..@starts[share + 1]],
-            addressed_to(division, @sent, share),
+            addressed_to(sharing, @sent, share),
           )
       }))
 }
 
-pub spec fn addressed_to<T: Letter + Plain>(division: Division, letters: [T], share: Int) -> [T] {
-  letters.filter(letter => division.owner(letter.address()) == share)
+pub spec fn addressed_to<T: Letter + Plain>(sharing: Sharing, letters: [T], share: Int) -> [T] {
+  letters.filter(letter => sharing.owner(letter.address()) == share)
 }
 
 // Adds up something that's written in the letters to one reach.
@@ -96,31 +97,31 @@ pub spec fn arriving<T: Letter + Plain>(
 // Writes a letter for each source, and sorts them by the share that they're for. Letters to the sea
 // come last, where no share reads them.
 pub inline fn post<S: Plain, T: Letter + Plain>(
-  division: Division,
+  sharing: Sharing,
   sources: [S],
   write: fn(S) -> T,
 ) -> Outbox<T> {
   claim result.sent.size == sources.size
   claim every k, source in sources { identical(result.sent[k], write(source)) }
-  claim result.is_sorted(division)
+  claim result.is_sorted(sharing)
 
   if sources.is_empty() { return Outbox<T>.empty() }
 
-  var starts = List<u32>.filled(division.share_count() + 1, 0)
+  var starts = List<u32>.filled(sharing.share_count() + 1, 0)
   spec var sent = List<T>()
   for k, source in sources {
-    invariant sent.size == k and starts.size == division.share_count() + 1
+    invariant sent.size == k and starts.size == sharing.share_count() + 1
     invariant every j in 0..k { identical(sent[j], write(sources[j])) }
-    invariant every share, count in starts { count == addressed_to(division, sent, share).size }
+    invariant every share, count in starts { count == addressed_to(sharing, sent, share).size }
 
     letter = write(source)
-    starts[division.share_of(letter.address())] += 1
+    starts[sharing.share_of(letter.address())] += 1
     spec sent = sent + [letter]
   }
 
   prove every share in 0..starts.size {
-    count_before(division, sent, share + 1)
-      == count_before(division, sent, share) + addressed_to(division, sent, share).size
+    count_before(sharing, sent, share + 1)
+      == count_before(sharing, sent, share) + addressed_to(sharing, sent, share).size
   }
 
   for share in 1..starts.size { starts[share] += starts[share - 1] }
@@ -128,19 +129,19 @@ pub inline fn post<S: Plain, T: Letter + Plain>(
   var letters = List.filled(sources.size, write(sources[0]))
   for k, source in reverse sources {
     invariant every share, start in starts {
-      is_filled_from(division, sent, k, letters, share, start)
+      is_filled_from(sharing, sent, k, letters, share, start)
     }
 
     letter = write(source)
-    edit start = starts[division.share_of(letter.address())]
+    edit start = starts[sharing.share_of(letter.address())]
     start -= 1
     spec before = letters
     letters[start] = letter
     prove every share, from in starts {
-      is_filled_from(division, sent, k, letters, share, from)
+      is_filled_from(sharing, sent, k, letters, share, from)
     } by {
-      counts_add_up(division, sent, share, division.owner(letter.address()))
-      counts_add_up(division, sent, division.owner(letter.address()), share)
+      counts_add_up(sharing, sent, share, sharing.owner(letter.address()))
+      counts_add_up(sharing, sent, sharing.owner(letter.address()), share)
     }
   }
 
@@ -149,11 +150,11 @@ pub inline fn post<S: Plain, T: Letter + Plain>(
 
 // Returns one sender's letters for a share. A share opens the outboxes in order.
 pub inline fn open<T: Letter + Plain>(outboxes: [Outbox<T>], sender: Int, share: Int) -> [T] {
-  claim every division: Division {
+  claim every sharing: Sharing {
     if 0 <= sender < outboxes.size
-        and outboxes[sender].is_sorted(division)
-        and 0 <= share < division.share_count() {
-      identical(result, addressed_to(division, outboxes[sender].sent, share))
+        and outboxes[sender].is_sorted(sharing)
+        and 0 <= share < sharing.share_count() {
+      identical(result, addressed_to(sharing, outboxes[sender].sent, share))
     }
   }
 

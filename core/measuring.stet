@@ -7,7 +7,7 @@ import ./contraction
 import ./drainage { are_true_totals, has_all_links }
 import ./halves
 import ./loops
-import ./mail { Division }
+import ./mail { Sharing }
 import ./reach { sea }
 import ./refusals { is_true }
 import ./stages { Totalled, Tuning }
@@ -20,13 +20,13 @@ pub fn in_stages(tuning: Tuning, downstream: [u32], areas: [Int]) -> Catchments 
 
   match take (stages.total(tuning, downstream, areas) catch _ { none }) {
     some(Totalled { totals, rounds, .. }) => Catchments { totals, rounds }
-    none => by_letters(Division.of(u32(downstream.size)), downstream, areas)
+    none => by_letters(Sharing.of(u32(downstream.size)), downstream, areas)
   }
 }
 
 // Areas that could overflow along the way are totalled in two halves.
-pub fn by_letters(division: Division, downstream: [u32], areas: [Int]) -> Catchments fails Refusal {
-  require downstream.size == areas.size == division.reach_count
+pub fn by_letters(sharing: Sharing, downstream: [u32], areas: [Int]) -> Catchments fails Refusal {
+  require downstream.size == areas.size == sharing.reach_count
   claim if fails Refusal(refusal) { is_true(refusal, downstream, areas) }
   claim if succeeds { are_true_totals(downstream, areas, result.totals) }
 
@@ -36,19 +36,19 @@ pub fn by_letters(division: Division, downstream: [u32], areas: [Int]) -> Catchm
   }
 
   if halves.every_sum_fits(areas) {
-    return contracted(division, downstream, parallel.map(areas, area => area))
+    return contracted(sharing, downstream, parallel.map(areas, area => area))
   }
 
-  highs = contracted(division, downstream, parallel.map(areas, halves.high)).totals
-  var catchments = contracted(division, downstream, parallel.map(areas, halves.low))
+  highs = contracted(sharing, downstream, parallel.map(areas, halves.high)).totals
+  var catchments = contracted(sharing, downstream, parallel.map(areas, halves.low))
   proof halves.totals_join_up(downstream, areas, areas.map(halves.high), areas.map(halves.low))
   if halves.join_all(highs, edit catchments.totals) is some(at) { fail :total_overflows(u32(at)) }
   catchments
 }
 
-fn contracted(division: Division, downstream: [u32], take areas: List<Int>) -> Catchments
+fn contracted(sharing: Sharing, downstream: [u32], take areas: List<Int>) -> Catchments
     fails Refusal {
-  require downstream.size == areas.size == division.reach_count
+  require downstream.size == areas.size == sharing.reach_count
   claim if has_all_links(downstream) {
     if succeeds {
       are_true_totals(downstream, areas, result.totals)
@@ -57,7 +57,7 @@ fn contracted(division: Division, downstream: [u32], take areas: List<Int>) -> C
     }
   }
 
-  rounds = contraction.accumulate(division, downstream, edit areas) catch _ {
+  rounds = contraction.accumulate(sharing, downstream, edit areas) catch _ {
     // Only a network that's refused pays for this.
     all = loops.list(downstream)
 

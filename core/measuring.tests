@@ -8,10 +8,10 @@ import ../test/slow_model
 type SmallBits = Int where 0 <= it <= 4
 
 fn expect_plain_answer(downstream: [u32], areas: [Int], bits: SmallBits) {
-  division = Division { reach_count: u32(areas.size), bits }
+  sharing = Sharing { reach_count: u32(areas.size), bits }
   expected = slow_model.totals(downstream, areas)
   first_missing = downstream.find_where(next => next != sea and next >= downstream.size)
-  found = by_letters(division, downstream, areas) catch refusal {
+  found = by_letters(sharing, downstream, areas) catch refusal {
     expect match refusal {
       :missing_reach(from, to) => first_missing == Int(from) and to == downstream[from]
       :has_loops(all) => first_missing is none and all == slow_model.loops(downstream)
@@ -57,16 +57,16 @@ test "every shape gets the plain answer" {
   expect_plain_answer(river.downstream, river.areas, bits: 4)
 }
 
-test "the answer doesn't depend on how the work is divided" (links: List<u8>, bits: SmallBits) {
+test "the answer doesn't depend on how the work is shared" (links: List<u8>, bits: SmallBits) {
   set_time_limit(120s)
   downstream = rivers.tangle(links, sea_below: 64)
   expect outcome(downstream, bits) == outcome(downstream, bits: 32)
 }
 
 fn outcome(downstream: [u32], bits: Int) -> Text {
-  division = Division { reach_count: u32(downstream.size), bits }
+  sharing = Sharing { reach_count: u32(downstream.size), bits }
   areas = List.filled_by(downstream.size, reach => reach)
-  "{by_letters(division, downstream, areas) catch refusal { return "{refusal}" }}"
+  "{by_letters(sharing, downstream, areas) catch refusal { return "{refusal}" }}"
 }
 
 test "areas of any size get the plain answer" (
@@ -83,6 +83,6 @@ test "a river whose totals swing wildly gets them exactly" (swings: List<Int>, b
   totals = swings.map(swing => swing / 2)
   areas = List.filled_by(totals.size, at => totals[at] - (totals.get(at + 1) else 0))
   downstream = samples.river(:unbranched, u32(totals.size)).downstream
-  division = Division { reach_count: u32(totals.size), bits }
-  expect by_letters(division, downstream, areas).totals == totals
+  sharing = Sharing { reach_count: u32(totals.size), bits }
+  expect by_letters(sharing, downstream, areas).totals == totals
 }

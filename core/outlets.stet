@@ -3,7 +3,7 @@
 part proofs/outlets
 
 import parallel
-import ./mail { Division, Letter, Outbox }
+import ./mail { Sharing, Letter, Outbox }
 import ./partition { all_exist, are_distinct, are_outlets, is_among }
 import ./reach { sea }
 
@@ -17,13 +17,13 @@ pub spec fn is_first_repeat(gauges: [u32], position: Int, earlier: Int) -> Bool 
 }
 
 // The gauges come first, and then the ungauged mouths.
-pub fn list(division: Division, downstream: [u32], gauges: [u32]) -> List<u32> fails Repeat {
-  require downstream.size == division.reach_count
+pub fn list(sharing: Sharing, downstream: [u32], gauges: [u32]) -> List<u32> fails Repeat {
+  require downstream.size == sharing.reach_count
   proved require all_exist(downstream.size, gauges)
   claim if succeeds { are_outlets(downstream, gauges, result) }
   claim if fails Repeat(repeat) { is_first_repeat(gauges, repeat.position, repeat.earlier) }
 
-  gauged = gauge_positions(division, gauges)
+  gauged = gauge_positions(sharing, gauges)
   all = parallel.filled_by(downstream.size, at => u32(at))
   mouths = parallel.filter(all, at => downstream[at] == sea and gauged[at] == sea)
   prove every j in 0..mouths.size {
@@ -35,24 +35,24 @@ pub fn list(division: Division, downstream: [u32], gauges: [u32]) -> List<u32> f
   })
 }
 
-fn gauge_positions(division: Division, gauges: [u32]) -> List<u32> fails Repeat {
-  proved require all_exist(division.reach_count, gauges)
-  claim if succeeds { are_distinct(gauges) and gauges.size <= division.reach_count }
+fn gauge_positions(sharing: Sharing, gauges: [u32]) -> List<u32> fails Repeat {
+  proved require all_exist(sharing.reach_count, gauges)
+  claim if succeeds { are_distinct(gauges) and gauges.size <= sharing.reach_count }
   claim if succeeds {
-    result.size == division.reach_count and are_positions(gauges, result)
+    result.size == sharing.reach_count and are_positions(gauges, result)
   }
 
   claim if fails Repeat(repeat) { is_first_repeat(gauges, repeat.position, repeat.earlier) }
 
   // A longer list has a repeat among these, and their positions fit in 32 bits.
-  leading = gauges.first_items(Int(division.reach_count) + 1)
-  found = positions(division, leading)
+  leading = gauges.first_items(Int(sharing.reach_count) + 1)
+  found = positions(sharing, leading)
   repeats = parallel.filled_by(leading.size, position => found[leading[position]] != position)
   if parallel.find_where(repeats, is_repeat => is_repeat) is some(position) {
     fail Repeat { position, earlier: found[leading[position]] }
   }
 
-  proof partition.a_longer_list_has_a_repeat(division.reach_count, leading)
+  proof partition.a_longer_list_has_a_repeat(sharing.reach_count, leading)
   found
 }
 
@@ -71,45 +71,45 @@ pub spec fn are_positions(listed: [u32], found: [u32]) -> Bool {
 }
 
 // Returns each reach's first position in the list, or `sea` if it has none.
-pub fn positions(division: Division, listed: [u32]) -> List<u32> {
-  proved require all_exist(division.reach_count, listed)
-  claim result.size == division.reach_count and are_positions(listed, result)
+pub fn positions(sharing: Sharing, listed: [u32]) -> List<u32> {
+  proved require all_exist(sharing.reach_count, listed)
+  claim result.size == sharing.reach_count and are_positions(listed, result)
 
-  share_size = division.share_size()
+  share_size = sharing.share_size()
   outboxes = parallel.filled_by(listed.size.ceil_div(share_size), k => {
-    mention(division, listed, k * share_size, min((k + 1) * share_size, listed.size))
+    mention(sharing, listed, k * share_size, min((k + 1) * share_size, listed.size))
   })
 
   proof all_are_mentioned(outboxes, listed, share_size)
-  var found = parallel.filled_by(division.reach_count, _ => sea)
-  parallel.each_index(division.share_count(), k => {
+  var found = parallel.filled_by(sharing.reach_count, _ => sea)
+  parallel.each_index(sharing.share_count(), k => {
     invariant every at, position in found {
-      if at < division.first_of(k) { is_lowest(outboxes, at, position) } else { position == sea }
+      if at < sharing.first_of(k) { is_lowest(outboxes, at, position) } else { position == sea }
     }
 
-    receive(division, outboxes, k, edit found.chunk_up_to(k, share_size))
+    receive(sharing, outboxes, k, edit found.chunk_up_to(k, share_size))
   })
 
   found
 }
 
-fn mention(division: Division, listed: [u32], first: Int, end: Int) -> Outbox<Mention> {
+fn mention(sharing: Sharing, listed: [u32], first: Int, end: Int) -> Outbox<Mention> {
   require 0 <= first <= end <= listed.size
-  claim result.is_sorted(division) and mentions(result.sent, listed, first, end)
+  claim result.is_sorted(sharing) and mentions(result.sent, listed, first, end)
 
   own = List.filled_by(end - first, k => u32(first + k))
-  mail.post(division, own, position => Mention { to: listed[position], position })
+  mail.post(sharing, own, position => Mention { to: listed[position], position })
 }
 
-fn receive(division: Division, outboxes: [Outbox<Mention>], share: Int, edit found: [u32]) {
-  proved require 0 <= share < division.share_count()
-  proved require found.size == division.first_of(share + 1) - division.first_of(share)
-  proved require every outbox in outboxes { outbox.is_sorted(division) }
+fn receive(sharing: Sharing, outboxes: [Outbox<Mention>], share: Int, edit found: [u32]) {
+  proved require 0 <= share < sharing.share_count()
+  proved require found.size == sharing.first_of(share + 1) - sharing.first_of(share)
+  proved require every outbox in outboxes { outbox.is_sorted(sharing) }
   proved require every position in found { position == sea }
-  claim every at, position in found { is_lowest(outboxes, division.first_of(share) + at, position) }
+  claim every at, position in found { is_lowest(outboxes, sharing.first_of(share) + at, position) }
 
-  proof mail.where_a_share_is(division, share)
-  first = share * division.share_size()
+  proof mail.where_a_share_is(sharing, share)
+  first = share * sharing.share_size()
   for sender in 0..outboxes.size {
     invariant every at, position in found { is_lowest(outboxes[..sender], first + at, position) }
 

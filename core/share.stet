@@ -10,7 +10,7 @@ part proofs/share
 import ./choice
 import ./drainage { inflow, inflow_between }
 import ./ledgers { Ledger, count_of, filled, tributary_of }
-import ./mail { Division, Letter, Outbox, arriving, lists, total_for }
+import ./mail { Sharing, Letter, Outbox, arriving, lists, total_for }
 
 // Live reaches thin out until each is a cache miss, so loops ask for them this many turns early.
 const lookahead = 48
@@ -45,7 +45,7 @@ pub Detour is Letter {
 
 // The lists hold reaches by their offsets from `first`, as do the `areas` that methods are given.
 pub type Share {
-  division: Division,
+  sharing: Sharing,
   index: Int,
   first: u32,
   links: List<Links>,
@@ -53,20 +53,18 @@ pub type Share {
   leaves: List<u32> = [],
   splices_by_round: List<List<Splice>> = [],
 }
-  claim 0 <= @index < @division.share_count() and @first == @division.first_of(@index)
-  claim @first + @links.size == @division.first_of(@index + 1)
+  claim 0 <= @index < @sharing.share_count() and @first == @sharing.first_of(@index)
+  claim @first + @links.size == @sharing.first_of(@index + 1)
 
-pub fn Share.new(division: Division, index: Int, downstream: [u32]) -> Share {
-  require downstream.size == division.reach_count, 0 <= index < division.share_count()
-  claim result.is_number(division, index)
-    and result.is_new(downstream)
-    and result.round_count() == 0
+pub fn Share.new(sharing: Sharing, index: Int, downstream: [u32]) -> Share {
+  require downstream.size == sharing.reach_count, 0 <= index < sharing.share_count()
+  claim result.is_number(sharing, index) and result.is_new(downstream) and result.round_count() == 0
 
-  own = downstream.chunk_up_to(index, division.share_size())
+  own = downstream.chunk_up_to(index, sharing.share_size())
   Share {
-    division,
+    sharing,
     index,
-    first: u32(index * division.share_size()),
+    first: u32(index * sharing.share_size()),
     links: own.map(next => Links { downstream: next }),
     live: List.filled_by(own.size, at => u32(at)),
   }
@@ -74,11 +72,11 @@ pub fn Share.new(division: Division, index: Int, downstream: [u32]) -> Share {
 
 pub fn Share.greet(self, ledger: ProofOnly<Ledger>) -> Outbox<Greeting> {
   claim if ledger.is_new() and @is_new(ledger.downstream) {
-    greets(result, @division, @index, ledger)
+    greets(result, @sharing, @index, ledger)
   }
 
   outbox =
-    mail.post(@division, @live, at => Greeting { to: @links[at].downstream, from: @first + at })
+    mail.post(@sharing, @live, at => Greeting { to: @links[at].downstream, from: @first + at })
   proof if ledger.is_new() and @is_new(ledger.downstream) {
     greetings_are_sent(self, outbox, ledger)
   }
@@ -89,10 +87,10 @@ pub fn Share.greet(self, ledger: ProofOnly<Ledger>) -> Outbox<Greeting> {
 pub fn Share.receive_greetings(edit self, outboxes: [Outbox<Greeting>], ledger: ProofOnly<Ledger>) {
   spec is_ready = ledger.is_new()
     and (old self).is_new(ledger.downstream)
-    and all_greet(outboxes, old @division, ledger)
+    and all_greet(outboxes, old @sharing, ledger)
   claim if is_ready { @has_links(ledger) and @remembers(ledger) }
 
-  proof mail.where_a_share_is(@division, @index)
+  proof mail.where_a_share_is(@sharing, @index)
   for sender in 0..outboxes.size {
     invariant @links.size == old @links.size
     invariant if is_ready {
@@ -109,11 +107,11 @@ pub fn Share.receive_greetings(edit self, outboxes: [Outbox<Greeting>], ledger: 
     greetings = mail.open(outboxes, sender, @index)
     add_tributaries(edit @links, @first, greetings)
     proof if is_ready {
-      greetings_are_opened(@division, @index, outboxes[sender].sent)
+      greetings_are_opened(@sharing, @index, outboxes[sender].sent)
     }
   }
 
-  proof if is_ready { greetings_arrive(@division, outboxes, ledger) }
+  proof if is_ready { greetings_arrive(@sharing, outboxes, ledger) }
 }
 
 inline fn add_tributaries(edit links: [Links], first: u32, greetings: [Greeting]) {
@@ -211,19 +209,19 @@ pub fn Share.splice(
     and @holds(areas, ledger)
     and @remembers(ledger.spliced())
   claim if is_ready {
-    brings_splices(result.0, @division, @index, ledger)
-      and redirects(result.1, @division, @index, ledger)
+    brings_splices(result.0, @sharing, @index, ledger)
+      and redirects(result.1, @sharing, @index, ledger)
   }
 
   splices = @splices_by_round[round]
   for splice in splices { areas.prefetch(splice.at) }
 
-  inflows = mail.post(@division, splices, splice => {
+  inflows = mail.post(@sharing, splices, splice => {
     tributary_change = (@first + splice.at) -% splice.tributary
     Inflow { to: @links[splice.at].downstream, tributary_change, area: areas[splice.at] }
   })
 
-  detours = mail.post(@division, splices, splice => {
+  detours = mail.post(@sharing, splices, splice => {
     Detour { to: splice.tributary, downstream: @links[splice.at].downstream }
   })
 
@@ -246,26 +244,26 @@ pub fn Share.receive_splices(
   spec is_ready = ledger.is_linked()
     and (old self).has_links(ledger)
     and (old self).holds(old areas, ledger)
-    and all_splice(inflows, detours, old @division, ledger)
+    and all_splice(inflows, detours, old @sharing, ledger)
   claim if is_ready {
     @has_links(ledger.spliced()) and @holds(areas, ledger.spliced())
   }
 
   @receive_inflows(edit areas, inflows, lost: 0)
-  proof if is_ready { splices_arrive(@division, inflows, detours, ledger) }
+  proof if is_ready { splices_arrive(@sharing, inflows, detours, ledger) }
   spec before = @links
-  proof mail.where_a_share_is(@division, @index)
-  proof mail.the_shares_cover_it(@division)
+  proof mail.where_a_share_is(@sharing, @index)
+  proof mail.the_shares_cover_it(@sharing)
   for sender in 0..detours.size {
     invariant if is_ready {
       every at, links in @links {
-        is_detoured(links, before[at], @first + at, @division.first_of(sender), ledger)
+        is_detoured(links, before[at], @first + at, @sharing.first_of(sender), ledger)
       }
     }
 
     letters = mail.open(detours, sender, @index)
     proof if is_ready {
-      detours_are_opened(@division, @index, sender, detours[sender], ledger)
+      detours_are_opened(@sharing, @index, sender, detours[sender], ledger)
     }
 
     redirect(edit @links, @first, letters)
@@ -284,9 +282,9 @@ pub fn Share.rake(edit self, areas: [Int], ledger: ProofOnly<Ledger>) -> Outbox<
     and (old self).has_links(ledger)
     and (old self).holds(areas, ledger)
     and (old self).has_leaves(ledger)
-  claim if is_ready { brings_rakes(result, @division, @index, ledger) }
+  claim if is_ready { brings_rakes(result, @sharing, @index, ledger) }
 
-  outbox = mail.post(@division, @leaves, at => {
+  outbox = mail.post(@sharing, @leaves, at => {
     Inflow { to: @links[at].downstream, tributary_change: @first + at, area: areas[at] }
   })
 
@@ -303,11 +301,11 @@ pub fn Share.receive_rakes(
 ) {
   spec is_ready = (old self).has_links(ledger)
     and (old self).holds(old areas, ledger)
-    and all_rake(outboxes, old @division, ledger)
+    and all_rake(outboxes, old @sharing, ledger)
   claim if is_ready { @has_links(ledger.raked()) and @holds(areas, ledger.raked()) }
 
   @receive_inflows(edit areas, outboxes, lost: 1)
-  proof if is_ready { rakes_arrive(@division, outboxes, ledger) }
+  proof if is_ready { rakes_arrive(@sharing, outboxes, ledger) }
 }
 
 // Each letter takes `lost` from its reach's count of tributaries.
@@ -319,7 +317,7 @@ inline fn Share.receive_inflows(
 ) {
   require lost <= 1
   spec is_ready = areas.size == old @links.size
-    and every outbox in outboxes { outbox.is_sorted(old @division) }
+    and every outbox in outboxes { outbox.is_sorted(old @sharing) }
   claim if is_ready {
     every at, links in @links {
       has_taken(
@@ -348,7 +346,7 @@ inline fn Share.receive_inflows(
 
     inflows = mail.open(outboxes, sender, @index)
     add_inflows(edit @links, edit areas, @first, inflows, lost)
-    proof inflows_are_opened(@division, @index, outboxes[sender].sent)
+    proof inflows_are_opened(@sharing, @index, outboxes[sender].sent)
   }
 }
 

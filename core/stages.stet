@@ -7,7 +7,7 @@ import ./contraction
 import ./drainage { Network, are_true_totals, has_all_links }
 import ./halves
 import ./inner
-import ./mail { Division }
+import ./mail { Sharing }
 import ./marks
 import ./reach { Remainder, Setback, scramble, sea }
 import ./schedule { Schedule, StepBits }
@@ -197,10 +197,8 @@ fn finish_by_letters(take rest: Remainder, round: Int) -> Totalled fails Setback
 
   if not halves.every_sum_fits(rest.areas) { fail Setback {} }
   var totals = take rest.areas
-  division = Division.of(u32(totals.size))
-  rounds = contraction.accumulate(division, rest.downstream, edit totals) catch _ {
-    fail Setback {}
-  }
+  sharing = Sharing.of(u32(totals.size))
+  rounds = contraction.accumulate(sharing, rest.downstream, edit totals) catch _ { fail Setback {} }
 
   Totalled { totals, rounds: round + rounds, steps: rounds * contraction.steps_per_round }
 }

@@ -14,7 +14,7 @@ const tiny = Tuning { share_bits: 6, step_bits: 2, min_reaches: 1 }
 // The stages give the plain totals, or else exactly the refusal that the letters alone give.
 fn expect_staged_answer(downstream: [u32], areas: [Int]) {
   found = measuring.in_stages(tiny, downstream, areas) catch refusal {
-    _ = measuring.by_letters(Division.of(u32(areas.size)), downstream, areas) catch expected {
+    _ = measuring.by_letters(Sharing.of(u32(areas.size)), downstream, areas) catch expected {
       expect refusal == expected
       return
     }

@@ -4,7 +4,7 @@ part proofs/tallies
 
 import parallel
 import ./drainage { inflow_between }
-import ./mail { Division, Letter, Outbox, arriving, total_for }
+import ./mail { Sharing, Letter, Outbox, arriving, total_for }
 
 // No network has enough reaches for `land` to overflow.
 pub data Tally { reaches: Int = 0, land: i128 = 0 }
@@ -16,9 +16,9 @@ pub spec fn are_tallies(tallies: [Tally], count: Int, owners: [u32], areas: [Int
   }
 }
 
-// `owners` has each reach's subcatchment. `reaches` divides that list into shares, and
-// `subcatchments` divides the result.
-pub fn of(reaches: Division, subcatchments: Division, owners: [u32], areas: [Int]) -> List<Tally> {
+// `owners` has each reach's subcatchment. `reaches` splits that list into shares, and
+// `subcatchments` splits the result.
+pub fn of(reaches: Sharing, subcatchments: Sharing, owners: [u32], areas: [Int]) -> List<Tally> {
   require owners.size == areas.size == reaches.reach_count
   claim are_tallies(result, subcatchments.reach_count, owners, areas)
 
@@ -31,7 +31,7 @@ pub fn of(reaches: Division, subcatchments: Division, owners: [u32], areas: [Int
 }
 
 // Each share has its own tally for every subcatchment, so even a single one takes all cores.
-fn within_shares(reaches: Division, count: Size, owners: [u32], areas: [Int]) -> List<Tally> {
+fn within_shares(reaches: Sharing, count: Size, owners: [u32], areas: [Int]) -> List<Tally> {
   proved require owners.size == areas.size == reaches.reach_count
   claim are_tallies(result, count, owners, areas)
 
@@ -103,8 +103,8 @@ Patch is Letter {
 }
 
 fn by_letters(
-  reaches: Division,
-  subcatchments: Division,
+  reaches: Sharing,
+  subcatchments: Sharing,
   owners: [u32],
   areas: [Int],
 ) -> List<Tally> {
@@ -141,7 +141,7 @@ fn by_letters(
   all
 }
 
-fn post_patches(subcatchments: Division, owners: [u32], areas: [Int]) -> Outbox<Patch> {
+fn post_patches(subcatchments: Sharing, owners: [u32], areas: [Int]) -> Outbox<Patch> {
   require owners.size == areas.size
   claim result.is_sorted(subcatchments) and are_patches(result.sent, owners, areas)
 
@@ -149,7 +149,7 @@ fn post_patches(subcatchments: Division, owners: [u32], areas: [Int]) -> Outbox<
   mail.post(subcatchments, patches, patch => patch)
 }
 
-fn receive(subcatchments: Division, outboxes: [Outbox<Patch>], share: Int, edit own: [Tally]) {
+fn receive(subcatchments: Sharing, outboxes: [Outbox<Patch>], share: Int, edit own: [Tally]) {
   proved require 0 <= share < subcatchments.share_count()
   proved require own.size == subcatchments.first_of(share + 1) - subcatchments.first_of(share)
   proved require every outbox in outboxes { outbox.is_sorted(subcatchments) }

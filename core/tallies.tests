@@ -1,4 +1,4 @@
-expect of(Division.of(0), Division.of(0), [], []) == []
+expect of(Sharing.of(0), Sharing.of(0), [], []) == []
 
 type Patches = List<(u8, Int)> where it.size <= 200
 
@@ -10,7 +10,7 @@ test "each subcatchment gets its own reaches, with areas of any size" (patches: 
     Tally { reaches: own.size, land: own.sum(patch => i128(patch.1)) }
   })
 
-  reaches = Division { reach_count: u32(patches.size), bits: each(2, 5) }
-  subcatchments = Division { reach_count: 11, bits: 2 }
+  reaches = Sharing { reach_count: u32(patches.size), bits: each(2, 5) }
+  subcatchments = Sharing { reach_count: 11, bits: 2 }
   expect of(reaches, subcatchments, owners, patches.map(patch => patch.1)) == expected
 }

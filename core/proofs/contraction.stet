@@ -2,21 +2,20 @@
 
 part of contraction
 
-spec fn are_numbered(division: Division, shares: [Share]) -> Bool {
-  shares.size == division.share_count()
-    and every k, share in shares { share.is_number(division, k) }
+spec fn are_numbered(sharing: Sharing, shares: [Share]) -> Bool {
+  shares.size == sharing.share_count() and every k, share in shares { share.is_number(sharing, k) }
 }
 
 spec fn await_rakes(
-  division: Division,
+  sharing: Sharing,
   shares: [Share],
   areas: [Int],
   rakes: [Outbox<Inflow>],
   ledger: Ledger,
 ) -> Bool {
   areas == ledger.held
-    and areas.size == division.reach_count
-    and all_rake(rakes, division, ledger)
+    and areas.size == sharing.reach_count
+    and all_rake(rakes, sharing, ledger)
     and every share in shares { share.has_links(ledger) and share.remembers(ledger) }
 }
 
@@ -27,7 +26,7 @@ spec fn has_chosen(share: Share, ledger: Ledger) -> Bool {
 }
 
 spec fn await_splices(
-  division: Division,
+  sharing: Sharing,
   shares: [Share],
   areas: [Int],
   inflows: [Outbox<Inflow>],
@@ -35,8 +34,8 @@ spec fn await_splices(
   ledger: Ledger,
 ) -> Bool {
   areas == ledger.held
-    and areas.size == division.reach_count
-    and all_splice(inflows, detours, division, ledger)
+    and areas.size == sharing.reach_count
+    and all_splice(inflows, detours, sharing, ledger)
     and every share in shares { has_chosen(share, ledger) }
 }
 
@@ -44,9 +43,9 @@ spec fn is_ready_to_rake(share: Share, ledger: Ledger) -> Bool {
   share.has_links(ledger) and share.remembers(ledger) and share.has_leaves(ledger)
 }
 
-spec fn can_rake(division: Division, shares: [Share], areas: [Int], ledger: Ledger) -> Bool {
+spec fn can_rake(sharing: Sharing, shares: [Share], areas: [Int], ledger: Ledger) -> Bool {
   areas == ledger.held
-    and areas.size == division.reach_count
+    and areas.size == sharing.reach_count
     and every share in shares { is_ready_to_rake(share, ledger) }
 }
 
@@ -78,8 +77,8 @@ proof fn fewer_are_live(was: [Share], now: [Share]) {
   if now[last].live_count() == was[last].live_count() { fewer_are_live(was[..last], now[..last]) }
 }
 
-proof fn it_has_stopped(division: Division, shares: [Share], ledger: Ledger, round: u32) {
-  require are_numbered(division, shares), ledger.size() == division.reach_count
+proof fn it_has_stopped(sharing: Sharing, shares: [Share], ledger: Ledger, round: u32) {
+  require are_numbered(sharing, shares), ledger.size() == sharing.reach_count
   require ledger.round == round, ledger.is_in_order()
   require every share in shares {
     has_chosen(share, ledger) and not share.has_chosen_any(round)
@@ -89,7 +88,7 @@ proof fn it_has_stopped(division: Division, shares: [Share], ledger: Ledger, rou
   claim after.has_stopped(round) and after.held == ledger.held
 
   prove every at in 0..ledger.size() { not ledger.is_picked(at) and not after.leaves[at] } by {
-    nothing_is_chosen(shares[division.owner(at)], division, ledger, round, at)
+    nothing_is_chosen(shares[sharing.owner(at)], sharing, ledger, round, at)
   }
 
   prove after.next == ledger.next
@@ -98,14 +97,14 @@ proof fn it_has_stopped(division: Division, shares: [Share], ledger: Ledger, rou
   }
 }
 
-proof fn it_is_finished(division: Division, shares: [Share], ledger: Ledger) {
-  require are_numbered(division, shares), ledger.size() == division.reach_count
+proof fn it_is_finished(sharing: Sharing, shares: [Share], ledger: Ledger) {
+  require are_numbered(sharing, shares), ledger.size() == sharing.reach_count
   require ledger.is_true(), not ledger.leaves.has(true)
   require every share in shares { share.remembers(ledger) and share.live_count() == 0 }
   claim is_sound(ledger.downstream) and ledger.is_finished()
 
   prove every at in 0..ledger.size() { not ledger.is_live(at) } by {
-    nothing_is_live(shares[division.owner(at)], division, ledger, at)
+    nothing_is_live(shares[sharing.owner(at)], sharing, ledger, at)
   }
 
   prove every at in 0..ledger.size() { drainage.inflow(ledger.next, ledger.totals(), at) == 0 }

@@ -2,72 +2,67 @@
 
 part of mail
 
-spec fn count_before<T: Letter + Plain>(division: Division, letters: [T], share: Int) -> Int {
-  letters.count(letter => division.owner(letter.address()) < share)
+spec fn count_before<T: Letter + Plain>(sharing: Sharing, letters: [T], share: Int) -> Int {
+  letters.count(letter => sharing.owner(letter.address()) < share)
 }
 
-proof fn counts_add_up<T: Letter + Plain>(
-  division: Division,
-  letters: [T],
-  share: Int,
-  later: Int,
-) {
+proof fn counts_add_up<T: Letter + Plain>(sharing: Sharing, letters: [T], share: Int, later: Int) {
   decreases letters.size
-  claim count_before(division, letters, share + 1)
-    == count_before(division, letters, share) + addressed_to(division, letters, share).size
+  claim count_before(sharing, letters, share + 1)
+    == count_before(sharing, letters, share) + addressed_to(sharing, letters, share).size
   claim if share < later {
-    count_before(division, letters, share + 1) <= count_before(division, letters, later)
+    count_before(sharing, letters, share + 1) <= count_before(sharing, letters, later)
   }
 
-  claim if share <= 0 { count_before(division, letters, share) == 0 }
+  claim if share <= 0 { count_before(sharing, letters, share) == 0 }
 
   if letters.size > 0 {
-    counts_add_up(division, letters[..letters.size - 1], share, later)
+    counts_add_up(sharing, letters[..letters.size - 1], share, later)
   }
 }
 
 spec fn is_filled_from<T: Letter + Plain>(
-  division: Division,
+  sharing: Sharing,
   sent: [T],
   first: Int,
   letters: [T],
   share: Int,
   start: Int,
 ) -> Bool {
-  end = count_before(division, sent, share + 1)
+  end = count_before(sharing, sent, share + 1)
   0 <= first <= sent.size
     and 0 <= start <= end <= letters.size
     and start
-      == count_before(division, sent, share) + addressed_to(division, sent[..first], share).size
-    and identical(letters[start..end], addressed_to(division, sent[first..], share))
+      == count_before(sharing, sent, share) + addressed_to(sharing, sent[..first], share).size
+    and identical(letters[start..end], addressed_to(sharing, sent[first..], share))
 }
 
-pub proof fn where_a_share_is(division: Division, share: Int) {
-  require 0 <= share < division.share_count()
+pub proof fn where_a_share_is(sharing: Sharing, share: Int) {
+  require 0 <= share < sharing.share_count()
 
-  spec (first, end) = (division.first_of(share), division.first_of(share + 1))
-  claim first == share * division.share_size()
-  claim first < end == min(first + division.share_size(), division.reach_count)
-  claim every at in 0..division.reach_count { (division.owner(at) == share) == (first <= at < end) }
+  spec (first, end) = (sharing.first_of(share), sharing.first_of(share + 1))
+  claim first == share * sharing.share_size()
+  claim first < end == min(first + sharing.share_size(), sharing.reach_count)
+  claim every at in 0..sharing.reach_count { (sharing.owner(at) == share) == (first <= at < end) }
 }
 
-pub proof fn the_shares_cover_it(division: Division) {
-  claim division.first_of(0) == 0, division.first_of(division.share_count()) == division.reach_count
-  claim every at in 0..division.reach_count { division.owner(at) < division.share_count() }
+pub proof fn the_shares_cover_it(sharing: Sharing) {
+  claim sharing.first_of(0) == 0, sharing.first_of(sharing.share_count()) == sharing.reach_count
+  claim every at in 0..sharing.reach_count { sharing.owner(at) < sharing.share_count() }
 }
 
 pub proof fn a_share_gets_all_of_its_letters<T: Letter + Plain>(
-  division: Division,
+  sharing: Sharing,
   letters: [T],
   to: Int,
   value: fn(T) -> Int,
 ) {
   decreases letters.size
-  claim total_for(addressed_to(division, letters, division.owner(to)), to, value)
+  claim total_for(addressed_to(sharing, letters, sharing.owner(to)), to, value)
     == total_for(letters, to, value)
 
   if letters.size > 0 {
-    a_share_gets_all_of_its_letters(division, letters[..letters.size - 1], to, value)
+    a_share_gets_all_of_its_letters(sharing, letters[..letters.size - 1], to, value)
   }
 }
 
@@ -123,40 +118,40 @@ pub proof fn letters_add_up<T: Letter + Plain>(
 // One share's outbox has the values that its reaches send.
 pub spec fn Outbox.carries<T: Letter + Plain>(
   self,
-  division: Division,
+  sharing: Sharing,
   sender: Int,
   next: [Int],
   values: [Int],
   value: fn(T) -> Int,
 ) -> Bool {
-  every to in 0..division.reach_count {
+  every to in 0..sharing.reach_count {
     total_for(@sent, to, value) == drainage.inflow_between(
       next,
       values,
       to,
-      division.first_of(sender),
-      division.first_of(sender + 1),
+      sharing.first_of(sender),
+      sharing.first_of(sender + 1),
     )
   }
 }
 
 pub proof fn it_all_arrives<T: Letter + Plain>(
-  division: Division,
+  sharing: Sharing,
   outboxes: [Outbox<T>],
   next: [Int],
   values: [Int],
   value: fn(T) -> Int,
   to: Int,
 ) {
-  require outboxes.size <= division.share_count(), 0 <= to < division.reach_count
-  require every k, outbox in outboxes { outbox.carries(division, k, next, values, value) }
+  require outboxes.size <= sharing.share_count(), 0 <= to < sharing.reach_count
+  require every k, outbox in outboxes { outbox.carries(sharing, k, next, values, value) }
   decreases outboxes.size
   claim arriving(outboxes, to, value)
-    == drainage.inflow_between(next, values, to, 0, division.first_of(outboxes.size))
+    == drainage.inflow_between(next, values, to, 0, sharing.first_of(outboxes.size))
 
   if outboxes.size > 0 {
     last = outboxes.size - 1
-    where_a_share_is(division, last)
-    it_all_arrives(division, outboxes[..last], next, values, value, to)
+    where_a_share_is(sharing, last)
+    it_all_arrives(sharing, outboxes[..last], next, values, value, to)
   }
 }

@@ -4,12 +4,12 @@ part of share
 
 const modulus = 1 << 32
 
-pub spec fn Share.is_number(self, division: Division, index: Int) -> Bool {
-  @division == division and @index == index
+pub spec fn Share.is_number(self, sharing: Sharing, index: Int) -> Bool {
+  @sharing == sharing and @index == index
 }
 
 pub spec fn Share.is_new(self, downstream: [u32]) -> Bool {
-  downstream.size == @division.reach_count
+  downstream.size == @sharing.reach_count
     and @splices_by_round.is_empty()
     and @live.size == @links.size
     and (every k, at in @live { at == k })
@@ -28,12 +28,12 @@ spec fn are_true(links: Links, ledger: Ledger, at: Int) -> Bool {
 
 // Each live reach knows its true neighbours.
 pub spec fn Share.has_links(self, ledger: Ledger) -> Bool {
-  ledger.size() == @division.reach_count
+  ledger.size() == @sharing.reach_count
     and every at, links in @links { are_true(links, ledger, @first + at) }
 }
 
 pub spec fn Share.holds(self, areas: [Int], ledger: Ledger) -> Bool {
-  ledger.size() == @division.reach_count
+  ledger.size() == @sharing.reach_count
     and areas.size == @links.size
     and every at, area in areas { area == ledger.held[@first + at] }
 }
@@ -61,7 +61,7 @@ spec fn offsets_of(splices: [Splice]) -> [Int] { splices.map(splice => Int(splic
 
 // It knows which of its reaches are staying, and which were spliced in each round.
 pub spec fn Share.remembers(self, ledger: Ledger) -> Bool {
-  ledger.size() == @division.reach_count
+  ledger.size() == @sharing.reach_count
     and are_staying(@live, @first, @links.size, ledger)
     and @splices_by_round.size == ledger.round
     and every round, splices in @splices_by_round {
@@ -102,26 +102,26 @@ proof fn sees_true_neighbours(ledger: Ledger, links: Links, round: u32, at: u32)
 
 pub proof fn nothing_is_chosen(
   share: Share,
-  division: Division,
+  sharing: Sharing,
   ledger: Ledger,
   round: u32,
   at: Int,
 ) {
   require 0 <= at < ledger.size(),
-    share.is_number(division, division.owner(at)),
+    share.is_number(sharing, sharing.owner(at)),
     round == ledger.round
   require share.remembers(ledger.spliced()),
     share.has_leaves(ledger.spliced()),
     not share.has_chosen_any(round)
   claim not ledger.is_picked(at) and not ledger.spliced().leaves[at]
 
-  mail.where_a_share_is(division, share.index)
+  mail.where_a_share_is(sharing, share.index)
   offset = at - share.first
   prove ledger.spliced().spliced_in.get(share.first + offset) != Int(round)
 }
 
-pub proof fn nothing_is_live(share: Share, division: Division, ledger: Ledger, at: Int) {
-  require 0 <= at < ledger.size(), share.is_number(division, division.owner(at))
+pub proof fn nothing_is_live(share: Share, sharing: Sharing, ledger: Ledger, at: Int) {
+  require 0 <= at < ledger.size(), share.is_number(sharing, sharing.owner(at))
   require share.remembers(ledger), share.live_count() == 0
   claim not ledger.is_live(at) or ledger.leaves[at]
 }
@@ -141,14 +141,14 @@ spec fn is_greeted(now: Links, was: Links, count: Int, numbers: Int) -> Bool {
 
 pub spec fn greets(
   outbox: Outbox<Greeting>,
-  division: Division,
+  sharing: Sharing,
   sender: Int,
   ledger: Ledger,
 ) -> Bool {
-  outbox.is_sorted(division)
-    and outbox.carries(division, sender, ledger.next, filled(ledger.size(), 1), _ => 1)
+  outbox.is_sorted(sharing)
+    and outbox.carries(sharing, sender, ledger.next, filled(ledger.size(), 1), _ => 1)
     and outbox.carries(
-      division,
+      sharing,
       sender,
       ledger.next,
       range_list(0, ledger.size()),
@@ -156,19 +156,19 @@ pub spec fn greets(
     )
 }
 
-pub spec fn all_greet(outboxes: [Outbox<Greeting>], division: Division, ledger: Ledger) -> Bool {
-  outboxes.size == division.share_count()
-    and every k, outbox in outboxes { greets(outbox, division, k, ledger) }
+pub spec fn all_greet(outboxes: [Outbox<Greeting>], sharing: Sharing, ledger: Ledger) -> Bool {
+  outboxes.size == sharing.share_count()
+    and every k, outbox in outboxes { greets(outbox, sharing, k, ledger) }
 }
 
 proof fn greetings_are_sent(share: Share, outbox: Outbox<Greeting>, ledger: Ledger) {
-  require ledger.is_new(), share.is_new(ledger.downstream), outbox.is_sorted(share.division)
+  require ledger.is_new(), share.is_new(ledger.downstream), outbox.is_sorted(share.sharing)
   require outbox.sent.size == share.live.size
   require every at, letter in outbox.sent {
     letter.to == ledger.next[share.first + at] and letter.from == share.first + at
   }
 
-  claim greets(outbox, share.division, share.index, ledger)
+  claim greets(outbox, share.sharing, share.index, ledger)
 
   (first, end) = (share.first, share.first + share.links.size)
   prove every at in 0..share.links.size { share.live[at] == at and share.live.has(at) }
@@ -191,27 +191,27 @@ proof fn greetings_are_sent(share: Share, outbox: Outbox<Greeting>, ledger: Ledg
   }
 }
 
-proof fn greetings_are_opened(division: Division, index: Int, sent: [Greeting]) {
-  require 0 <= index < division.share_count()
+proof fn greetings_are_opened(sharing: Sharing, index: Int, sent: [Greeting]) {
+  require 0 <= index < sharing.share_count()
 
-  spec opened = mail.addressed_to(division, sent, index)
-  claim every to in division.first_of(index)..division.first_of(index + 1) {
+  spec opened = mail.addressed_to(sharing, sent, index)
+  claim every to in sharing.first_of(index)..sharing.first_of(index + 1) {
     total_for(opened, to, _ => 1) == total_for(sent, to, _ => 1)
       and total_for(opened, to, letter => letter.from) == total_for(sent, to, letter => letter.from)
   } by {
-    mail.where_a_share_is(division, index)
+    mail.where_a_share_is(sharing, index)
   }
 }
 
-proof fn greetings_arrive(division: Division, outboxes: [Outbox<Greeting>], ledger: Ledger) {
-  require all_greet(outboxes, division, ledger), ledger.size() == division.reach_count
+proof fn greetings_arrive(sharing: Sharing, outboxes: [Outbox<Greeting>], ledger: Ledger) {
+  require all_greet(outboxes, sharing, ledger), ledger.size() == sharing.reach_count
   claim every to in 0..ledger.size() {
     arriving(outboxes, to, _ => 1) == count_of(ledger.next, to)
       and arriving(outboxes, to, letter => letter.from) == tributary_of(ledger.next, to)
   } by {
-    mail.it_all_arrives(division, outboxes, ledger.next, filled(ledger.size(), 1), _ => 1, to)
+    mail.it_all_arrives(sharing, outboxes, ledger.next, filled(ledger.size(), 1), _ => 1, to)
     mail.it_all_arrives(
-      division,
+      sharing,
       outboxes,
       ledger.next,
       range_list(0, ledger.size()),
@@ -251,31 +251,31 @@ spec fn has_taken(now: Links, was: Links, gain: Int, lost: Int, sums: Sums) -> B
 
 spec fn brings(
   outbox: Outbox<Inflow>,
-  division: Division,
+  sharing: Sharing,
   sender: Int,
   next: [Int],
   changes: [Int],
   areas: [Int],
 ) -> Bool {
-  outbox.is_sorted(division)
-    and outbox.carries(division, sender, next, filled(next.size, 1), _ => 1)
-    and outbox.carries(division, sender, next, changes, letter => letter.tributary_change)
-    and outbox.carries(division, sender, next, areas, letter => letter.area)
+  outbox.is_sorted(sharing)
+    and outbox.carries(sharing, sender, next, filled(next.size, 1), _ => 1)
+    and outbox.carries(sharing, sender, next, changes, letter => letter.tributary_change)
+    and outbox.carries(sharing, sender, next, areas, letter => letter.area)
 }
 
 proof fn inflows_are_sent(
   outbox: Outbox<Inflow>,
-  division: Division,
+  sharing: Sharing,
   sender: Int,
   offsets: [Int],
   next: [Int],
   changes: [Int],
   areas: [Int],
 ) {
-  spec (first, end) = (division.first_of(sender), division.first_of(sender + 1))
+  spec (first, end) = (sharing.first_of(sender), sharing.first_of(sender + 1))
 
-  require first <= end, next.size == changes.size == areas.size == division.reach_count
-  require outbox.is_sorted(division), outbox.sent.size == offsets.size
+  require first <= end, next.size == changes.size == areas.size == sharing.reach_count
+  require outbox.is_sorted(sharing), outbox.sent.size == offsets.size
   require lists(offsets, end - first, at => next[first + at] >= 0)
   require every k, at in offsets {
     outbox.sent[k].to == next[first + at]
@@ -283,7 +283,7 @@ proof fn inflows_are_sent(
       and outbox.sent[k].area == areas[first + at]
   }
 
-  claim brings(outbox, division, sender, next, changes, areas)
+  claim brings(outbox, sharing, sender, next, changes, areas)
 
   prove every to in 0..next.size {
     Sums.of(outbox.sent, to) == Sums {
@@ -307,71 +307,71 @@ proof fn inflows_are_sent(
   }
 }
 
-proof fn inflows_are_opened(division: Division, index: Int, sent: [Inflow]) {
-  require 0 <= index < division.share_count()
-  claim every to in division.first_of(index)..division.first_of(index + 1) {
-    Sums.of(mail.addressed_to(division, sent, index), to) == Sums.of(sent, to)
+proof fn inflows_are_opened(sharing: Sharing, index: Int, sent: [Inflow]) {
+  require 0 <= index < sharing.share_count()
+  claim every to in sharing.first_of(index)..sharing.first_of(index + 1) {
+    Sums.of(mail.addressed_to(sharing, sent, index), to) == Sums.of(sent, to)
   } by {
-    mail.where_a_share_is(division, index)
-    mail.a_share_gets_all_of_its_letters(division, sent, to, letter => letter.tributary_change)
+    mail.where_a_share_is(sharing, index)
+    mail.a_share_gets_all_of_its_letters(sharing, sent, to, letter => letter.tributary_change)
   }
 }
 
 proof fn inflows_arrive(
-  division: Division,
+  sharing: Sharing,
   outboxes: [Outbox<Inflow>],
   next: [Int],
   changes: [Int],
   areas: [Int],
   to: Int,
 ) {
-  require outboxes.size == division.share_count(), 0 <= to < next.size == division.reach_count
-  require every k, outbox in outboxes { brings(outbox, division, k, next, changes, areas) }
+  require outboxes.size == sharing.share_count(), 0 <= to < next.size == sharing.reach_count
+  require every k, outbox in outboxes { brings(outbox, sharing, k, next, changes, areas) }
   claim Sums.arriving(outboxes, to) == Sums {
     count: count_of(next, to),
     change: inflow(next, changes, to),
     area: inflow(next, areas, to),
   }
 
-  mail.the_shares_cover_it(division)
-  mail.it_all_arrives(division, outboxes, next, filled(next.size, 1), _ => 1, to)
-  mail.it_all_arrives(division, outboxes, next, changes, letter => letter.tributary_change, to)
-  mail.it_all_arrives(division, outboxes, next, areas, letter => letter.area, to)
+  mail.the_shares_cover_it(sharing)
+  mail.it_all_arrives(sharing, outboxes, next, filled(next.size, 1), _ => 1, to)
+  mail.it_all_arrives(sharing, outboxes, next, changes, letter => letter.tributary_change, to)
+  mail.it_all_arrives(sharing, outboxes, next, areas, letter => letter.area, to)
 }
 
 // Rakes.
 
 pub spec fn brings_rakes(
   outbox: Outbox<Inflow>,
-  division: Division,
+  sharing: Sharing,
   sender: Int,
   ledger: Ledger,
 ) -> Bool {
   opaque
 
-  claim not result or outbox.is_sorted(division)
+  claim not result or outbox.is_sorted(sharing)
 
-  brings(outbox, division, sender, ledger.raking(), range_list(0, ledger.size()), ledger.held)
+  brings(outbox, sharing, sender, ledger.raking(), range_list(0, ledger.size()), ledger.held)
 }
 
-pub spec fn all_rake(outboxes: [Outbox<Inflow>], division: Division, ledger: Ledger) -> Bool {
-  outboxes.size == division.share_count()
-    and every k, outbox in outboxes { brings_rakes(outbox, division, k, ledger) }
+pub spec fn all_rake(outboxes: [Outbox<Inflow>], sharing: Sharing, ledger: Ledger) -> Bool {
+  outboxes.size == sharing.share_count()
+    and every k, outbox in outboxes { brings_rakes(outbox, sharing, k, ledger) }
 }
 
 pub proof fn nothing_to_rake(
   outbox: Outbox<Inflow>,
-  division: Division,
+  sharing: Sharing,
   sender: Int,
   ledger: Ledger,
 ) {
-  require outbox.sent.is_empty(), outbox.is_sorted(division), not ledger.leaves.has(true)
-  require 0 <= sender < division.share_count(), ledger.size() == division.reach_count
-  claim brings_rakes(outbox, division, sender, ledger)
+  require outbox.sent.is_empty(), outbox.is_sorted(sharing), not ledger.leaves.has(true)
+  require 0 <= sender < sharing.share_count(), ledger.size() == sharing.reach_count
+  claim brings_rakes(outbox, sharing, sender, ledger)
 
   inflows_are_sent(
     outbox,
-    division,
+    sharing,
     sender,
     [],
     ledger.raking(),
@@ -384,18 +384,18 @@ proof fn rakes_are_sent(share: Share, leaves: [u32], outbox: Outbox<Inflow>, led
   require ledger.is_linked(),
     share.has_links(ledger),
     are_leaves(leaves, share.first, share.links.size, ledger)
-  require outbox.is_sorted(share.division), outbox.sent.size == leaves.size
+  require outbox.is_sorted(share.sharing), outbox.sent.size == leaves.size
   require every k, at in leaves {
     outbox.sent[k].to == share.links[at].downstream
       and outbox.sent[k].tributary_change == share.first + at
       and outbox.sent[k].area == ledger.held[share.first + at]
   }
 
-  claim brings_rakes(outbox, share.division, share.index, ledger)
+  claim brings_rakes(outbox, share.sharing, share.index, ledger)
 
   inflows_are_sent(
     outbox,
-    share.division,
+    share.sharing,
     share.index,
     leaves,
     ledger.raking(),
@@ -404,8 +404,8 @@ proof fn rakes_are_sent(share: Share, leaves: [u32], outbox: Outbox<Inflow>, led
   )
 }
 
-proof fn rakes_arrive(division: Division, outboxes: [Outbox<Inflow>], ledger: Ledger) {
-  require all_rake(outboxes, division, ledger), ledger.size() == division.reach_count
+proof fn rakes_arrive(sharing: Sharing, outboxes: [Outbox<Inflow>], ledger: Ledger) {
+  require all_rake(outboxes, sharing, ledger), ledger.size() == sharing.reach_count
 
   spec after = ledger.raked()
   claim every to in 0..ledger.size() {
@@ -416,7 +416,7 @@ proof fn rakes_arrive(division: Division, outboxes: [Outbox<Inflow>], ledger: Le
     }
   } by {
     inflows_arrive(
-      division,
+      sharing,
       outboxes,
       ledger.raking(),
       range_list(0, ledger.size()),
@@ -452,15 +452,15 @@ spec fn changes_of(ledger: Ledger) -> [Int] { wrapped(ledger.losses(range_list(0
 
 pub spec fn brings_splices(
   outbox: Outbox<Inflow>,
-  division: Division,
+  sharing: Sharing,
   sender: Int,
   ledger: Ledger,
 ) -> Bool {
   opaque
 
-  claim not result or outbox.is_sorted(division)
+  claim not result or outbox.is_sorted(sharing)
 
-  brings(outbox, division, sender, ledger.splicing(), changes_of(ledger), ledger.held)
+  brings(outbox, sharing, sender, ledger.splicing(), changes_of(ledger), ledger.held)
 }
 
 // Each detour is right, and there's one for each reach whose neighbour is spliced from
@@ -484,21 +484,21 @@ spec fn are_detours(
 
 pub spec fn redirects(
   outbox: Outbox<Detour>,
-  division: Division,
+  sharing: Sharing,
   sender: Int,
   ledger: Ledger,
 ) -> Bool {
   opaque
 
-  claim not result or outbox.is_sorted(division)
+  claim not result or outbox.is_sorted(sharing)
 
-  outbox.is_sorted(division)
+  outbox.is_sorted(sharing)
     and are_detours(
       outbox.sent,
       0,
       ledger.size(),
-      division.first_of(sender),
-      division.first_of(sender + 1),
+      sharing.first_of(sender),
+      sharing.first_of(sender + 1),
       ledger,
     )
 }
@@ -506,12 +506,12 @@ pub spec fn redirects(
 pub spec fn all_splice(
   inflows: [Outbox<Inflow>],
   detours: [Outbox<Detour>],
-  division: Division,
+  sharing: Sharing,
   ledger: Ledger,
 ) -> Bool {
-  inflows.size == detours.size == division.share_count()
-    and (every k, outbox in inflows { brings_splices(outbox, division, k, ledger) })
-    and every k, outbox in detours { redirects(outbox, division, k, ledger) }
+  inflows.size == detours.size == sharing.share_count()
+    and (every k, outbox in inflows { brings_splices(outbox, sharing, k, ledger) })
+    and every k, outbox in detours { redirects(outbox, sharing, k, ledger) }
 }
 
 spec fn are_picked(share: Share, splices: [Splice], ledger: Ledger) -> Bool {
@@ -532,7 +532,7 @@ proof fn these_are_picked(share: Share, splices: [Splice], ledger: Ledger) {
 
 proof fn splices_are_sent(share: Share, splices: [Splice], outbox: Outbox<Inflow>, ledger: Ledger) {
   require are_picked(share, splices, ledger),
-    outbox.is_sorted(share.division),
+    outbox.is_sorted(share.sharing),
     outbox.sent.size == splices.size
   require every k, splice in splices {
     outbox.sent[k].to == share.links[splice.at].downstream
@@ -541,11 +541,11 @@ proof fn splices_are_sent(share: Share, splices: [Splice], outbox: Outbox<Inflow
       and outbox.sent[k].area == ledger.held[share.first + splice.at]
   }
 
-  claim brings_splices(outbox, share.division, share.index, ledger)
+  claim brings_splices(outbox, share.sharing, share.index, ledger)
 
   inflows_are_sent(
     outbox,
-    share.division,
+    share.sharing,
     share.index,
     offsets_of(splices),
     ledger.splicing(),
@@ -556,14 +556,14 @@ proof fn splices_are_sent(share: Share, splices: [Splice], outbox: Outbox<Inflow
 
 proof fn detours_are_sent(share: Share, splices: [Splice], outbox: Outbox<Detour>, ledger: Ledger) {
   require are_picked(share, splices, ledger),
-    outbox.is_sorted(share.division),
+    outbox.is_sorted(share.sharing),
     outbox.sent.size == splices.size
   require every k, splice in splices {
     outbox.sent[k].to == splice.tributary
       and outbox.sent[k].downstream == share.links[splice.at].downstream
   }
 
-  claim redirects(outbox, share.division, share.index, ledger)
+  claim redirects(outbox, share.sharing, share.index, ledger)
 
   prove every k, letter in outbox.sent {
     ledger.spliced().next.get(letter.to) == Int(letter.downstream)
@@ -582,12 +582,12 @@ proof fn detours_are_sent(share: Share, splices: [Splice], outbox: Outbox<Detour
 }
 
 proof fn splices_arrive(
-  division: Division,
+  sharing: Sharing,
   inflows: [Outbox<Inflow>],
   detours: [Outbox<Detour>],
   ledger: Ledger,
 ) {
-  require all_splice(inflows, detours, division, ledger), ledger.size() == division.reach_count
+  require all_splice(inflows, detours, sharing, ledger), ledger.size() == sharing.reach_count
 
   spec after = ledger.spliced()
   claim every to in 0..ledger.size() {
@@ -598,7 +598,7 @@ proof fn splices_arrive(
           and (tributary_of(ledger.next, to) - sums.change - tributary_of(after.next, to)) % modulus
             == 0))
   } by {
-    inflows_arrive(division, inflows, ledger.splicing(), changes_of(ledger), ledger.held, to)
+    inflows_arrive(sharing, inflows, ledger.splicing(), changes_of(ledger), ledger.held, to)
     if not ledger.is_picked(to) { ledgers.a_splice_keeps_counts(ledger, to) }
     ledgers.inflow_after_splices(ledger, range_list(0, ledger.size()), to)
     wrapping_changes_nothing(
@@ -627,22 +627,22 @@ spec fn is_detoured(now: Links, was: Links, at: Int, unread: Int, ledger: Ledger
 }
 
 proof fn detours_are_opened(
-  division: Division,
+  sharing: Sharing,
   index: Int,
   sender: Int,
   outbox: Outbox<Detour>,
   ledger: Ledger,
 ) {
-  require 0 <= index < division.share_count(), redirects(outbox, division, sender, ledger)
+  require 0 <= index < sharing.share_count(), redirects(outbox, sharing, sender, ledger)
   claim are_detours(
-    mail.addressed_to(division, outbox.sent, index),
-    division.first_of(index),
-    division.first_of(index + 1),
-    division.first_of(sender),
-    division.first_of(sender + 1),
+    mail.addressed_to(sharing, outbox.sent, index),
+    sharing.first_of(index),
+    sharing.first_of(index + 1),
+    sharing.first_of(sender),
+    sharing.first_of(sender + 1),
     ledger,
   )
 
-  unfold redirects(outbox, division, sender, ledger)
-  mail.where_a_share_is(division, index)
+  unfold redirects(outbox, sharing, sender, ledger)
+  mail.where_a_share_is(sharing, index)
 }

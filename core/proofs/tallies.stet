@@ -2,7 +2,7 @@
 
 part of tallies
 
-spec fn part_of<T: Exact>(reaches: Division, items: [T], share: Int) -> [T] {
+spec fn part_of<T: Exact>(reaches: Sharing, items: [T], share: Int) -> [T] {
   (first, end) = (reaches.first_of(share), reaches.first_of(share + 1))
   if first <= end <= items.size { items[first..end] } else { items[..0] }
 }
@@ -16,7 +16,7 @@ spec fn land_in(tallies: [Tally], number: Int) -> Int {
 }
 
 proof fn the_shares_add_up<T: Exact>(
-  reaches: Division,
+  reaches: Sharing,
   owners: [u32],
   areas: [Int],
   number: Int,
@@ -59,7 +59,7 @@ spec fn has_arrived(tally: Tally, outboxes: [Outbox<Patch>], number: Int) -> Boo
 }
 
 proof fn every_patch_arrives(
-  reaches: Division,
+  reaches: Sharing,
   owners: [u32],
   areas: [Int],
   number: Int,
