@@ -14,17 +14,19 @@ import ./share {
 
 pub const steps_per_round = 2  // A splice and a rake.
 
-// The reach is on the loop itself, and not just upstream of it.
-pub data Loop { reach: u32 }
+// Some reaches can never leave, so the network has a loop. It's loops.stet that lists them.
+pub data Stuck {}
 
 // Replaces each reach's own area with its total, and returns the number of rounds. Every link has
 // to lead to a reach or to the sea.
-pub fn accumulate(sharing: Sharing, downstream: [u32], edit areas: [Int]) -> Int fails Loop {
+pub fn accumulate(sharing: Sharing, downstream: [u32], edit areas: [Int]) -> Int fails Stuck {
   require downstream.size == sharing.reach_count, areas.size == sharing.reach_count
   spec is_ready = has_all_links(downstream)
   claim if is_ready { succeeds == is_sound(downstream) }
   claim if is_ready and succeeds { areas == true_totals(downstream, old areas) }
-  claim if is_ready and fails Loop(found) { is_on_loop(downstream, found.reach) }
+  claim if is_ready and fails {
+    any at in 0..downstream.size { is_on_loop(downstream, at) }
+  }
 
   var ledger: ProofOnly<Ledger> = proof_only(Ledger.new(downstream, areas))
   proof if is_ready { ledgers.it_starts_true(downstream, areas) }
@@ -39,7 +41,7 @@ pub fn accumulate(sharing: Sharing, downstream: [u32], edit areas: [Int]) -> Int
         if is_sound(downstream) { drainage.a_sound_network_has_no_fault(downstream, reach) }
       }
 
-      fail Loop { reach }
+      fail Stuck {}
     }
   }
 

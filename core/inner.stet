@@ -9,7 +9,7 @@ part proofs/inner
 
 import masks
 import parallel
-import ./census { ShareBits }
+import ./census { OffsetBits }
 import ./choice
 import ./drainage { Network, inflow, is_sound }
 import ./interior { Splice, Truth }
@@ -35,7 +35,7 @@ type History {
 }
 
 pub type Stage {
-  bits: ShareBits,
+  bits: OffsetBits,
   totals: List<Int>,
   histories: List<History>,
   kept_before: List<Int>,  // How many reaches were kept before each share, and then in all.
@@ -44,7 +44,7 @@ pub type Stage {
   whole: ProofOnly<Outcome> = proof_only(Outcome { next: [], held: [] }),  // All of the shares'.
 }
 
-pub fn contract(bits: ShareBits, downstream: [u32], areas: [Int], round: Int) -> Stage
+pub fn contract(bits: OffsetBits, downstream: [u32], areas: [Int], round: Int) -> Stage
     fails Setback {
   require downstream.size == areas.size <= sea
   claim if succeeds {
@@ -56,7 +56,7 @@ pub fn contract(bits: ShareBits, downstream: [u32], areas: [Int], round: Int) ->
 }
 
 // The same, for an earlier stage's remainder, whose areas are turned into its totals in place.
-pub fn contract_remainder(bits: ShareBits, take rest: Remainder, round: Int) -> Stage
+pub fn contract_remainder(bits: OffsetBits, take rest: Remainder, round: Int) -> Stage
     fails Setback {
   require rest.downstream.size == rest.areas.size <= sea
   claim if succeeds { result.size() == old rest.areas.size }
@@ -71,7 +71,7 @@ pub fn contract_remainder(bits: ShareBits, take rest: Remainder, round: Int) -> 
 // If there are `areas`, each share copies in its own just before it needs them.
 fn contract_into(
   take totals: List<Int>,
-  bits: ShareBits,
+  bits: OffsetBits,
   downstream: [u32],
   areas: [Int]?,
   round: Int,
@@ -133,7 +133,7 @@ fn contract_into(
 }
 
 // Some shares in a row, from reach `first` on. The lists are the whole network's.
-type Batch { bits: ShareBits, first: Size, downstream: [u32], areas: [Int]?, inlets: [u64] }
+type Batch { bits: OffsetBits, first: Size, downstream: [u32], areas: [Int]?, inlets: [u64] }
 
 fn contract_batch(
   batch: Batch,
@@ -160,7 +160,7 @@ fn contract_batch(
   }
 
   Batch { bits, downstream, inlets, .. } = batch
-  var share = Box.of(Share {})
+  var workspace = Box.of(Workspace {})
   for k in 0..histories.size {
     invariant if is_ready {
       are_contracted(histories, k, bits, batch.first, totals, given)
@@ -172,17 +172,17 @@ fn contract_batch(
     edit held = totals.chunk_up_to(k, 1 << bits)
     first = batch.first + (k << bits)
     end = first + held.size
-    share.link(u32(first), downstream[first..end])
+    workspace.link(u32(first), downstream[first..end])
     if batch.areas is some(all) {
-      share.count(all[first..end])
+      workspace.count(all[first..end])
       held.copy_from(all[first..end])
     } else {
-      share.count(held)
+      workspace.count(held)
     }
 
     proof a_share_in_a_batch(bits, batch.first, k, so_far.size, given.size())
     proof if is_ready { its_inlets(inlets, bits, downstream, first, end) }
-    history = share.contract(
+    history = workspace.contract(
       round,
       u32(first),
       downstream[first..end],
@@ -204,8 +204,9 @@ pub fn Stage.steps(self) -> Int { max_rakes + @rounds() }
 
 const max_share = 1 << 16
 
-// One share, while it runs its rounds. The arrays have room for any offset, so they need no guards.
-type Share {
+// Holds each share of a batch in turn, while it runs its rounds. The arrays have room for any
+// offset, so they need no guards.
+type Workspace {
   next: [u16; max_share] = [0; max_share],         // Each reach's downstream neighbour.
   counts: [u32; max_share] = [0; max_share],       // How many tributaries it has after the rakes.
   tributaries: [u16; max_share] = [0; max_share],  // Its tributary, if it has just one.
@@ -213,7 +214,7 @@ type Share {
 
 // Finds each reach's downstream neighbour within the share. A reach that has none there is made its
 // own tributary, so that it's never raked or spliced.
-simd fn Share.link(edit self, first: u32, downstream: [u32]) {
+simd fn Workspace.link(edit self, first: u32, downstream: [u32]) {
   require downstream.size <= max_share
   claim if first + downstream.size <= sea {
     every at in 0..downstream.size { @next[at] == offset_within(first, downstream, at) }
@@ -228,7 +229,7 @@ simd fn Share.link(edit self, first: u32, downstream: [u32]) {
 }
 
 // Counts tributaries. The areas are needed next, and have time to arrive meanwhile.
-fn Share.count(edit self, areas: [Int]) {
+fn Workspace.count(edit self, areas: [Int]) {
   require areas.size <= max_share
   claim every to in 0..areas.size { @counts[to] == @next[..areas.size].count(next => next == to) }
 
@@ -239,7 +240,7 @@ fn Share.count(edit self, areas: [Int]) {
   }
 }
 
-simd fn Share.contract(
+simd fn Workspace.contract(
   edit self,
   round: Int,
   first: u32,
@@ -323,7 +324,7 @@ simd fn Share.contract(
 
 // Rakes the leaves, then the reaches that became leaves, and so on. Afterwards, a count of 0 means
 // that a reach has left.
-simd fn Share.rake(
+simd fn Workspace.rake(
   edit self,
   edit held: [Int],
   truth: ProofOnly<Truth>,
@@ -395,7 +396,7 @@ simd fn Share.rake(
   }
 }
 
-simd fn Share.name_tributaries(edit self, live: [u64], course: ProofOnly<List<Int>>) {
+simd fn Workspace.name_tributaries(edit self, live: [u64], course: ProofOnly<List<Int>>) {
   proved require has_course(@next, course), are_live(live, course)
   claim every to in course {
     to == gone or (0 <= to < max_share and course.get(@tributaries[to]) == to)
@@ -413,7 +414,7 @@ simd fn Share.name_tributaries(edit self, live: [u64], course: ProofOnly<List<In
 }
 
 // Picks a round's splices from the links, which are the reaches that have one tributary.
-simd fn Share.choose(self, salt: u16, links: [u64], edit picked: [u64]) {
+simd fn Workspace.choose(self, salt: u16, links: [u64], edit picked: [u64]) {
   require links.size == picked.size, links.size <= max_share / 64
   claim every at in 0..links.size * 64 {
     marks.has(picked, at) == (marks.has(links, at) and wins(salt, @next, @tributaries, at))
@@ -441,7 +442,7 @@ simd fn Share.choose(self, salt: u16, links: [u64], edit picked: [u64]) {
 
 // A spliced reach hands its tributary to its downstream neighbour, along with its area. The splices
 // are recorded from `start` on, and the result is their number.
-simd fn Share.splice(
+simd fn Workspace.splice(
   edit self,
   picked: [u64],
   edit held: [Int],
@@ -486,7 +487,7 @@ simd fn Share.splice(
 }
 
 // Lists where the live reaches flow, after raking the outlets that have no tributaries left.
-simd fn Share.onward(
+simd fn Workspace.onward(
   self,
   first: u32,
   downstream: [u32],

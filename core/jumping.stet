@@ -9,7 +9,7 @@ part proofs/jumping
 import parallel
 import ./drainage { basin_size, is_sound }
 import ./mail { Sharing }
-import ./outlets
+import ./outlets { unlisted }
 import ./partition
 import ./reach { sea }
 
@@ -24,7 +24,7 @@ pub data Assigned { subcatchment_of: List<u32>, rounds: Int }
 pub spec fn can_assign(downstream: [u32], numbers: [u32]) -> Bool {
   is_sound(downstream)
     and numbers.size == downstream.size
-    and every at, next in downstream { next != sea or numbers[at] != sea }
+    and every at, next in downstream { next != sea or numbers[at] != unlisted }
 }
 
 // There's at most one round for each bit of the size.
@@ -44,20 +44,20 @@ pub fn assign(sharing: Sharing, downstream: [u32], listed: [u32]) -> Assigned {
   spread(downstream, numbers)
 }
 
-// `numbers` has each outlet's subcatchment, and `sea` for the other reaches.
+// `numbers` has each outlet's subcatchment, and `unlisted` for the other reaches.
 fn spread(downstream: [u32], numbers: [u32]) -> Assigned {
   proved require can_assign(downstream, numbers)
 
   spec owners = result.subcatchment_of
   claim owners.size == downstream.size
   claim every at, number in numbers {
-    owners[at] == if number == sea { owners[downstream[at]] } else { number }
+    owners[at] == if number == unlisted { owners[downstream[at]] } else { number }
   }
 
   claim are_few(result.rounds, downstream.size)
 
   var pointers = parallel.filled_by(downstream.size, at => {
-    if numbers[at] == sea { downstream[at] } else { u32(at) }
+    if numbers[at] == unlisted { downstream[at] } else { u32(at) }
   })
 
   proof the_pointers_start(downstream, numbers, pointers)

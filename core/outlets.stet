@@ -7,6 +7,9 @@ import ./mail { Sharing, Letter, Outbox }
 import ./partition { all_exist, are_distinct, are_outlets, is_among }
 import ./reach { sea }
 
+// Stands for the position of a reach that isn't in a list.
+pub const unlisted: u32 = u32.max_value()
+
 // Two gauges are on one reach. `position` is the first that repeats an earlier one.
 pub data Repeat { position: Int, earlier: Int }
 
@@ -25,7 +28,7 @@ pub fn list(sharing: Sharing, downstream: [u32], gauges: [u32]) -> List<u32> fai
 
   gauged = gauge_positions(sharing, gauges)
   all = parallel.filled_by(downstream.size, at => u32(at))
-  mouths = parallel.filter(all, at => downstream[at] == sea and gauged[at] == sea)
+  mouths = parallel.filter(all, at => downstream[at] == sea and gauged[at] == unlisted)
   prove every j in 0..mouths.size {
     every i in 0..j { mouths[i] < mouths[j] }
   }
@@ -66,11 +69,11 @@ Mention is Letter {
 pub spec fn are_positions(listed: [u32], found: [u32]) -> Bool {
   (every position, at in listed { at < found.size and found[at] <= position })
     and every at, position in found {
-      position == sea or (position < listed.size and listed[position] == at)
+      position == unlisted or (position < listed.size and listed[position] == at)
     }
 }
 
-// Returns each reach's first position in the list, or `sea` if it has none.
+// Returns each reach's first position in the list, or `unlisted` if it has none.
 pub fn positions(sharing: Sharing, listed: [u32]) -> List<u32> {
   proved require all_exist(sharing.reach_count, listed)
   claim result.size == sharing.reach_count and are_positions(listed, result)
@@ -81,10 +84,14 @@ pub fn positions(sharing: Sharing, listed: [u32]) -> List<u32> {
   })
 
   proof all_are_mentioned(outboxes, listed, share_size)
-  var found = parallel.filled_by(sharing.reach_count, _ => sea)
+  var found = parallel.filled_by(sharing.reach_count, _ => unlisted)
   parallel.each_index(sharing.share_count(), k => {
     invariant every at, position in found {
-      if at < sharing.first_of(k) { is_lowest(outboxes, at, position) } else { position == sea }
+      if at < sharing.first_of(k) {
+        is_lowest(outboxes, at, position)
+      } else {
+        position == unlisted
+      }
     }
 
     receive(sharing, outboxes, k, edit found.chunk_up_to(k, share_size))
@@ -105,7 +112,7 @@ fn receive(sharing: Sharing, outboxes: [Outbox<Mention>], share: Int, edit found
   proved require 0 <= share < sharing.share_count()
   proved require found.size == sharing.first_of(share + 1) - sharing.first_of(share)
   proved require every outbox in outboxes { outbox.is_sorted(sharing) }
-  proved require every position in found { position == sea }
+  proved require every position in found { position == unlisted }
   claim every at, position in found { is_lowest(outboxes, sharing.first_of(share) + at, position) }
 
   proof mail.where_a_share_is(sharing, share)

@@ -15,6 +15,6 @@ test "a repeat is found though every reach had a gauge before it" {
 
 test "each reach is told its first position" (picks: List<u8>) {
   listed = picks.map(pick => u32(pick % 50))
-  expected = List.filled_by(50, at => u32(listed.find(u32(at)) else Int(sea)))
+  expected = List.filled_by(50, at => u32(listed.find(u32(at)) else Int(unlisted)))
   expect positions(Sharing { reach_count: 50, bits: 3 }, listed) == expected
 }

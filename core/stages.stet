@@ -2,7 +2,7 @@
 // and hands on a smaller network. The last is contracted by letters, which works for any network.
 
 import ./budget
-import ./census { ShareBits }
+import ./census { OffsetBits }
 import ./contraction
 import ./drainage { Network, are_true_totals, has_all_links }
 import ./halves
@@ -15,7 +15,7 @@ import ./stretches
 
 // Tests pass small numbers, so that a small network has many shares and stages.
 pub data Tuning {
-  share_bits: ShareBits = 16,
+  share_bits: OffsetBits = 16,
   step_bits: StepBits = 6,
   min_reaches: Size where it > 0 = 1024,  // A smaller network isn't worth a stage.
   drops_poor_stages: Bool = true,

@@ -2,13 +2,13 @@
 
 part of census
 
-spec fn offset_of(bits: ShareBits, at: Int) -> Int { at.floor_mod(1 << bits) }
+spec fn offset_of(bits: OffsetBits, at: Int) -> Int { at.floor_mod(1 << bits) }
 
-spec fn key_of(bits: ShareBits, share_count: Int, next: Int) -> Int {
+spec fn key_of(bits: OffsetBits, share_count: Int, next: Int) -> Int {
   if next == sea { share_count } else { next >> bits }
 }
 
-spec fn Outbox.letters_for(self, share: Int) -> [u16] {
+spec fn Bundle.letters_for(self, share: Int) -> [u16] {
   if 0 <= share < @starts.size - 1 and @starts[share] <= @starts[share + 1] <= @letters.size {
     @letters[@starts[share]..@starts[share + 1]]
   } else {
@@ -16,29 +16,35 @@ spec fn Outbox.letters_for(self, share: Int) -> [u16] {
   }
 }
 
-spec fn Outbox.count_for(self, share: Int, offset: Int) -> Int {
+spec fn Bundle.count_for(self, share: Int, offset: Int) -> Int {
   @letters_for(share).count(letter => letter == offset)
 }
 
-spec fn arrived(outboxes: [Outbox], share: Int, offset: Int) -> Int {
-  outboxes.sum(outbox => outbox.count_for(share, offset))
+spec fn arrived(bundles: [Bundle], share: Int, offset: Int) -> Int {
+  bundles.sum(bundle => bundle.count_for(share, offset))
 }
 
 // None of the links is missing, and there's a letter for each one that leads to a reach.
-spec fn Outbox.is_of(self, bits: ShareBits, reach_count: Int, links: [u32]) -> Bool {
+spec fn Bundle.is_of(self, bits: OffsetBits, reach_count: Int, links: [u32]) -> Bool {
   (every to in links { to == sea or to < reach_count }) and every at in 0..min(reach_count, sea) {
     @count_for(at >> bits, offset_of(bits, at)) == links.count(to => to == at)
   }
 }
 
-spec fn is_inside(bits: ShareBits, from: Int, to: Int, end: Int) -> Bool {
+spec fn is_inside(bits: OffsetBits, from: Int, to: Int, end: Int) -> Bool {
   to < end and not crosses(bits, from, to)
 }
 
-spec fn is_reported(outbox: Outbox, bits: ShareBits, reach_count: Int, from: Int, to: Int) -> Bool {
+spec fn is_reported(
+  bundle: Bundle,
+  bits: OffsetBits,
+  reach_count: Int,
+  from: Int,
+  to: Int,
+) -> Bool {
   to == sea
     or (to < reach_count
-      and (not crosses(bits, from, to) or outbox.count_for(to >> bits, offset_of(bits, to)) > 0))
+      and (not crosses(bits, from, to) or bundle.count_for(to >> bits, offset_of(bits, to)) > 0))
 }
 
 spec fn stands_for(tally: u8, count: Int) -> Bool {
@@ -54,19 +60,19 @@ proof fn in_its_batch(at: Int, batch_size: Int, size: Int) {
   claim 0 <= k < size.ceil_div(batch_size) and k * batch_size <= at < (k + 1) * batch_size
 }
 
-pub proof fn batches_have_whole_shares(bits: ShareBits, k: Int, batch_size: Int) {
+pub proof fn batches_have_whole_shares(bits: OffsetBits, k: Int, batch_size: Int) {
   require batch_size % (1 << bits) == 0
   claim (k * batch_size) % (1 << bits) == 0
 }
 
-pub proof fn one_share(bits: ShareBits, first: Int, share: Int) {
+pub proof fn one_share(bits: OffsetBits, first: Int, share: Int) {
   require first >= 0, first % (1 << bits) == 0, share >= 0
 
   spec low = first + (share << bits)
   claim every at in low..low + (1 << bits) { at >> bits == low >> bits }
 }
 
-proof fn a_share_of_words(bits: ShareBits, start: Int) {
+proof fn a_share_of_words(bits: OffsetBits, start: Int) {
   require start >= 0, start % (1 << (bits - 6)) == 0
   claim every at in start * 64..(start + (1 << (bits - 6))) * 64 {
     at >> bits == start >> (bits - 6) and offset_of(bits, at) == at - start * 64
@@ -74,23 +80,23 @@ proof fn a_share_of_words(bits: ShareBits, start: Int) {
 }
 
 proof fn batches_add_up(
-  outboxes: [Outbox],
-  bits: ShareBits,
+  bundles: [Bundle],
+  bits: OffsetBits,
   downstream: [u32],
   batch_size: Int,
   count: Int,
   at: Int,
 ) {
-  require are_batches(outboxes, bits, downstream, batch_size),
-    0 <= count <= outboxes.size,
+  require are_batches(bundles, bits, downstream, batch_size),
+    0 <= count <= bundles.size,
     0 <= at < downstream.size <= sea
   decreases count
-  claim arrived(outboxes[..count], at >> bits, offset_of(bits, at))
+  claim arrived(bundles[..count], at >> bits, offset_of(bits, at))
     == downstream[..min(count * batch_size, downstream.size)].count(to => to == at)
 
   if count > 0 {
-    batches_add_up(outboxes, bits, downstream, batch_size, count - 1, at)
-    unfold is_batch(outboxes[count - 1], bits, downstream, count - 1, batch_size)
+    batches_add_up(bundles, bits, downstream, batch_size, count - 1, at)
+    unfold is_batch(bundles[count - 1], bits, downstream, count - 1, batch_size)
   }
 }
 
@@ -100,19 +106,19 @@ spec fn batch_of(downstream: [u32], k: Int, batch_size: Int) -> [u32] {
 }
 
 spec fn is_batch(
-  outbox: Outbox,
-  bits: ShareBits,
+  bundle: Bundle,
+  bits: OffsetBits,
   downstream: [u32],
   k: Int,
   batch_size: Int,
 ) -> Bool {
   opaque
-  outbox.is_of(bits, downstream.size, batch_of(downstream, k, batch_size))
+  bundle.is_of(bits, downstream.size, batch_of(downstream, k, batch_size))
 }
 
 spec fn reports_batch(
-  outbox: Outbox,
-  bits: ShareBits,
+  bundle: Bundle,
+  bits: OffsetBits,
   downstream: [u32],
   k: Int,
   batch_size: Int,
@@ -120,38 +126,38 @@ spec fn reports_batch(
   opaque
   every from, to in downstream {
     not k * batch_size <= from < (k + 1) * batch_size
-      or is_reported(outbox, bits, downstream.size, from, to)
+      or is_reported(bundle, bits, downstream.size, from, to)
   }
 }
 
 spec fn are_batches(
-  outboxes: [Outbox],
-  bits: ShareBits,
+  bundles: [Bundle],
+  bits: OffsetBits,
   downstream: [u32],
   batch_size: Int,
 ) -> Bool {
   batch_size > 0
-    and outboxes.size == downstream.size.ceil_div(batch_size)
-    and every k, outbox in outboxes { is_batch(outbox, bits, downstream, k, batch_size) }
+    and bundles.size == downstream.size.ceil_div(batch_size)
+    and every k, bundle in bundles { is_batch(bundle, bits, downstream, k, batch_size) }
 }
 
 proof fn every_link_is_posted(
-  outboxes: [Outbox],
-  bits: ShareBits,
+  bundles: [Bundle],
+  bits: OffsetBits,
   downstream: [u32],
   batch_size: Int,
 ) {
-  require are_batches(outboxes, bits, downstream, batch_size), downstream.size <= sea
+  require are_batches(bundles, bits, downstream, batch_size), downstream.size <= sea
   claim has_all_links(downstream)
   claim every at in 0..downstream.size {
-    arrived(outboxes, at >> bits, offset_of(bits, at)) == downstream.count(to => to == at)
+    arrived(bundles, at >> bits, offset_of(bits, at)) == downstream.count(to => to == at)
   } by {
-    batches_add_up(outboxes, bits, downstream, batch_size, outboxes.size, at)
+    batches_add_up(bundles, bits, downstream, batch_size, bundles.size, at)
   }
 
   prove every from, to in downstream { to == sea or to < downstream.size } by {
     k = from / batch_size
-    unfold is_batch(outboxes[k], bits, downstream, k, batch_size)
+    unfold is_batch(bundles[k], bits, downstream, k, batch_size)
   }
 }
 
@@ -199,7 +205,7 @@ spec fn is_filled_from(
 }
 
 proof fn stack_count(
-  bits: ShareBits,
+  bits: OffsetBits,
   share_count: Int,
   links: [u32],
   keys: [Int],
@@ -220,8 +226,8 @@ proof fn stack_count(
 }
 
 proof fn it_is_posted(
-  outbox: Outbox,
-  bits: ShareBits,
+  bundle: Bundle,
+  bits: OffsetBits,
   reach_count: Int,
   links: [u32],
   keys: [Int],
@@ -229,15 +235,15 @@ proof fn it_is_posted(
 ) {
   spec share_count = reach_count.ceil_div(1 << bits)
 
-  require reach_count >= 0, outbox.starts.size == share_count + 1
+  require reach_count >= 0, bundle.starts.size == share_count + 1
   require keys == links.map(next => key_of(bits, share_count, next)),
     offsets == links.map(next => offset_of(bits, next))
-  require every share, start in outbox.starts {
-    is_filled_from(keys, offsets, links.size, outbox.letters, share, start)
+  require every share, start in bundle.starts {
+    is_filled_from(keys, offsets, links.size, bundle.letters, share, start)
   }
 
   claim every at in 0..min(reach_count, sea) {
-    outbox.count_for(at >> bits, offset_of(bits, at)) == links.count(to => to == at)
+    bundle.count_for(at >> bits, offset_of(bits, at)) == links.count(to => to == at)
   } by {
     share = at >> bits
     stack_size(keys, offsets, links.size, share + 1)

@@ -546,7 +546,7 @@ proof fn it_ends_well(
 spec fn is_share(
   history: History,
   k: Int,
-  bits: ShareBits,
+  bits: OffsetBits,
   first: Int,
   totals: [Int],
   given: Network,
@@ -559,7 +559,7 @@ spec fn is_share(
 spec fn are_contracted(
   histories: [History],
   count: Int,
-  bits: ShareBits,
+  bits: OffsetBits,
   first: Int,
   totals: [Int],
   given: Network,
@@ -585,7 +585,7 @@ pub spec fn Stage.is_contracted(self) -> Bool {
     and are_running_totals(@kept_before, @histories)
 }
 
-proof fn a_batch_of_shares(bits: ShareBits, batch_size: Int, per_batch: Int, k: Int, size: Int) {
+proof fn a_batch_of_shares(bits: OffsetBits, batch_size: Int, per_batch: Int, k: Int, size: Int) {
   require batch_size > 0,
     batch_size % (1 << bits) == 0,
     per_batch == batch_size >> bits,
@@ -600,14 +600,14 @@ proof fn a_batch_of_shares(bits: ShareBits, batch_size: Int, per_batch: Int, k: 
   prove batch_size == per_batch << bits
 }
 
-proof fn all_batches(bits: ShareBits, batch_size: Int, per_batch: Int, size: Int) {
+proof fn all_batches(bits: OffsetBits, batch_size: Int, per_batch: Int, size: Int) {
   require batch_size > 0, batch_size % (1 << bits) == 0, per_batch == batch_size >> bits, size >= 0
   claim size.ceil_div(batch_size) * per_batch >= size.ceil_div(1 << bits)
 
   prove batch_size == per_batch << bits by { cases bits }
 }
 
-proof fn a_share_in_a_batch(bits: ShareBits, first: Int, k: Int, size: Int, reach_count: Int) {
+proof fn a_share_in_a_batch(bits: OffsetBits, first: Int, k: Int, size: Int, reach_count: Int) {
   require first >= 0, first % (1 << bits) == 0, k >= 0
   claim (first + (k << bits)) % (1 << bits) == 0
   claim if k < size.ceil_div(1 << bits) {
@@ -615,7 +615,7 @@ proof fn a_share_in_a_batch(bits: ShareBits, first: Int, k: Int, size: Int, reac
   }
 }
 
-proof fn its_inlets(inlets: [u64], bits: ShareBits, downstream: [u32], first: Int, end: Int) {
+proof fn its_inlets(inlets: [u64], bits: OffsetBits, downstream: [u32], first: Int, end: Int) {
   require census.has_inlets(inlets, bits, downstream), downstream.size <= sea
   require 0 <= first < end,
     first % (1 << bits) == 0,
@@ -631,7 +631,7 @@ proof fn one_more_share(
   was: [History],
   histories: [History],
   k: Int,
-  bits: ShareBits,
+  bits: OffsetBits,
   first: Int,
   so_far: [Int],
   totals: [Int],
@@ -650,7 +650,7 @@ proof fn batches_join(
   histories: [History],
   done: Int,
   end: Int,
-  bits: ShareBits,
+  bits: OffsetBits,
   so_far: [Int],
   totals: [Int],
   given: Network,
@@ -675,7 +675,7 @@ proof fn batches_join(
 
 // The whole network, once every share has finished.
 
-spec fn all_links(histories: [History], bits: ShareBits, size: Int) -> [Int] {
+spec fn all_links(histories: [History], bits: OffsetBits, size: Int) -> [Int] {
   opaque
 
   claim result.size == max(size, 0), every at, to in result { to == link_of(histories, bits, at) }
@@ -683,14 +683,14 @@ spec fn all_links(histories: [History], bits: ShareBits, size: Int) -> [Int] {
   range_list(0, size).map(at => link_of(histories, bits, at))
 }
 
-spec fn link_of(histories: [History], bits: ShareBits, at: Int) -> Int {
+spec fn link_of(histories: [History], bits: OffsetBits, at: Int) -> Int {
   history = histories.get(at >> bits) else return gone
   history.outcome.next.get(at - (at >> bits << bits)) else gone
 }
 
-spec fn end_of(bits: ShareBits, k: Int, size: Int) -> Int { min((k << bits) + (1 << bits), size) }
+spec fn end_of(bits: OffsetBits, k: Int, size: Int) -> Int { min((k << bits) + (1 << bits), size) }
 
-proof fn its_share(bits: ShareBits, at: Int, size: Int) {
+proof fn its_share(bits: OffsetBits, at: Int, size: Int) {
   require 0 <= at < size
 
   spec k = at >> bits
@@ -701,7 +701,7 @@ proof fn its_share(bits: ShareBits, at: Int, size: Int) {
 spec fn is_part(
   history: History,
   k: Int,
-  bits: ShareBits,
+  bits: OffsetBits,
   next: [Int],
   held: [Int],
   given: Network,
@@ -716,7 +716,7 @@ spec fn is_part(
 
 spec fn are_parts(
   histories: [History],
-  bits: ShareBits,
+  bits: OffsetBits,
   next: [Int],
   held: [Int],
   given: Network,
@@ -739,7 +739,7 @@ proof fn the_shares_are_parts(stage: Stage) {
 // What `keeps_links` says of one reach, and of whatever it flows into.
 proof fn a_link_is_kept(
   histories: [History],
-  bits: ShareBits,
+  bits: OffsetBits,
   next: [Int],
   held: [Int],
   given: Network,
@@ -765,7 +765,7 @@ proof fn a_link_is_kept(
 
 proof fn its_total_is_kept(
   histories: [History],
-  bits: ShareBits,
+  bits: OffsetBits,
   next: [Int],
   held: [Int],
   given: Network,
@@ -796,7 +796,7 @@ proof fn its_total_is_kept(
 
 proof fn it_is_reduced(
   histories: [History],
-  bits: ShareBits,
+  bits: OffsetBits,
   next: [Int],
   held: [Int],
   given: Network,
@@ -837,7 +837,7 @@ proof fn numbers_in_a_part(next: [Int], first: Int, end: Int, kept: [u64], at: I
 proof fn it_has_marks(
   history: History,
   k: Int,
-  bits: ShareBits,
+  bits: OffsetBits,
   next: [Int],
   held: [Int],
   given: Network,
@@ -849,7 +849,7 @@ proof fn it_has_marks(
 proof fn kept_before_counts(
   histories: [History],
   kept_before: [Int],
-  bits: ShareBits,
+  bits: OffsetBits,
   next: [Int],
   held: [Int],
   given: Network,

@@ -16,8 +16,8 @@ proof fn basins_grow_downstream(downstream: [u32], at: Int) {
 spec fn first_number(downstream: [u32], numbers: [u32], at: Int) -> Int {
   decreases max(downstream.size - basin_size(downstream, at), 0)
 
-  if not (can_assign(downstream, numbers) and 0 <= at < downstream.size) { return sea }
-  if numbers[at] != sea { return numbers[at] }
+  if not (can_assign(downstream, numbers) and 0 <= at < downstream.size) { return unlisted }
+  if numbers[at] != unlisted { return numbers[at] }
   proof basins_grow_downstream(downstream, at)
   first_number(downstream, numbers, downstream[at])
 }
@@ -26,8 +26,9 @@ spec fn first_number(downstream: [u32], numbers: [u32], at: Int) -> Int {
 spec fn points(downstream: [u32], numbers: [u32], at: Int, to: Int, links: Int) -> Bool {
   0 <= to < numbers.size
     and first_number(downstream, numbers, at) == first_number(downstream, numbers, to)
-    and (numbers.get(at) == sea or to == at)
-    and (numbers[to] != sea or basin_size(downstream, to) >= basin_size(downstream, at) + links)
+    and (numbers.get(at) == unlisted or to == at)
+    and (numbers[to] != unlisted
+      or basin_size(downstream, to) >= basin_size(downstream, at) + links)
 }
 
 spec fn all_point(downstream: [u32], numbers: [u32], pointers: [u32], links: Int) -> Bool {
@@ -38,13 +39,13 @@ spec fn all_point(downstream: [u32], numbers: [u32], pointers: [u32], links: Int
 proof fn the_pointers_start(downstream: [u32], numbers: [u32], pointers: [u32]) {
   require can_assign(downstream, numbers), pointers.size == numbers.size
   require every at, to in pointers {
-    if numbers[at] == sea { to == downstream[at] } else { to == at }
+    if numbers[at] == unlisted { to == downstream[at] } else { to == at }
   }
 
   claim all_point(downstream, numbers, pointers, 1)
 
   prove every at, to in pointers { points(downstream, numbers, at, to, 1) } by {
-    if numbers[at] == sea { basins_grow_downstream(downstream, at) }
+    if numbers[at] == unlisted { basins_grow_downstream(downstream, at) }
   }
 }
 
@@ -67,7 +68,7 @@ proof fn a_round_doubles(
     links < downstream.size
   }
 
-  prove every to in pointers { numbers[to] != sea or links < downstream.size } by {
-    if numbers[to] == sea { basins_grow_downstream(downstream, to) }
+  prove every to in pointers { numbers[to] != unlisted or links < downstream.size } by {
+    if numbers[to] == unlisted { basins_grow_downstream(downstream, to) }
   }
 }

@@ -28,7 +28,7 @@ spec fn is_sent(outboxes: [Outbox<Mention>], at: Int, position: Int) -> Bool {
 
 spec fn is_lowest(outboxes: [Outbox<Mention>], at: Int, position: Int) -> Bool {
   opaque
-  (position == sea or is_sent(outboxes, at, position))
+  (position == unlisted or is_sent(outboxes, at, position))
     and every outbox in outboxes { has_none_below(outbox.sent, at, position) }
 }
 
