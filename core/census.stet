@@ -11,7 +11,8 @@ part proofs/census
 import parallel
 import ./drainage { has_all_links, is_missing }
 import ./marks
-import ./reach { Setback, sea }
+import ./reach { sea }
+import ./setback { Setback }
 
 // A stage's shares have 2^bits reaches. An offset in one has to fit in 16 bits, and each has whole
 // words of marks.

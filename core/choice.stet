@@ -1,5 +1,8 @@
 // Picks the splices. A reach decides from its neighbours' numbers alone, without reading their
 // state.
+//
+// Each rule has a lemma, `true_neighbours_never_go_together`, in ledgers.stet or proofs/inner.stet.
+// A reach that flows into itself is its own neighbour, so that also shows that it always stays.
 
 import ./reach { scramble }
 
@@ -11,16 +14,6 @@ pub fn is_spliced(round: u32, tributary: u32, reach: u32, downstream: u32) -> Bo
 
 // No two reaches have the same rank in a round, so even a loop keeps shrinking.
 fn rank(round: u32, reach: u32) -> u64 { scramble(u64(reach) ^ scramble(round)) }
-
-// In a chain that flows from a to d, the neighbours b and c never go together.
-pub proof fn neighbours_never_go_together(round: u32, a: u32, b: u32, c: u32, d: u32) {
-  claim not (is_spliced(round, a, b, c) and is_spliced(round, b, c, d))
-}
-
-// A loop that has shrunk to one reach stays, so that it's found.
-pub proof fn a_loop_never_vanishes(round: u32, reach: u32) {
-  claim not is_spliced(round, reach, reach, reach)
-}
 
 // The same rule, for three reaches in one share. Their offsets have 16 bits, so a vector decides
 // for many reaches at once.
@@ -36,13 +29,4 @@ pub fn share_salt(round: Int, first: u32) -> u16 {
 inline fn short_rank(salt: u16, offset: u16) -> i16 {
   mixed = (offset ^ salt) *% 0x9e3b
   i16.wrap((mixed ^ (mixed >> 7)) *% 0xd6e9)
-}
-
-pub proof fn neighbours_within_never_go_together(salt: u16, a: u16, b: u16, c: u16, d: u16) {
-  claim not (is_spliced_within(salt, a, b, c) and is_spliced_within(salt, b, c, d))
-}
-
-// That keeps both a loop and a reach that flows out of its share, which is made to look like one.
-pub proof fn a_reach_that_flows_into_itself_stays(salt: u16, tributary: u16, reach: u16) {
-  claim not is_spliced_within(salt, tributary, reach, reach)
 }

@@ -1,5 +1,5 @@
 // What the package's claims mean: where water goes, and how much land drains through a reach.
-// None of this is in a built program, and none of it depends on how a network is contracted.
+// Only `adds_up` is code, which tests run. None of this depends on how a network is contracted.
 
 part proofs/drainage
 

@@ -68,8 +68,6 @@ pub fn join_all(highs: [Int], edit totals: [Int]) -> Int? {
   none
 }
 
-pub proof fn halves_make_the_whole(area: Int) { claim high(area) * half + low(area) == area }
-
 proof fn sums_join_up(
   downstream: [u32],
   areas: [Int],

@@ -16,8 +16,10 @@ import ./interior { Splice, Truth }
 import ./ledgers { count_of, gone }
 import ./mail { Sharing }
 import ./marks
+import ./reach { sea }
 import ./reduction { number }
-import ./reach { Remainder, Setback, plus, sea }
+import ./remainder { Remainder }
+import ./setback { Setback, plus }
 
 // Raking is cheaper than splicing, and needs no replay, so the first round rakes several times.
 const max_rakes = 64

@@ -9,8 +9,10 @@ import ./halves
 import ./inner
 import ./mail { Sharing }
 import ./marks
-import ./reach { Remainder, Setback, scramble, sea }
+import ./reach { scramble, sea }
+import ./remainder { Remainder }
 import ./schedule { Schedule, StepBits }
+import ./setback { Setback }
 import ./stretches
 
 // Tests pass small numbers, so that a small network has many shares and stages.
@@ -18,6 +20,9 @@ pub data Tuning {
   share_bits: OffsetBits = 16,
   step_bits: StepBits = 6,
   min_reaches: Size where it > 0 = 1024,  // A smaller network isn't worth a stage.
+
+  // With a test's few steps, a stage may remove so little that it would be dropped, and so go
+  // untested. Such a test turns this off, and gives up the budget. `measure` never does.
   drops_poor_stages: Bool = true,
 }
 
@@ -157,6 +162,7 @@ fn after_stretches(
 }
 
 // However little the later stages remove, the letters can total these reaches within the budget.
+// That can't be promised to a test that keeps poor stages.
 spec fn can_finish(tuning: Tuning, reach_count: Size, room: Int) -> Bool {
   budget.by_letters(reach_count) <= room or not tuning.drops_poor_stages
 }

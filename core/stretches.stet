@@ -20,11 +20,13 @@ import ./drainage { Network, has_all_links, is_sound }
 import ./ledgers
 import ./legs { inflow_of, is_in_a_stretch, is_leg }
 import ./marks
-import ./reach { Remainder, Setback, minus, plus, sea }
+import ./reach { sea }
+import ./remainder { Remainder }
 import ./schedule {
   Schedule, a_block_is_whole, a_reach_has_a_block, multiples_rise, no_place_is_shared,
   places_are_in_order, steps_have_room,
 }
+import ./setback { Setback, minus, plus }
 
 // A note is one number. Its low bits are a target, and the rest are the area that's picked up on
 // the way there. A target is the place of a note, the sea, or `kept_base` plus a reach's number in
