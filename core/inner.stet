@@ -88,7 +88,7 @@ fn contract_into(
   batch_size = census.batch_size_for(bits, downstream.size)
   per_batch = batch_size >> bits
   var histories = List.filled(downstream.size.ceil_div(1 << bits), History {})
-  var is_set_back = List.filled(downstream.size.ceil_div(batch_size), false)
+  var is_set_back = setback.flags(downstream.size.ceil_div(batch_size))
   parallel.each_index(is_set_back.size, k => {
     invariant totals.size == downstream.size
       and histories.size == downstream.size.ceil_div(1 << bits)
@@ -101,12 +101,7 @@ fn contract_into(
     batch = Batch { bits, first: k * batch_size, downstream, areas, inlets }
     edit own = histories.chunk_up_to(k, per_batch)
     edit held = totals.chunk_up_to(k, batch_size)
-    is_set_back[k] = {
-      contract_batch(batch, round, edit held, edit own, given)
-      false
-    } catch _ {
-      true
-    }
+    contract_batch(batch, round, edit held, edit own, given) catch _ { is_set_back[k] = true }
 
     proof if not is_set_back[..k + 1].has(true) {
       batches_join(
@@ -122,7 +117,7 @@ fn contract_into(
     }
   })
 
-  if is_set_back.has(true) { fail Setback {} }
+  setback.fail_if_any(is_set_back)
   var kept_before: List<Int> = [0]
   for k, history in histories {
     invariant are_running_totals(kept_before, histories[..k])
@@ -696,7 +691,7 @@ pub fn Stage.replay(take self, kept_totals: [Int], rest: ProofOnly<Network>) -> 
   spec stage = self
   proof if is_ready { it_can_be_replayed(self, rest, kept_totals) }
   Stage { bits, totals, histories, kept_before, given, .. } = take self
-  var all = totals, is_set_back = List.filled(histories.size, false)
+  var all = totals, is_set_back = setback.flags(histories.size)
   parallel.each_index(histories.size, k => {
     invariant every at in k << bits..all.size { at < 0 or all[at] == stage.totals[at] }
     invariant if is_ready and not is_set_back[..k].has(true) {
@@ -704,15 +699,12 @@ pub fn Stage.replay(take self, kept_totals: [Int], rest: ProofOnly<Network>) -> 
     }
 
     edit own = all.chunk_up_to(k, 1 << bits)
-    is_set_back[k] = {
-      replay_share(histories[k], kept_totals[kept_before[k]..], edit own, given, k << bits)
-      false
-    } catch _ {
-      true
+    replay_share(histories[k], kept_totals[kept_before[k]..], edit own, given, k << bits) catch _ {
+      is_set_back[k] = true
     }
   })
 
-  if is_set_back.has(true) { fail Setback {} }
+  setback.fail_if_any(is_set_back)
   all
 }
 

@@ -129,7 +129,7 @@ fn splice_blocks(
   schedule = input.schedule
   block_size = schedule.block_size()
   var stayed = List.filled(schedule.groups, List<Kept>())
-  var is_set_back = List.filled(schedule.groups, false)
+  var is_set_back = setback.flags(schedule.groups)
   parallel.each_index(schedule.groups, group => {
     invariant if not is_set_back[..group].has(true) {
       every done in 0..group { record.has_block(done, stayed[done], notes) }
@@ -139,13 +139,14 @@ fn splice_blocks(
     proof a_block_is_whole(schedule, step, group)
 
     edit own = notes.chunk(group, block_size)
-    stayed[group] = splice(input, earlier, first, edit own[..end - first], record) catch _ {
+    {
+      stayed[group] = splice(input, earlier, first, edit own[..end - first], record)
+    } catch _ {
       is_set_back[group] = true
-      List<Kept>()
     }
   })
 
-  if is_set_back.has(true) { fail Setback {} }
+  setback.fail_if_any(is_set_back)
   stayed
 }
 
@@ -422,8 +423,6 @@ pub fn Stage.remainder(edit self) -> Remainder fails Setback {
   Remainder { downstream, areas }
 }
 
-// This can't use `parallel.filled_by`. A caller's release doesn't follow that into a closure that
-// may fail, and so couldn't prove what `ends` requires.
 fn Stage.all_ends(self) -> List<Ends> fails Setback {
   proved require @is_contracted()
   claim if succeeds {
@@ -432,19 +431,16 @@ fn Stage.all_ends(self) -> List<Ends> fails Setback {
   }
 
   var all = List.filled(@kept.size, Ends { targets: [], areas: [] })
-  var is_set_back = List.filled(@kept.size, false)
+  var is_set_back = setback.flags(@kept.size)
   parallel.each_index(@kept.size, block => {
     invariant if not is_set_back[..block].has(true) {
       every done in 0..block { @record.are_ends(all[done], @kept_before, done) }
     }
 
-    all[block] = @ends(block) catch _ {
-      is_set_back[block] = true
-      Ends { targets: [], areas: [] }
-    }
+    { all[block] = @ends(block) } catch _ { is_set_back[block] = true }
   })
 
-  if is_set_back.has(true) { fail Setback {} }
+  setback.fail_if_any(is_set_back)
   all
 }
 
@@ -510,22 +506,17 @@ fn subtract_from(totals: [Int], edit areas: [Int]) fails Setback {
     every k, left in areas { left == totals[k] - old areas[k] }
   }
 
-  var is_set_back = List.filled(areas.size.ceil_div(chunk_size), false)
+  var is_set_back = setback.flags(areas.size.ceil_div(chunk_size))
   parallel.each_index(is_set_back.size, k => {
     invariant if not is_set_back[..k].has(true) {
       every at, area in areas { at >= k * chunk_size or area == totals[at] - old areas[at] }
     }
 
     edit own = areas.chunk_up_to(k, chunk_size)
-    is_set_back[k] = {
-      subtract_each(totals.chunk_up_to(k, chunk_size), edit own)
-      false
-    } catch _ {
-      true
-    }
+    subtract_each(totals.chunk_up_to(k, chunk_size), edit own) catch _ { is_set_back[k] = true }
   })
 
-  if is_set_back.has(true) { fail Setback {} }
+  setback.fail_if_any(is_set_back)
 }
 
 fn subtract_each(totals: [Int], edit areas: [Int]) fails Setback {
@@ -569,7 +560,7 @@ fn replay_blocks(
   }
 
   block_size = schedule.block_size()
-  var is_set_back = List.filled(schedule.groups, false)
+  var is_set_back = setback.flags(schedule.groups)
   parallel.each_index(schedule.groups, group => {
     invariant every at, note in notes { at < schedule.group_start(group) or note == old notes[at] }
     invariant if not is_set_back[..group].has(true) {
@@ -581,15 +572,10 @@ fn replay_blocks(
     (first, end) = schedule.block(step, group)
 
     edit own = notes.chunk(group, block_size)
-    is_set_back[group] = {
-      replay_block(format, later, base, edit own[..end - first])
-      false
-    } catch _ {
-      true
-    }
+    replay_block(format, later, base, edit own[..end - first]) catch _ { is_set_back[group] = true }
   })
 
-  if is_set_back.has(true) { fail Setback {} }
+  setback.fail_if_any(is_set_back)
 }
 
 fn add_own_areas(schedule: Schedule, inflows: [Int], areas: [Int]) -> List<Int> fails Setback {
@@ -601,7 +587,7 @@ fn add_own_areas(schedule: Schedule, inflows: [Int], areas: [Int]) -> List<Int> 
 
   block_size = schedule.block_size()
   var totals = List.filled(areas.size, 0)
-  var is_set_back = List.filled(areas.size.ceil_div(block_size), false)
+  var is_set_back = setback.flags(areas.size.ceil_div(block_size))
   parallel.each_index(is_set_back.size, k => {
     invariant if not is_set_back[..k].has(true) {
       every at, total in totals {
@@ -613,15 +599,12 @@ fn add_own_areas(schedule: Schedule, inflows: [Int], areas: [Int]) -> List<Int> 
     edit own = totals.chunk_up_to(k, block_size)
     proof places_in_a_row(schedule, k)
     own_inflows = inflows[schedule.place(u32(first))..][..own.size]
-    is_set_back[k] = {
-      add_each(own_inflows, areas[first..first + own.size], edit own)
-      false
-    } catch _ {
-      true
+    add_each(own_inflows, areas[first..first + own.size], edit own) catch _ {
+      is_set_back[k] = true
     }
   })
 
-  if is_set_back.has(true) { fail Setback {} }
+  setback.fail_if_any(is_set_back)
   totals
 }
 
