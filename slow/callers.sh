@@ -6,11 +6,20 @@ set -e
 cd "$(dirname "$0")/.."
 . test/caller.inc
 
-# README.md's first example.
-awk '/^```$/ { exit } is_inside { print } /^```stet$/ { is_inside = 1 }' README.md | release
-prints "[95, 83, 45, 8]
-[2, 1, 0, 1]
-[45, 38, 12]"
+# Prints the Nth block of some language in README.md.
+readme_block() {
+  awk -v fence="\`\`\`$1" -v wanted="$2" '
+    /^```$/ { is_inside = 0 }
+    is_inside { print }
+    $0 == fence && ++count == wanted { is_inside = 1 }' README.md
+}
+
+readme_block stet 1 | release
+prints "$(readme_block text 1)"
+
+readme_block stet 2 | release
+prints "reach 1 is on a loop of 3 reaches, the first of 3 loops
+[(1, 3), (2, 1), (6, 2)]"
 
 # Nothing is known of this one's network until it's run.
 release <<'STET'

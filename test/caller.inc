@@ -4,15 +4,14 @@ package=$(pwd)
 folder=$(mktemp -d)
 trap 'rm -rf "$folder"' EXIT
 
-# Makes standard input the whole of a new project, adds the package as README.md says, and releases
-# it. A release proves the package's code again, and so can fail where `stet prove` here passes.
+# Takes README.md's steps from an empty folder to a release, with standard input as the program.
+# A release proves the package's code again, and so can fail where `stet prove` here passes.
 release() (
   rm -rf "$folder/rivers"
-  stet new "$folder/rivers" tool >/dev/null </dev/null
+  stet new "$folder/rivers" tool empty >/dev/null </dev/null
   cd "$folder/rivers"
-  rm src/main.tests src/rules.stet test/run.sh
+  stet add "$package" rivers/catchment </dev/null
   cat >src/main.stet
-  stet add "$package" rivers/catchment
   stet release
 )
 
