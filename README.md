@@ -153,7 +153,7 @@ Each thread writes only to a *share*, which is a run of reaches with consecutive
 
 If a stage meets a loop, a missing reach or a sum that doesn't fit, core/measuring.stet starts again by letters. core/loops.stet lists the loops, and `divide` goes on with outlets.stet, jumping.stet and tallies.stet. To read a file without its proofs, run `stet doc core/inner.stet --code`.
 
-**To test a change,** run `stet prove --thorough` and `stet test --thorough --scripts`. A module's tests are beside it. test/ has the other tests, their models and the scripts, which build the programs in test/programs/. After a change to the code or the proofs, also run slow/callers.sh, which releases programs that call the package, and slow/drawn.sh, which holds many more networks to their memory.
+**To test a change,** run `stet prove --thorough` and `stet test --thorough --scripts`. A module's tests are beside it. test/ has the other tests, their models, and the scripts that try large networks on real threads. Most of those run test/check.stet, which checks one call's answer and memory. After a change to the code or the proofs, also run slow/callers.sh, which releases programs that call the package, and slow/drawn.sh, which holds many more networks to their memory.
 
 **To time a change,** use the two programs in bench/. The first runs the load that the package was tuned for. The second times one call beside a sequential pass, and lists its options under `--help`.
 

@@ -1,5 +1,5 @@
 // Makes a large network from a command line, and makes one call on it. bench/main.stet times that
-// call, and test/programs/check.stet checks it.
+// call, and test/check.stet checks it.
 
 import catchment { Catchments, Divided, GaugeRefusal, Refusal, sea }
 import cli
@@ -10,8 +10,8 @@ import ./networks/named
 
 // The changes to the network are made in the order of these fields.
 pub data Options {
-  network: Text,  // any name that bench/networks/named.stet knows
-  reaches: Reaches,
+  network: Text = "terrain",  // any name that bench/networks/named.stet knows
+  reaches: Reaches = 20_000_000,
   seed: u32 = 0,    // which sample river or drawn network to make
   huge: Bool,       // add areas so large that a careless sum would overflow
   long_loop: Bool,  // send reach 0, which is a sample's mouth, into the last reach

@@ -4,8 +4,7 @@ set -e
 #
 # To try others, run `test/drawn.sh FIRST_SEED LAST_SEED REACHES`, as slow/drawn.sh does.
 
-. test/built.inc
-build check
+. test/check.inc
 
 # Any eight seeds in a row try both calls on 1 to 4 threads.
 for seed in $(seq "${1:-1}" "${2:-12}"); do

@@ -2,8 +2,7 @@
 set -e
 # `measure` matches a sequential pass on twenty million reaches, in few rounds.
 
-. test/built.inc
-build check
+. test/check.inc
 
 # Losing a third each round, a chain of twenty million lasts about 41 rounds.
 for river in unbranched "unbranched --shuffled" hillside "bushy --shuffled" lake terrain branching; do

@@ -2,8 +2,7 @@
 set -e
 # `divide` matches a sequential pass on any number of threads.
 
-. test/built.inc
-build check
+. test/check.inc
 
 for gauges in 0 3000 50000 300001; do
   for network in terrain branching unbranched scattered bushy comb lake swinging; do

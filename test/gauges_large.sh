@@ -2,9 +2,7 @@
 set -e
 # `divide` matches a sequential pass on networks that are large enough for its memory to count.
 
-. test/built.inc
-build check
-build long_river
+. test/check.inc
 
 # With 16,383 gauges and a mouth, the shares' own tallies are at their largest, and with one more
 # the areas go by letters.
@@ -16,4 +14,3 @@ for network in scattered lake burdened swinging leaking; do
 done
 
 answers "subcatchments" scattered 20000000 --gauges 0
-"$folder/long_river"

@@ -2,8 +2,7 @@
 set -e
 # The list of loops matches a sequential pass's on any number of threads, and keeps to its memory.
 
-. test/built.inc
-build check
+. test/check.inc
 
 loop="is on a loop of"
 for network in hillside terrain branching scattered bushy swinging; do

@@ -4,8 +4,7 @@ set -e
 #
 # To try another size, run `test/memory.sh 20000000`.
 
-. test/built.inc
-build check
+. test/check.inc
 
 reaches=${1:-5000000}
 export STET_CORES=4

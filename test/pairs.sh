@@ -2,8 +2,7 @@
 set -e
 # One call keeps to its memory on the network of pairs, where the letters are at their largest.
 
-. test/built.inc
-build check
+. test/check.inc
 
 huge=$((1 << 62))
 sea=4294967295

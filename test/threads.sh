@@ -2,8 +2,7 @@
 set -e
 # `measure` matches a sequential pass on any number of threads.
 
-. test/built.inc
-build check
+. test/check.inc
 
 for shape in unbranched hillside bushy forked comb lake; do
   same_on_any_threads "totals" $shape 500001

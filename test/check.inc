@@ -1,13 +1,9 @@
-# For the scripts that run a program from test/programs/, since unit tests never start threads and
-# can't measure memory. They start in the package's folder.
+# For the scripts that run check.stet, since unit tests never start threads and can't measure
+# memory. They start in the package's folder.
 
 folder=$(mktemp -d)
 trap 'rm -r "$folder"' EXIT
-
-# Builds the program of that name, as $folder/NAME.
-build() {
-  stet build "test/programs/$1.stet" -o "$folder/$1"
-}
+stet build test/check.stet -o "$folder/check"
 
 # Runs check.stet with the further arguments, and expects its answer to match a pattern.
 answers() {

@@ -1,5 +1,6 @@
 // Makes one call on a large network. It fails if the answer or the refusal isn't a sequential
-// pass's, or if the call takes too much memory or too many rounds.
+// pass's, or if the call takes too much memory or too many rounds. By itself it checks the
+// default network, and the shell scripts here give it many others.
 //
 // The answer goes to standard output, and is the same on every run. Costs go to standard error.
 
@@ -9,7 +10,7 @@ import catchment/samples { River }
 import /bench/peak
 import /bench/sequential
 import /bench/trial { Outcome, Trial }
-import ../linear_model { Answer }
+import ./linear_model { Answer }
 
 // This is the memory that README.md allows one call.
 const bytes_per_reach = 64

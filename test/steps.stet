@@ -3,10 +3,10 @@
 
 import catchment { sea }
 import catchment/samples { River }
-import ../../core/contraction
-import ../../core/stages { Tuning }
-import ../../bench/networks/awkward { Awkward }
-import ../../bench/networks/typical { Typical }
+import ../core/contraction
+import ../core/stages { Tuning }
+import ../bench/networks/awkward { Awkward }
+import ../bench/networks/typical { Typical }
 
 // Most of these are regular in a way that a weak hash would notice.
 type Numbering =
